@@ -1,0 +1,3 @@
+# crew
+
+A search store for yacht crew profiles, as SPEC.md describes.

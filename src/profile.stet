@@ -1,0 +1,59 @@
+// A crew member's profile, and the block of bytes that it's stored as.
+import bytes { Bytes }
+import json { Json }
+import time
+import unicode
+
+pub type Label = Text where is_label(it), "can't be blank or have a control character"
+
+fn is_label(text: Str) -> Bool {
+  not unicode.trim(text).is_empty() and text.bytes.all(byte => byte >= ' ')
+}
+
+pub type YachtType = sail | motor
+
+pub data Job {
+  role: Label,
+  yacht: Label,
+  yacht_type: YachtType,
+  length: u16,  // in metres
+  year: u16,    // when the job began
+  months: u16,
+}
+
+pub Job is Json, Bytes { yacht_type as "type" }
+
+// One with no `expires` is valid for life.
+pub data Certificate { title: Label, issuer: Label, expires: time.Date? = none }
+
+pub Certificate is Json, Bytes
+
+pub data Profile {
+  id: Label,
+  name: Label,
+  home_port: Label,
+  languages: List<Label> = [],
+  jobs: List<Job> = [],
+  certificates: List<Certificate> = [],
+}
+
+pub Profile is Json { home_port as "port" }
+
+// The profile's own entry, which ends its block.
+data Person is Bytes { id: Label, name: Label, home_port: Label, languages: List<Label> }
+
+// A block holds the jobs, then the certificates, and directly after them the profile's own entry.
+pub fn Profile.into_block(take self) -> List<u8> {
+  Profile { id, name, home_port, languages, jobs, certificates } = take self
+  bytes.encode((jobs, certificates, Person { id, name, home_port, languages }))
+}
+
+pub fn Profile.from_block(block: [u8]) -> Profile? {
+  (jobs, certificates, person) = try bytes.try_decode<(List<Job>, List<Certificate>, Person)>(block)
+  Person { id, name, home_port, languages } = take person
+  Profile { id, name, home_port, languages, jobs, certificates }
+}
+
+pub proof fn a_block_reads_back(profile: Profile) {
+  claim Profile.from_block(profile.into_block()) == profile
+}
