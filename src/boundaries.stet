@@ -67,10 +67,6 @@ pub fn Boundaries.parents_of(self, children: BitSet) -> BitSet {
 }
 
 pub fn Boundaries.children_of(self, parents: BitSet) -> BitSet {
-  proved require every parent: Size {
-    if parents.has(parent) { @parents.has(parent) }
-  }
-
   claim every child: Size {
     result.has(child) == any parent: Size { parents.has(parent) and @is_parent_of(parent, child) }
   }
@@ -89,12 +85,11 @@ pub fn Boundaries.children_of(self, parents: BitSet) -> BitSet {
 }
 
 fn Boundaries.add_children(self, parent: Size, edit found: BitSet) {
-  proved require @parents.has(parent)
   claim every child: Size {
     found.has(child) == ((old found).has(child) or @is_parent_of(parent, child))
   }
 
-  _ = found.add_range(@block_start(parent), parent)
+  if @parents.has(parent) { _ = found.add_range(@block_start(parent), parent) }
 }
 
 // Returns the first entry of the block that `parent` ends.

@@ -1,0 +1,110 @@
+// Finds the entries of one segment that meet a condition.
+import bitset { BitSet }
+import ./boundaries { Boundaries }
+import ./term_list { TermList }
+
+// A query names its terms, and a Plan holds one segment's lists for them.
+pub type Condition<Terms> =
+  | has_term(Terms)
+  | all_of(List<Condition<Terms>>)
+  | any_of(List<Condition<Terms>>)
+  | unless(Condition<Terms>)
+  | has_child(Condition<Terms>)
+
+pub type Plan = Condition<List<TermList>>
+
+// What a condition means. `has_child` asks for one child that meets all of its condition.
+pub spec fn meets(entry: Size, plan: Plan, blocks: Boundaries) -> Bool {
+  match plan {
+    :has_term(lists) => any list in lists { list.has(entry) }
+    :all_of(parts) => every part in parts { meets(entry, part, blocks) }
+    :any_of(parts) => any part in parts { meets(entry, part, blocks) }
+    :unless(inner) => not meets(entry, inner, blocks)
+    :has_child(inner) => any child in 0..entry {
+      blocks.is_parent_of(entry, child) and meets(child, inner, blocks)
+    }
+  }
+}
+
+// Each part of the plan only looks at the candidates that the parts before it have left.
+pub fn select(plan: Plan, blocks: Boundaries, candidates: BitSet) -> BitSet {
+  claim every entry: Size {
+    result.has(entry) == (candidates.has(entry) and meets(entry, plan, blocks))
+  }
+
+  match plan {
+    :has_term(lists) => term_list.listed_among(lists, candidates)
+    :all_of(parts) => {
+      var left = copy candidates
+      for at, part in parts {
+        invariant every entry: Size {
+          left.has(entry)
+            == (candidates.has(entry) and every i in 0..at { meets(entry, parts[i], blocks) })
+        }
+
+        left = select(part, blocks, left)
+      }
+
+      left
+    }
+    :any_of(parts) => {
+      var found = BitSet()
+      for at, part in parts {
+        invariant every entry: Size {
+          found.has(entry)
+            == (candidates.has(entry) and any i in 0..at { meets(entry, parts[i], blocks) })
+        }
+
+        found.add_all(select(part, blocks, candidates))
+      }
+
+      found
+    }
+    :unless(inner) => {
+      var left = copy candidates
+      left.remove_all(select(inner, blocks, candidates))
+      left
+    }
+    :has_child(inner) => blocks.parents_of(select(inner, blocks, blocks.children_of(candidates)))
+  }
+}
+
+// Whether `child` is one of the reasons that `parent` meets the plan. A child under `unless` is
+// never a reason, and nor is one in an alternative that the parent doesn't meet.
+pub spec fn is_reason(child: Size, parent: Size, plan: Plan, blocks: Boundaries) -> Bool {
+  match plan {
+    :has_term(_) | :unless(_) => false
+    :all_of(parts) | :any_of(parts) => any part in parts {
+      meets(parent, part, blocks) and is_reason(child, parent, part, blocks)
+    }
+    :has_child(inner) => blocks.is_parent_of(parent, child) and meets(child, inner, blocks)
+  }
+}
+
+// Returns the jobs and certificates to show with `hits`, which are parents that meet the plan.
+pub fn reasons(plan: Plan, blocks: Boundaries, hits: BitSet) -> BitSet {
+  claim every child: Size {
+    result.has(child) == any hit: Size { hits.has(hit) and is_reason(child, hit, plan, blocks) }
+  }
+
+  match plan {
+    :has_term(_) | :unless(_) => BitSet()
+    :all_of(parts) | :any_of(parts) => {
+      var found = BitSet()
+      for at, part in parts {
+        invariant every child: Size {
+          found.has(child) == any hit: Size {
+            hits.has(hit) and any i in 0..at {
+              meets(hit, parts[i], blocks) and is_reason(child, hit, parts[i], blocks)
+            }
+          }
+        }
+
+        found.add_all(reasons(part, blocks, select(part, blocks, hits)))
+      }
+
+      found
+    }
+    :has_child(inner) => select(inner, blocks, blocks.children_of(hits))
+  }
+}
