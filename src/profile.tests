@@ -1,4 +1,4 @@
-const ana = `{"id":"ana","name":"Ana Ruiz","port":"Palma","languages":["Spanish"],"jobs":[{"role":"Chef","yacht":"Petrel","type":"sail","length":56,"year":2021,"months":30}],"certificates":[{"title":"ENG1","issuer":"MCA","expires":"2028-03-01"}]}`
+import ./fixtures { ana }
 
 test "a profile's JSON survives a trip through its block" {
   block = json.decode_strict<Profile>(ana).into_block()

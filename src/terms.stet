@@ -1,0 +1,70 @@
+// The fields that can be searched, and how their values are spelled as terms.
+//
+// A term is text such as `role=chef` or `length=00056`. The terms of one field sort together, and
+// in the order of their values, so every comparison is one range of terms.
+import text_search
+import time
+import unicode
+
+pub type EntryKind = profile | job | certificate
+pub type Form = words | number | date
+
+pub table Field | word: Str  | owner: EntryKind | form: Form {
+  full_name     | "name"     | :profile         | :words
+  home_port     | "port"     | :profile         | :words
+  language      | "language" | :profile         | :words
+  role          | "role"     | :job             | :words
+  yacht         | "yacht"    | :job             | :words
+  yacht_type    | "type"     | :job             | :words
+  length        | "length"   | :job             | :number
+  year          | "year"     | :job             | :number
+  months        | "months"   | :job             | :number
+  title         | "title"    | :certificate     | :words
+  issuer        | "issuer"   | :certificate     | :words
+  expires       | "expires"  | :certificate     | :date
+}
+
+// Case, accents and spaces at the ends don't count.
+pub fn Field.words_term(self, words: Str) -> Text {
+  "{@word}={text_search.fold(unicode.trim(words))}"
+}
+
+pub fn Field.number_term(self, number: u16) -> Text { "{@word}={Int(number).zero_pad(5)}" }
+
+// `never` sorts after every date.
+pub fn Field.date_term(self, date: time.Date?) -> Text {
+  if date is some(day) { "{@word}={day}" } else { "{@word}=never" }
+}
+
+// Every job and certificate has this term, which tells them apart among a profile's children.
+pub fn EntryKind.term(self) -> Text { "entry={@name}" }
+
+// The terms from `first` up to `end`, which isn't included.
+pub data TermRange { first: Text, end: Text }
+
+pub fn TermRange.only(term: Str) -> TermRange { TermRange { first: term, end: just_after(term) } }
+
+// `>` is the character after `=`.
+pub fn Field.all_terms(self) -> TermRange { TermRange { first: "{@word}=", end: "{@word}>" } }
+
+// A sign comes before any shorter one that it starts with, since a parser tries them in order.
+pub table Comparison | sign: Str {
+  at_most            | "<="
+  at_least           | ">="
+  below              | "<"
+  above              | ">"
+  equal              | "="
+}
+
+pub fn Field.terms_that_are(self, comparison: Comparison, term: Str) -> TermRange {
+  match comparison {
+    :at_most => TermRange { ..@all_terms(), end: just_after(term) }
+    :at_least => TermRange { ..@all_terms(), first: term }
+    :below => TermRange { ..@all_terms(), end: term }
+    :above => TermRange { ..@all_terms(), first: just_after(term) }
+    :equal => TermRange.only(term)
+  }
+}
+
+// No text sorts between `term` and the result.
+fn just_after(term: Str) -> Text { "{term}\0" }

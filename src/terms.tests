@@ -1,0 +1,46 @@
+fn TermRange.has(self, term: Str) -> Bool { @first <= term < @end }
+
+fn Comparison.holds(self, left: Int, right: Int) -> Bool {
+  match self {
+    :at_most => left <= right
+    :at_least => left >= right
+    :below => left < right
+    :above => left > right
+    :equal => left == right
+  }
+}
+
+test "a range of terms compares as the numbers do" (
+  stored: u16,
+  comparison: Comparison,
+  asked: u16,
+) {
+  field = Field.length
+  range = field.terms_that_are(comparison, field.number_term(asked))
+  expect range.has(field.number_term(stored)) == comparison.holds(stored, asked)
+}
+
+test "a range of terms compares as the dates do, and never is the latest" (
+  stored: time.Date?,
+  comparison: Comparison,
+  asked: time.Date?,
+) {
+  field = Field.expires
+  range = field.terms_that_are(comparison, field.date_term(asked))
+  expect range.has(field.date_term(stored)) == comparison.holds(day_of(stored), day_of(asked))
+}
+
+fn day_of(date: time.Date?) -> Int {
+  if date is some(day) { day.day_number() } else { Int.max_value() }
+}
+
+test "a field's range has its own terms and no others" (field: Field, other: Field, words: Text) {
+  expect field.all_terms().has(other.words_term(words)) == (field == other)
+  expect not field.all_terms().has(EntryKind.job.term())
+}
+
+test "words match whole, whatever their case and accents" {
+  range = TermRange.only(Field.home_port.words_term("Göcek"))
+  expect range.has(Field.home_port.words_term(" GOCEK "))
+  expect not range.has(Field.home_port.words_term("Göcek Marina"))
+}
