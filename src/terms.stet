@@ -7,7 +7,13 @@ import time
 import unicode
 
 pub type EntryKind = profile | job | certificate
-pub type Form = words | number | date
+
+pub table Form | is_ordered: Bool | description: Str {
+  words        | false            | "a word, or words in quotes"
+  yacht_type   | false            | "sail or motor"
+  number       | true             | "a whole number up to 65535"
+  date         | true             | "a date such as 2027-06-30, or never"
+}
 
 pub table Field | word: Str  | owner: EntryKind | form: Form {
   full_name     | "name"     | :profile         | :words
@@ -15,7 +21,7 @@ pub table Field | word: Str  | owner: EntryKind | form: Form {
   language      | "language" | :profile         | :words
   role          | "role"     | :job             | :words
   yacht         | "yacht"    | :job             | :words
-  yacht_type    | "type"     | :job             | :words
+  yacht_type    | "type"     | :job             | :yacht_type
   length        | "length"   | :job             | :number
   year          | "year"     | :job             | :number
   months        | "months"   | :job             | :number

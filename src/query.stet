@@ -1,0 +1,139 @@
+// Parses a search, such as `job(role="chief engineer" type=sail length>=50) not port=antibes`.
+//
+//     query   = [any_of]
+//     any_of  = all_of {"or" all_of}
+//     all_of  = factor {["and"] factor}
+//     factor  = "not" factor | "(" any_of ")" | ("job" | "certificate") "(" [any_of] ")"
+//             | field sign value
+import scan { Scanner }
+import time
+import ./matching { Condition }
+import ./profile { YachtType }
+import ./terms { Comparison, EntryKind, Field, TermRange }
+
+pub type Query = Condition<TermRange>
+
+const name_bytes = ascii_set_where(c => c is 'a'..='z' | 'A'..='Z' | '0'..='9' | '_')
+
+// An empty query matches everyone.
+pub fn parse(text: Str) -> Query {
+  var input = scan.new(text)
+  if input.skip_to_token() is none { return :all_of([]) }
+  query = parse_any_of(edit input, :profile) catch TooDeep(_) {
+    fail input.error("the query is nested too deeply")
+  }
+
+  input.expect_end()
+  query
+}
+
+// `scope` is the kind of entry that the conditions are about.
+fn parse_any_of(edit input: Scanner, scope: EntryKind) -> Query {
+  var parts: List<Query> = [parse_all_of(edit input, scope)]
+  while input.eat_keyword("or", name_bytes) { parts.push(parse_all_of(edit input, scope)) }
+  if parts.size == 1 { parts.remove(0) } else { :any_of(parts) }
+}
+
+fn parse_all_of(edit input: Scanner, scope: EntryKind) -> Query {
+  var parts: List<Query> = [parse_factor(edit input, scope)]
+  while input.eat_keyword("and", name_bytes) or is_at_factor(input) {
+    parts.push(parse_factor(edit input, scope))
+  }
+
+  if parts.size == 1 { parts.remove(0) } else { :all_of(parts) }
+}
+
+fn is_at_factor(input: Scanner) -> Bool {
+  var ahead = copy input
+  ahead.skip_to_token() is some(next) and next != ')' and not ahead.eat_keyword("or", name_bytes)
+}
+
+fn parse_factor(edit input: Scanner, scope: EntryKind) -> Query {
+  max_depth 1000  // This keeps a query from overflowing the stack.
+
+  if input.eat_token("(") {
+    inner = parse_any_of(edit input, scope)
+    input.expect_token(")")
+    return inner
+  }
+
+  word = input.eat_word(name_bytes)
+  start = input.offset() - word.size
+  if word == "not" { return :unless(parse_factor(edit input, scope)) }
+  if EntryKind.from_name(word) is some(kind) and kind != :profile {
+    if scope != :profile {
+      fail input.error_at(start, "{word}(…) can't go inside {scope.name}(…)")
+    }
+
+    return parse_group(edit input, kind)
+  }
+
+  field = Field.all.first_where(field => field.word == word) else fail input.error_at(
+    start,
+    "expected a field: {Field.all.map(field => field.word).join(", ")}",
+  )
+
+  // A job's field is never searched by itself, so nobody gets a flat search by accident.
+  if field.owner != scope { fail input.error_at(start, misplaced(field, scope)) }
+  parse_comparison(edit input, field)
+}
+
+fn misplaced(field: Field, scope: EntryKind) -> Text {
+  if field.owner == :profile { return "{field.word} has to go outside {scope.name}(…)" }
+  "{field.word} has to go inside {field.owner.name}(…)"
+}
+
+fn parse_group(edit input: Scanner, kind: EntryKind) -> Query {
+  input.expect_token("(")
+  is_of_kind: Query = :has_term(TermRange.only(kind.term()))
+  if input.eat_token(")") { return :has_child(is_of_kind) }
+  inner = parse_any_of(edit input, kind)
+  input.expect_token(")")
+  :has_child(:all_of([inner, is_of_kind]))
+}
+
+fn parse_comparison(edit input: Scanner, field: Field) -> Query {
+  comparison = parse_sign(edit input, field)
+  _ = input.skip_to_token()
+  start = input.offset()
+  term = term_for(field, parse_value(edit input))
+    else fail input.error_at(start, "expected {field.form.description}")
+
+  :has_term(field.terms_that_are(comparison, term))
+}
+
+fn parse_sign(edit input: Scanner, field: Field) -> Comparison {
+  allowed = Comparison.all.filter(comparison => comparison == :equal or field.form.is_ordered)
+  for comparison in allowed {
+    if input.eat_token(comparison.sign) { return comparison }
+  }
+
+  fail input.error("expected {allowed.map(each => each.sign).join(" or ")} after {field.word}")
+}
+
+// Inside quotes, two quotes stand for one.
+fn parse_value(edit input: Scanner) -> Text {
+  if not input.eat(`"`) {
+    return input.eat_chars_while(
+      c => not c.is_space() and c is not '(' | ')' | '"' | '<' | '=' | '>'
+    )
+  }
+
+  var value = ""
+  loop {
+    value += input.eat_until('"')
+    if not input.eat(`"`) { fail input.error("expected a closing quote") }
+    if not input.eat(`"`) { return value }
+    value += `"`
+  }
+}
+
+fn term_for(field: Field, value: Str) -> Text? {
+  match field.form {
+    :words => if value.is_blank() { none } else { field.words_term(value) }
+    :yacht_type => field.words_term((try YachtType.from_name(value.lower_ascii())).name)
+    :number => field.number_term(try u16.of(try value.to_u64()))
+    :date if value == "never" => field.date_term(none)
+    :date => field.date_term(try time.Date.parse(value))
+  }
+}
