@@ -1,0 +1,48 @@
+// A file of values that are written once, and can each be read and verified alone.
+//
+// A value's checksum is kept by whatever points to it, and not beside it. So a reader also notices
+// bytes that are intact but in the wrong place, as when two files have been swapped.
+import bytes { Anywhere, Bytes }
+import crc
+import io
+
+pub data Extent { at: Size, size: Size, checksum: u32 }
+
+pub data Damaged { path: Text, problem: Text }
+
+pub fn damaged(file: io.File, problem: Str) -> Damaged { Damaged { path: file.name, problem } }
+
+pub fn load<T: Bytes<Anywhere> + Owned>(file: io.File, extent: Extent) -> T {
+  stored = file.read_exact(extent.at, extent.size) else fail damaged(file, "it's cut short")
+  if crc.crc32c(0, stored) != extent.checksum { fail damaged(file, "a checksum doesn't match") }
+  bytes.try_decode<T>(stored) else fail damaged(file, "a value can't be decoded")
+}
+
+const buffer_bytes = 1 << 20
+
+pub type Writer { file: io.File, written: Size = 0, buffer: List<u8> = [] }
+
+// Fails if the file exists.
+pub fn Writer.create(path: Path) -> Writer { Writer { file: io.create_new(path, replacing: none) } }
+
+pub fn Writer.add<T: Bytes<Anywhere>>(edit self, value: T) -> Extent {
+  if @buffer.size >= buffer_bytes { @flush() }
+  start = @buffer.size
+  bytes.encode_to(value, edit @buffer)
+  encoded = @buffer[start..]
+  Extent { at: @written + start, size: encoded.size, checksum: crc.crc32c(0, encoded) }
+}
+
+// Makes the contents durable, but not the file's name.
+pub fn Writer.finish(take self) {
+  claim if succeeds { io.File.sync returned _ }
+
+  @flush()
+  @file.sync()
+}
+
+fn Writer.flush(edit self) {
+  @file.add(@buffer)
+  @written += @buffer.size
+  @buffer.clear()
+}
