@@ -1,0 +1,94 @@
+// A segment: a file of blocks with their index, which never changes once it's written.
+//
+// The blocks are in the order of their profiles' ids, and a block's position is its row.
+import bytes { Bytes }
+import io
+import ./boundaries { Boundaries }
+import ./extents { Extent }
+import ./indexer { Indexer }
+import ./paged { Directory, Row }
+import ./profile { Profile }
+import ./term_list { TermList }
+import ./terms { TermRange }
+
+data Footer is Bytes {
+  ids: Directory,     // the ids alone, so that an update can find its rows without reading blocks
+  blocks: Directory,  // from an id to its block
+  terms: Directory,   // from a term to its list
+  boundaries: Extent,
+}
+
+pub type Writer { out: extents.Writer, ids: paged.Builder, blocks: paged.Builder, index: Indexer }
+
+pub fn Writer.create(path: Path) -> Writer {
+  Writer {
+    out: extents.Writer.create(path),
+    ids: paged.Builder(),
+    blocks: paged.Builder(),
+    index: Indexer(),
+  }
+}
+
+// This is the only way into a segment, so a profile can't be written without its entries. The ids
+// have to come in ascending order.
+pub fn Writer.add(edit self, take profile: Profile) {
+  @index.add(profile)
+  @ids.add(Row { key: profile.id, value: [] }, edit @out)
+  @blocks.add(Row { key: profile.id, value: profile.into_block() }, edit @out)
+}
+
+// Returns where the footer is, which `Segment.open` needs.
+pub fn Writer.finish(take self) -> Extent {
+  boundaries = @out.add(@index.blocks)
+  var terms = paged.Builder()
+  for (term, list) in @index.into_term_lists() {
+    terms.add(Row { key: term, value: bytes.encode(list) }, edit @out)
+  }
+
+  footer = Footer {
+    ids: @ids.finish(edit @out),
+    blocks: @blocks.finish(edit @out),
+    terms: terms.finish(edit @out),
+    boundaries,
+  }
+
+  extent = @out.add(footer)
+  (take @out).finish()
+  extent
+}
+
+pub type Segment { file: io.File, footer: Footer }
+
+pub fn Segment.open(path: Path, footer: Extent) -> Segment {
+  file = io.open(path)
+  Segment { footer: extents.load<Footer>(file, footer), file }
+}
+
+pub fn Segment.ids(self) -> paged.Reader { paged.Reader(@file, @footer.ids) }
+
+pub fn Segment.boundaries(self) -> Boundaries {
+  extents.load<Boundaries>(@file, @footer.boundaries)
+}
+
+// Visits the segment's terms that are in the range, in order.
+pub fn Segment.each_term(self, range: TermRange, visit: fn(Str, take TermList)) {
+  var terms = paged.Reader(@file, @footer.terms)
+  first = terms.rows_before(range.first)
+  for number in first..terms.rows_before(range.end) {
+    row = terms.row(number)
+    list = bytes.try_decode<TermList>(row.value)
+      else fail extents.damaged(@file, "a term list can't be decoded")
+    visit(row.key, list)
+  }
+}
+
+pub type BlockReader { file: read io.File, rows: paged.Reader }
+
+pub fn Segment.blocks(self) -> BlockReader {
+  BlockReader { file: @file, rows: paged.Reader(@file, @footer.blocks) }
+}
+
+pub fn BlockReader.profile_at(edit self, row: Size) -> Profile {
+  Profile.from_block(@rows.row(row).value)
+    else fail extents.damaged(@file, "a block can't be decoded")
+}

@@ -1,0 +1,36 @@
+import bitset { BitSet }
+import system { FakeDisk }
+import ./fixtures { ana, ben, chloe, parsed }
+
+with Fs, Disk, FileInfo, FileControl = FakeDisk.new()
+
+fn write_segment(path: Path, lines: [Str]) -> Extent {
+  var writer = Writer.create(path)
+  for line in lines { writer.add(parsed(line)) }
+  writer.finish()
+}
+
+test "a segment gives back its profiles and their boundaries" {
+  segment = Segment.open("a", write_segment("a", [ana, ben, chloe]))
+  var ids = segment.ids(), blocks = segment.blocks()
+  expect blocks.profile_at(try ids.find("ben")) == parsed(ben)
+  expect ids.find("bea") is none
+  expect segment.boundaries().parents.list() == [3, 7, 9]
+}
+
+test "a range of terms is read with its lists" {
+  segment = Segment.open("a", write_segment("a", [ana, ben, chloe]))
+  everything = BitSet().complement(10)
+  var seen = List<Text>()
+  segment.each_term(TermRange { first: "length=00056", end: "length=00070" }, (term, list) => {
+    seen.push("{term} {term_list.listed_among([list], everything).list()}")
+  })
+
+  expect seen == ["length=00056 [0]", "length=00058 [5]", "length=00062 [4]"]
+}
+
+test "another segment of the same shape isn't mistaken for this one" {
+  footer = write_segment("a", [ana])
+  _ = write_segment("b", [ana.replace("Palma", "Genoa")])
+  expect Segment.open("b", footer) fails extents.Damaged { path: "b", .. }
+}
