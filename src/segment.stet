@@ -37,6 +37,8 @@ pub fn Writer.add(edit self, take profile: Profile) {
   @blocks.add(Row { key: profile.id, value: profile.into_block() }, edit @out)
 }
 
+pub fn Writer.row_count(self) -> Size { @index.blocks.parents.count() }
+
 // Returns where the footer is, which `Segment.open` needs.
 pub fn Writer.finish(take self) -> Extent {
   boundaries = @out.add(@index.blocks)

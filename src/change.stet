@@ -1,0 +1,152 @@
+// Changes a store, all or nothing.
+//
+// A change writes new segments that nothing refers to yet, and marks the blocks that they replace
+// in its own copy of the manifest. Saving that copy makes all of it visible at once.
+import bitset { BitSet }
+import file_trees
+import io
+import ./manifest { Listing, Manifest, NoStore, segment_path }
+import ./profile { Profile }
+import ./segment
+import ./snapshot
+
+pub data Tuning {
+  flush_entries: Size = 1_000_000,  // how many entries wait in memory before they become a segment
+}
+
+pub type Change {
+  folder: Path,
+  tuning: Tuning,
+  draft: Manifest,
+  waiting: Map<Text, Profile> = Map(),
+  waiting_entries: Size = 0,
+}
+
+pub data FolderInUse { folder: Text }
+
+// Creates an empty store, or leaves the one that's there. A folder with other files is refused,
+// since they may be the segments of a store that has lost its manifest.
+pub fn init(folder: Path) {
+  io.make_folders(folder)
+  _lock = lock(folder)
+  current = manifest.load(folder) catch NoStore(_) {
+    if not io.list_names(folder).all(name => file_trees.is_unfinished(name)) {
+      fail FolderInUse { folder: folder.display() }
+    }
+
+    Manifest {}
+  }
+
+  // An earlier run may have been killed before its save was durable.
+  manifest.save(folder, current)
+}
+
+// Waits for other writers, and commits what `work` does unless that fails.
+pub fn apply<E>(folder: Path, tuning: Tuning = Tuning {}, work: fn(edit Change) fails E) {
+  _lock = lock(folder)
+  var change = Change { folder, tuning, draft: manifest.load(folder) }
+  first_new = change.draft.next_number
+  remove_uncommitted(folder, first_new)
+  {
+    work(edit change)
+    change.flush()
+  } catch e {
+    remove_uncommitted(folder, first_new) catch leftover { warn_of(leftover) }
+    fail e
+  }
+
+  commit(folder, change.draft)
+}
+
+// Replaces the whole block of any profile that has this id.
+pub fn Change.put(edit self, take profile: Profile) {
+  @waiting_entries += profile.jobs.size + profile.certificates.size + 1
+  id: Text = profile.id
+  @waiting[id] = profile
+  if @waiting_entries >= @tuning.flush_entries { @flush() }
+}
+
+// Returns how many profiles were deleted.
+pub fn Change.delete(edit self, ids: [Text]) -> Size {
+  @flush()
+  @delete_blocks(ids.sorted())
+}
+
+fn Change.flush(edit self) {
+  if @waiting.is_empty() { return }
+  var profiles = List<Profile>()
+  for _, profile in take replace(edit @waiting, Map()) { profiles.push(profile) }
+  profiles.sort_by(profile => profile.id[..])
+  @waiting_entries = 0
+
+  _ = @delete_blocks(profiles.map(profile => Text(profile.id)))
+  @add_segment((edit writer) => for profile in profiles { writer.add(profile) })
+}
+
+fn Change.delete_blocks(edit self, sorted_ids: [Text]) -> Size {
+  var deleted = 0
+  for edit listing in @draft.segments {
+    opened = snapshot.open_segment(@folder, listing)
+    var rows = opened.ids()
+    for id in sorted_ids {
+      if rows.find(id) is some(row) and listing.deleted.add(row) { deleted += 1 }
+    }
+  }
+
+  @draft.segments.retain(listing => listing.live_count() > 0)
+  deleted
+}
+
+fn Change.add_segment<E>(edit self, fill: fn(edit segment.Writer) fails E) {
+  number = @draft.next_number
+  @draft.next_number += 1
+  var writer = segment.Writer.create(segment_path(@folder, number))
+  fill(edit writer)
+  row_count = writer.row_count()
+  @draft.segments.push(Listing { number, footer: writer.finish(), row_count, deleted: BitSet() })
+}
+
+fn commit(folder: Path, draft: Manifest) {
+  // The new segments' names are durable before a manifest refers to them.
+  claim before manifest.save(_, _) { io.sync returned _ }
+
+  // A segment is only removed once the manifest that does without it is durable.
+  claim before remove_segment(_, number) { manifest.save returned _ and not draft.lists(number) }
+  claim if succeeds { manifest.save returned _ }
+
+  io.sync(folder)
+  manifest.save(folder, draft)
+  {
+    for number in segments_on_disk(folder) {
+      if not draft.lists(number) { remove_segment(folder, number) }
+    }
+  } catch leftover {
+    warn_of(leftover)
+  }
+}
+
+// Removes what a failed or killed change has written. No manifest has ever listed these.
+fn remove_uncommitted(folder: Path, first_new: Size) {
+  for number in segments_on_disk(folder) {
+    if number >= first_new { remove_segment(folder, number) }
+  }
+}
+
+// If a power cut brings the file back, the next change removes it again.
+fn remove_segment(folder: Path, number: Size) {
+  io.remove(segment_path(folder, number), durable: false)
+}
+
+fn segments_on_disk(folder: Path) -> List<Size> {
+  io.list_names(folder).filter_map(name => manifest.segment_number(name))
+}
+
+fn warn_of(leftover: io.Error) {
+  Log.line("crew: an unused file is left for the next change to remove: {leftover}")
+}
+
+fn lock(folder: Path) -> io.Lock {
+  io.lock("{folder}/") catch io.Error { reason: :missing, .. } {
+    fail NoStore { folder: folder.display() }
+  }
+}

@@ -1,0 +1,79 @@
+import system { FakeDisk }
+import ./fixtures { ana, ben, chloe, parsed }
+import ./snapshot { Snapshot }
+
+with Fs, Disk, FileInfo, FileControl = FakeDisk.new()
+
+fn put_all(lines: [Str], tuning: Tuning = Tuning {}) {
+  apply("db", tuning, (edit change) => for line in lines { change.put(parsed(line)) })
+}
+
+fn profiles_in(store: Snapshot) -> List<Profile> {
+  var profiles = List<Profile>()
+  store.each_profile(profile => profiles.push(profile))
+  profiles
+}
+
+const ana_ashore = `{"id":"ana","name":"Ana Ruiz","port":"Genoa"}`
+
+test "the last version of a profile replaces the whole block" {
+  init("db")
+  put_all([chloe, ana, ben, ana_ashore], Tuning { flush_entries: each(1, 7, 100) })
+  store = Snapshot.open("db")
+  expect store.get("ana") == parsed(ana_ashore)
+  expect profiles_in(store) == [parsed(ana_ashore), parsed(ben), parsed(chloe)]
+}
+
+test "a snapshot outlasts the files that it was opened from" {
+  init("db")
+  put_all([ana])
+  before = Snapshot.open("db")
+  put_all([ana_ashore])
+  expect io.list_names("db") == ["000002.segment", "manifest"]
+  expect profiles_in(before) == [parsed(ana)]
+}
+
+test "a delete counts each profile that it found once" {
+  init("db")
+  put_all([ana, ben])
+  apply("db", (edit change) => {
+    change.put(parsed(chloe))
+    expect change.delete(["chloe", "ana", "nobody", "ana"]) == 2
+  })
+
+  expect profiles_in(Snapshot.open("db")) == [parsed(ben)]
+}
+
+type GaveUp {}
+
+test "a change that fails leaves nothing behind" {
+  init("db")
+  put_all([ana])
+  expect apply("db", Tuning { flush_entries: 1 }, (edit change) => {
+    change.put(parsed(ana_ashore))
+    fail GaveUp {}
+  }) fails GaveUp {}
+
+  expect io.list_names("db") == ["000001.segment", "manifest"]
+  expect profiles_in(Snapshot.open("db")) == [parsed(ana)]
+}
+
+test "a killed change's files are removed, and other people's aren't" {
+  init("db")
+  for name in ["000001.segment", "000007.segment", "7.segment", "notes"] {
+    io.save("db/{name}", "x")
+  }
+
+  put_all([ana])
+  expect io.list_names("db") == ["000001.segment", "7.segment", "manifest", "notes"]
+  expect profiles_in(Snapshot.open("db")) == [parsed(ana)]
+}
+
+test "a store that has lost its manifest isn't taken for an empty one" {
+  init("db")
+  put_all([ana])
+  io.remove("db/manifest")
+  expect init("db") fails FolderInUse { .. }
+  expect put_all([ben]) fails NoStore { .. }
+  expect io.list_names("db") == ["000001.segment"]
+}

@@ -1,0 +1,64 @@
+// The manifest says which segments make up a store. It's the only file that's ever replaced, so
+// saving it is what commits a change.
+import bitset { BitSet }
+import bytes { Bytes }
+import crc
+import io
+import ./extents { Damaged, Extent }
+
+const magic = "crew store 1\n"
+
+pub data Manifest {
+  segments: List<Listing> = [],
+  next_number: Size = 1,  // A number that has been listed is never given to another segment.
+}
+
+pub Manifest is Bytes { is_saved = true }
+
+pub data Listing {
+  number: Size,
+  footer: Extent,
+  row_count: Size,
+  deleted: BitSet,  // rows, and not entries, so that a block can only be deleted whole
+}
+
+pub data NoStore { folder: Text }
+
+pub fn Listing.live_count(self) -> Size { @row_count - @deleted.count() }
+
+pub fn Manifest.lists(self, number: Size) -> Bool {
+  @segments.any(listing => listing.number == number)
+}
+
+pub fn segment_path(folder: Path, number: Size) -> Path { "{folder}/{segment_name(number)}" }
+
+fn segment_name(number: Size) -> Text { "{number.zero_pad(6)}.segment" }
+
+// Returns none for a name that the store wouldn't have chosen.
+pub fn segment_number(name: Str) -> Size? {
+  number = try Size.of(try name.cut('.').0.to_u64())
+  if segment_name(number) == name { number } else { none }
+}
+
+pub fn load(folder: Path) -> Manifest {
+  path: Path = "{folder}/manifest"
+  saved = io.read(path) catch io.Error { reason: :missing, .. } {
+    fail NoStore { folder: folder.display() }
+  }
+
+  decode(saved) else fail Damaged { path: path.display(), problem: "it isn't a valid manifest" }
+}
+
+pub fn save(folder: Path, manifest: Manifest) {
+  claim if succeeds { io.save(durable: true) returned _ }
+
+  body = bytes.encode(manifest)
+  io.save("{folder}/manifest", concat([magic, crc.crc32c(0, body).le_bytes(), body]))
+}
+
+fn decode(saved: [u8]) -> Manifest? {
+  sealed = try saved.strip_prefix(magic)
+  checksum = try sealed.le32(0)
+  if checksum != crc.crc32c(0, sealed[4..]) { return none }
+  bytes.try_decode<Manifest>(sealed[4..])
+}
