@@ -1,5 +1,5 @@
 import system { FakeDisk }
-import ./fixtures { ana, ben, chloe, parsed }
+import ./fixtures { ana, ana_ashore, ben, chloe, parsed }
 import ./snapshot { Snapshot }
 
 with Fs, Disk, FileInfo, FileControl = FakeDisk.new()
@@ -13,8 +13,6 @@ fn profiles_in(store: Snapshot) -> List<Profile> {
   store.each_profile(profile => profiles.push(profile))
   profiles
 }
-
-const ana_ashore = `{"id":"ana","name":"Ana Ruiz","port":"Genoa"}`
 
 test "the last version of a profile replaces the whole block" {
   init("db")

@@ -1,11 +1,25 @@
 // The command that drives the store.
 import cli
+import io
 import json
+import system
+import ./change
+import ./extents
+import ./manifest
+import ./profile { Profile }
 import ./samples
+import ./snapshot { Snapshot }
 
 // Stores yacht crew profiles, and searches them one job at a time.
 type Command =
-  | generate(count: Size, Generate)  // print made-up profiles, one on each line
+  | init(store: cli.File)  // create an empty store in a folder
+  | put(store: cli.File, file: cli.FileOrDash?)  // add or replace profiles, given as lines of JSON
+  | delete(store: cli.File, ids: Ids)  // remove profiles, with their jobs and certificates
+  | get(store: cli.File, id: Text)  // print one profile
+  | export(store: cli.File)  // print every profile, as put reads them
+  | generate(count: Size, Generate)  // print made-up profiles, as put reads them
+
+type Ids = List<Text> where it.size > 0
 
 data Generate {
   seed: Int = 1,  // another seed gives other profiles for the same ids
@@ -13,16 +27,72 @@ data Generate {
 
 Command is cli.Cli
 
+data BadLine { number: Size, problem: Text }
+data NoSuchProfile { id: Text }
+
 fn run(command: Command) {
   match command {
+    :init(store) => change.init(store.path())
+    :put(store, file) => put(store.path(), io.reader_or_stdin(file?.path()))
+    :delete(store, ids) => delete(store.path(), ids)
+    :get(store, id) =>
+      print_profile(Snapshot.open(store.path()).get(id) else fail NoSuchProfile { id })
+    :export(store) => Snapshot.open(store.path()).each_profile(profile => print_profile(profile))
     :generate(count, options) => for number in 0..count {
-      Console.print(json.encode(samples.make_up(options.seed, number + 1)))
+      print_profile(samples.make_up(options.seed, number + 1))
     }
   }
 }
 
+fn put(folder: Path, take input: io.Reader) {
+  var line_number = 0, stored = 0
+  change.apply(
+    folder,
+    (edit draft) => while input.read_line() is some(line) {
+      line_number += 1
+      if line.trim().is_empty() { continue }
+      draft.put(json.decode_strict<Profile>(line) catch e {
+        fail BadLine { number: line_number, problem: "{e}" }
+      })
+
+      stored += 1
+    },
+  )
+
+  Console.print("stored {stored.with_noun("profile", "profiles")}")
+}
+
+fn delete(folder: Path, ids: [Text]) {
+  var deleted = 0
+  change.apply(folder, (edit draft) => deleted = draft.delete(ids))
+  Console.print("deleted {deleted.with_noun("profile", "profiles")}")
+}
+
+fn print_profile(profile: Profile) { Console.print(json.encode(profile)) }
+
+table Exit     | code: u8 {
+  not_found    | 1
+  bad_input    | 2
+  file_failure | 3
+  damaged      | 4
+}
+
+fn Exit.report(self, message: Str) -> u8 {
+  io.report(@code, "crew: {system.unquoted_line(message)}")
+}
+
 fn main() -> u8 {
   command = cli.read<Command>("crew") catch e { return cli.report(e) }
-  run(command)
+  run(command) catch failure {
+    return match failure {
+      NoSuchProfile(e) => Exit.not_found.report("there's no profile with the id {e.id}")
+      BadLine(e) => Exit.bad_input.report("nothing was stored: line {e.number}: {e.problem}")
+      manifest.NoStore(e) => Exit.bad_input.report("there's no store in {e.folder}; init makes one")
+      change.FolderInUse(e) => Exit.bad_input.report("{e.folder} isn't a store, and isn't empty")
+      io.Error(e) => Exit.file_failure.report(e.unquoted())
+      extents.Damaged(e) => Exit.damaged.report("{e.path} is damaged: {e.problem}")
+    }
+  }
+
   0
 }

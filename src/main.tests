@@ -1,8 +1,80 @@
 // These tests run the real main on a simulated machine.
-import server/scenarios { CommandResult, run_command }
-import ./profile { Profile }
+import server/scenarios { CommandResult, check_all_or_nothing, check_concurrent, run_command }
+import ./fixtures { ana, ana_ashore, ben, chloe }
 
-fn with_tool(scene: fn()) { scenarios.run(main, autostart: false, scene) }
+// The store `db` starts with Ana and Ben in one segment, and Chloé in another. `update` replaces a
+// part of the first and all of the second.
+fn with_tool(scene: fn()) {
+  update = "{ana_ashore}\n{chloe.replace("Antibes", "Split")}\n"
+  scenarios.run(main, autostart: false, files: [("update", update)], () => {
+    expect run_command("init db") == CommandResult {}
+    expect run_command("put db", "{ben}\r\n\n{ana}")
+      == CommandResult { stdout: "stored 2 profiles\n" }
+    expect run_command("put db -", chloe) == CommandResult { stdout: "stored 1 profile\n" }
+    scene()
+  })
+}
+
+fn refusal(exit_code: Int, message: Str) -> CommandResult {
+  CommandResult { exit_code, stderr: "crew: {message}\n" }
+}
+
+test "profiles are stored, replaced and deleted" with scenarios {
+  with_tool(() => {
+    expect run_command("init db") == CommandResult {}
+    expect run_command("export db").stdout.lines() == [ana, ben, chloe]
+    expect run_command("put db update").stdout == "stored 2 profiles\n"
+    expect run_command("get db ana").stdout == "{ana_ashore}\n"
+    expect run_command("delete db ana nobody").stdout == "deleted 1 profile\n"
+    expect run_command("get db ana") == refusal(1, "there's no profile with the id ana")
+  })
+}
+
+test "one bad line refuses the whole batch" with scenarios {
+  with_tool(() => {
+    expect run_command("put db", "{ana_ashore}\n{ben.replace("62", "-1")}")
+      == refusal(2, `nothing was stored: line 2: "jobs[0].length": must be 0 to 65535`)
+    expect run_command("put db", ben.replace("jobs", "job")).exit_code == 2
+    expect run_command("export db").stdout.lines() == [ana, ben, chloe]
+  })
+}
+
+test "a missing store or file is reported" with scenarios {
+  with_tool(() => {
+    expect run_command("export x") == refusal(2, "there's no store in x; init makes one")
+    expect run_command("put x update") == refusal(2, "there's no store in x; init makes one")
+    expect run_command("init .") == refusal(2, ". isn't a store, and isn't empty")
+    expect run_command("put db x") == refusal(3, "x: no such file or folder")
+  })
+}
+
+const reads: List<Text> = ["export db"]
+
+test "a put survives a kill or a failing disk whole, or not at all" with scenarios {
+  with_tool(() => check_all_or_nothing("put db update", reads: reads))
+}
+
+test "a delete survives whole, or not at all" with scenarios {
+  with_tool(() => check_all_or_nothing("delete db ana chloe", reads: reads))
+}
+
+test "an init survives whole, or not at all" with scenarios {
+  with_tool(() => check_all_or_nothing("init new", reads: ["export new"]))
+}
+
+table Concurrent | arguments: Str {
+  init           | "init db"
+  put            | "put db update"
+  delete         | "delete db ben chloe"
+  export         | "export db"
+}
+
+test "two commands at once act as if one ran after the other" (
+  first: Concurrent,
+  second: Concurrent,
+) with scenarios {
+  with_tool(() => check_concurrent(first.arguments, second.arguments, reads: reads))
+}
 
 test "generate prints the same valid profiles for the same seed" with scenarios {
   with_tool(() => {
