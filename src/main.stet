@@ -2,12 +2,16 @@
 import cli
 import io
 import json
+import scan
 import system
 import ./change
 import ./extents
 import ./manifest
 import ./profile { Profile }
+import ./query
+import ./report
 import ./samples
+import ./search
 import ./snapshot { Snapshot }
 
 // Stores yacht crew profiles, and searches them one job at a time.
@@ -16,10 +20,20 @@ type Command =
   | put(store: cli.File, file: cli.FileOrDash?)  // add or replace profiles, given as lines of JSON
   | delete(store: cli.File, ids: Ids)  // remove profiles, with their jobs and certificates
   | get(store: cli.File, id: Text)  // print one profile
-  | export(store: cli.File)  // print every profile, as put reads them
+  // find candidates, as in 'job(role=chef length>=50) port=palma'
+  | search(store: cli.File, query: Text, Search)
+  | export(store: cli.File)          // print every profile, as put reads them
   | generate(count: Size, Generate)  // print made-up profiles, as put reads them
 
 type Ids = List<Text> where it.size > 0
+
+data Search {
+  limit: Size = 10,  // how many candidates to show
+  after: Text?,      // show the ones that come after this id
+  json: Bool,        // print the results as JSON
+}
+
+Search is cli.Cli { after as "--after ID" }
 
 data Generate {
   seed: Int = 1,  // another seed gives other profiles for the same ids
@@ -37,6 +51,7 @@ fn run(command: Command) {
     :delete(store, ids) => delete(store.path(), ids)
     :get(store, id) =>
       print_profile(Snapshot.open(store.path()).get(id) else fail NoSuchProfile { id })
+    :search(store, text, options) => print_search(store.path(), text, options)
     :export(store) => Snapshot.open(store.path()).each_profile(profile => print_profile(profile))
     :generate(count, options) => for number in 0..count {
       print_profile(samples.make_up(options.seed, number + 1))
@@ -68,6 +83,12 @@ fn delete(folder: Path, ids: [Text]) {
   Console.print("deleted {deleted.with_noun("profile", "profiles")}")
 }
 
+fn print_search(folder: Path, text: Str, options: Search) {
+  request = search.Request { query: query.parse(text), limit: options.limit, after: options.after }
+  results = search.run(Snapshot.open(folder), request)
+  Console.print(if options.json { json.encode(results) } else { report.lines(results).join("\n") })
+}
+
 fn print_profile(profile: Profile) { Console.print(json.encode(profile)) }
 
 table Exit     | code: u8 {
@@ -87,6 +108,7 @@ fn main() -> u8 {
     return match failure {
       NoSuchProfile(e) => Exit.not_found.report("there's no profile with the id {e.id}")
       BadLine(e) => Exit.bad_input.report("nothing was stored: line {e.number}: {e.problem}")
+      scan.ParseError(e) => Exit.bad_input.report("column {e.column} of the query: {e.message}")
       manifest.NoStore(e) => Exit.bad_input.report("there's no store in {e.folder}; init makes one")
       change.FolderInUse(e) => Exit.bad_input.report("{e.folder} isn't a store, and isn't empty")
       io.Error(e) => Exit.file_failure.report(e.unquoted())

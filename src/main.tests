@@ -48,7 +48,51 @@ test "a missing store or file is reported" with scenarios {
   })
 }
 
-const reads: List<Text> = ["export db"]
+const engineer_search = `search db 'job(role="chief engineer" type=sail length>=50)'`
+
+test "someone who did each part on a different boat isn't found" with scenarios {
+  with_tool(() => {
+    expect run_command(engineer_search).stdout.lines() == [
+      "1 candidate",
+      "",
+      "ana: Ana Ruiz of Palma (Spanish, English)",
+      "  Chief Engineer on Petrel (56 m, sail), 30 months from 2021",
+    ]
+
+    apart = `search db 'job(role="chief engineer") job(type=sail length>=50)' --limit 0`
+    expect run_command(apart).stdout == "2 candidates, showing 0\n"
+    expect run_command("search db type=sail")
+      == refusal(2, "column 1 of the query: type has to go inside job(…)")
+  })
+}
+
+test "a replaced profile isn't found by its old jobs" with scenarios {
+  with_tool(() => {
+    expect run_command("put db update").exit_code == 0
+    expect run_command(engineer_search) == CommandResult { stdout: "0 candidates\n" }
+  })
+}
+
+test "results come a page at a time, as text or as JSON" with scenarios {
+  with_tool(() => {
+    certified = "search db 'certificate(expires>=2028-03-01)' --limit 1"
+    expect run_command(certified).stdout.lines() == [
+      "2 candidates, showing 1",
+      "",
+      "ana: Ana Ruiz of Palma (Spanish, English)",
+      "  ENG1 from MCA, expires 2028-03-01",
+    ]
+
+    expect run_command("{certified} --after ana").stdout
+      .ends_with("  Yachtmaster from RYA, never expires\n")
+    expect run_command("{certified} --after ana --json").stdout.lines() == [
+      `{"total":2,"candidates":[{"id":"chloe","name":"Chloé Moreau","port":"Antibes","languages":["French"],"matching_jobs":[],"matching_certificates":[{"title":"Yachtmaster","issuer":"RYA"}]}]}`,
+    ]
+  })
+}
+
+// These show the blocks and the index.
+const reads: List<Text> = ["export db", "search db 'job(type=sail) or port=antibes'"]
 
 test "a put survives a kill or a failing disk whole, or not at all" with scenarios {
   with_tool(() => check_all_or_nothing("put db update", reads: reads))
@@ -67,6 +111,7 @@ table Concurrent | arguments: Str {
   put            | "put db update"
   delete         | "delete db ben chloe"
   export         | "export db"
+  search         | "search db port=antibes"
 }
 
 test "two commands at once act as if one ran after the other" (

@@ -72,5 +72,5 @@ pub fn Field.terms_that_are(self, comparison: Comparison, term: Str) -> TermRang
   }
 }
 
-// No text sorts between `term` and the result.
-fn just_after(term: Str) -> Text { "{term}\0" }
+// Nothing sorts between `text` and the result.
+pub fn just_after(text: Str) -> Text { "{text}\0" }

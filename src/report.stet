@@ -1,0 +1,41 @@
+// Search results as text for people.
+import printf
+import ./profile { Certificate, Job }
+import ./search { Candidate, Results }
+
+pub fn lines(results: Results) -> List<Text> {
+  var out: List<Text> = [heading(results)]
+  for candidate in results.candidates {
+    out.push("")
+    out.push(describe_candidate(candidate))
+    for job in candidate.matching_jobs { out.push("  {describe_job(job)}") }
+    for held in candidate.matching_certificates { out.push("  {describe_certificate(held)}") }
+  }
+
+  out.map(line => printf.replace_control_chars(line))
+}
+
+fn heading(results: Results) -> Text {
+  found = results.total.with_noun("candidate", "candidates")
+  if results.candidates.size == results.total {
+    found
+  } else {
+    "{found}, showing {results.candidates.size}"
+  }
+}
+
+fn describe_candidate(candidate: Candidate) -> Text {
+  var line = "{candidate.id}: {candidate.name} of {candidate.home_port}"
+  if not candidate.languages.is_empty() { line += " ({candidate.languages.join(", ")})" }
+  line
+}
+
+fn describe_job(job: Job) -> Text {
+  stay = Int(job.months).with_noun("month", "months")
+  "{job.role} on {job.yacht} ({job.length} m, {job.yacht_type.name}), {stay} from {job.year}"
+}
+
+fn describe_certificate(certificate: Certificate) -> Text {
+  expiry = if certificate.expires is some(day) { "expires {day}" } else { "never expires" }
+  "{certificate.title} from {certificate.issuer}, {expiry}"
+}
