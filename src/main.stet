@@ -28,12 +28,13 @@ type Command =
 type Ids = List<Text> where it.size > 0
 
 data Search {
-  limit: Size = 10,  // how many candidates to show
-  after: Text?,      // show the ones that come after this id
-  json: Bool,        // print the results as JSON
+  count: List<search.Facet>,  // count all the matching candidates by this
+  limit: Size = 10,           // how many candidates to show
+  after: Text?,               // show the ones that come after this id
+  json: Bool,                 // print the results as JSON
 }
 
-Search is cli.Cli { after as "--after ID" }
+Search is cli.Cli { count as "--count", after as "--after ID" }
 
 data Generate {
   seed: Int = 1,  // another seed gives other profiles for the same ids
@@ -84,7 +85,13 @@ fn delete(folder: Path, ids: [Text]) {
 }
 
 fn print_search(folder: Path, text: Str, options: Search) {
-  request = search.Request { query: query.parse(text), limit: options.limit, after: options.after }
+  request = search.Request {
+    query: query.parse(text),
+    facets: options.count,
+    limit: options.limit,
+    after: options.after,
+  }
+
   results = search.run(Snapshot.open(folder), request)
   Console.print(if options.json { json.encode(results) } else { report.lines(results).join("\n") })
 }

@@ -86,13 +86,31 @@ test "results come a page at a time, as text or as JSON" with scenarios {
     expect run_command("{certified} --after ana").stdout
       .ends_with("  Yachtmaster from RYA, never expires\n")
     expect run_command("{certified} --after ana --json").stdout.lines() == [
-      `{"total":2,"candidates":[{"id":"chloe","name":"Chloé Moreau","port":"Antibes","languages":["French"],"matching_jobs":[],"matching_certificates":[{"title":"Yachtmaster","issuer":"RYA"}]}]}`,
+      `{"total":2,"candidates":[{"id":"chloe","name":"Chloé Moreau","port":"Antibes","languages":["French"],"matching_jobs":[],"matching_certificates":[{"title":"Yachtmaster","issuer":"RYA"}]}],"counts":{}}`,
+    ]
+  })
+}
+
+// Ben has two matching jobs, and lists English twice.
+test "counts have each candidate once, whether or not they're shown" with scenarios {
+  with_tool(() => {
+    options = "--limit 0 --count language --count port --count language"
+    expect run_command(`search db 'job(role="chief engineer")' ` + options).stdout.lines() == [
+      "2 candidates, showing 0",
+      "",
+      "By language:",
+      "  2 english",
+      "  1 spanish",
+      "",
+      "By port:",
+      "  1 antibes",
+      "  1 palma",
     ]
   })
 }
 
 // These show the blocks and the index.
-const reads: List<Text> = ["export db", "search db 'job(type=sail) or port=antibes'"]
+const reads: List<Text> = ["export db", "search db 'job(type=sail) or port=antibes' --count port"]
 
 test "a put survives a kill or a failing disk whole, or not at all" with scenarios {
   with_tool(() => check_all_or_nothing("put db update", reads: reads))

@@ -12,6 +12,16 @@ pub fn lines(results: Results) -> List<Text> {
     for held in candidate.matching_certificates { out.push("  {describe_certificate(held)}") }
   }
 
+  for facet, counts in results.counts {
+    largest = counts.first() else continue
+    width = "{largest.candidates}".size
+    out.push("")
+    out.push("By {facet}:")
+    for count in counts {
+      out.push("  {"{count.candidates}".pad_start(width)} {count.value}")
+    }
+  }
+
   out.map(line => printf.replace_control_chars(line))
 }
 

@@ -1,5 +1,6 @@
 // Runs a query on each segment of a snapshot, and puts the answers together.
 import bitset { BitSet }
+import cli
 import json { Json }
 import ./boundaries { Boundaries }
 import ./matching { Plan }
@@ -8,18 +9,31 @@ import ./query { Query }
 import ./segment { Segment }
 import ./snapshot { Part, Snapshot }
 import ./term_list { TermList }
-import ./terms
+import ./terms { Field }
+
+// What candidates can be counted by. Each is a field of the profile's own entry, and not of its
+// children, so that a candidate counts once however many of their jobs match.
+pub table Facet | field: Field {
+  language      | :language
+  home_port     | :home_port
+}
+
+pub Facet is cli.Cli { home_port as "port" }
 
 pub data Request {
   query: Query,
+  facets: List<Facet> = [],
   limit: Size,
   after: Text? = none,  // only candidates with a later id are shown, though all are counted
 }
 
 pub data Results {
   total: Size = 0,
-  candidates: List<Candidate> = [],  // in the order of their ids
+  candidates: List<Candidate> = [],        // in the order of their ids
+  counts: Map<Text, List<Count>> = Map(),  // for each facet, with the commonest value first
 }
+
+pub data Count { value: Text, candidates: Size }
 
 pub Results is Json
 
@@ -36,15 +50,23 @@ pub Candidate is Json { home_port as "port" }
 
 pub fn run(store: Snapshot, request: Request) -> Results {
   var results = Results {}
+  var tallies = Map.of(request.facets, facet => (facet.field, Map<Text, Size>()))
   for part in store.parts {
     matches = Matches.find(part, request.query)
     results.total += matches.hits.count()
     results.candidates.append(matches.first_candidates(request.after, request.limit))
     results.candidates.sort_by(candidate => candidate.id[..])
     results.candidates.truncate(request.limit)
+    for field, edit tally in tallies { matches.count_by(field, edit tally) }
   }
 
+  for field, tally in tallies { results.counts[field.word] = commonest_first(tally) }
   results
+}
+
+fn commonest_first(tally: Map<Text, Size>) -> List<Count> {
+  counts = tally.map((value, candidates) => Count { value, candidates })
+  counts.sorted_by(count => (-count.candidates, count.value[..]))
 }
 
 // What a query found in one segment.
@@ -82,6 +104,13 @@ fn plan_for(asked: Query, source: Segment) -> Plan {
     :unless(inner) => :unless(plan_for(inner, source))
     :has_child(inner) => :has_child(plan_for(inner, source))
   }
+}
+
+fn Matches.count_by(self, field: Field, edit tally: Map<Text, Size>) {
+  @segment.each_term(field.all_terms(), (term, list) => {
+    candidates = list.count_among(@hits)
+    if candidates > 0 { tally.get_or_insert(field.value_in(term), 0) += candidates }
+  })
 }
 
 // Only the blocks of these candidates are read.

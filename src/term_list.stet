@@ -51,6 +51,14 @@ pub spec fn TermList.has(self, entry: Size) -> Bool {
   }
 }
 
+// Returns how many of the candidates are in the list.
+pub fn TermList.count_among(self, candidates: BitSet) -> Size {
+  match self {
+    :sparse(listed) => listed.entries.count(entry => candidates.has(entry))
+    :dense(set) => set.count_shared(candidates)
+  }
+}
+
 // Returns the candidates that are in at least one of the lists.
 pub fn listed_among(lists: [TermList], candidates: BitSet) -> BitSet {
   claim every entry: Size {

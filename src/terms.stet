@@ -42,6 +42,8 @@ pub fn Field.date_term(self, date: time.Date?) -> Text {
   if date is some(day) { "{@word}={day}" } else { "{@word}=never" }
 }
 
+pub fn Field.value_in(self, term: Str) -> Str { term.trim_prefix("{@word}=") }
+
 // Every job and certificate has this term, which tells them apart among a profile's children.
 pub fn EntryKind.term(self) -> Text { "entry={@name}" }
 
