@@ -6,12 +6,14 @@ import bitset { BitSet }
 import file_trees
 import io
 import ./manifest { Listing, Manifest, NoStore, segment_path }
+import ./merge_policy
 import ./profile { Profile }
 import ./segment
-import ./snapshot
+import ./snapshot { Snapshot }
 
 pub data Tuning {
   flush_entries: Size = 1_000_000,  // how many entries wait in memory before they become a segment
+  merge_width: merge_policy.Width = 8,
 }
 
 pub type Change {
@@ -50,6 +52,7 @@ pub fn apply<E>(folder: Path, tuning: Tuning = Tuning {}, work: fn(edit Change) 
   {
     work(edit change)
     change.flush()
+    change.merge_as_needed()
   } catch e {
     remove_uncommitted(folder, first_new) catch leftover { warn_of(leftover) }
     fail e
@@ -70,6 +73,25 @@ pub fn Change.put(edit self, take profile: Profile) {
 pub fn Change.delete(edit self, ids: [Text]) -> Size {
   @flush()
   @delete_blocks(ids.sorted())
+}
+
+// Rewrites the store as one segment, with no deleted blocks.
+pub fn Change.merge_all(edit self) {
+  @flush()
+  if not @draft.segments.is_empty() { @merge(@draft.segments) }
+}
+
+fn Change.merge_as_needed(edit self) {
+  while merge_policy.next_merge(@draft.segments, @tuning.merge_width) is some(sources) {
+    @merge(sources)
+  }
+}
+
+// Whole profiles move, and are indexed afresh, so no entry number is carried over.
+fn Change.merge(edit self, sources: [Listing]) {
+  merged = Snapshot.of(@folder, sources)
+  @add_segment((edit writer) => merged.each_profile(profile => writer.add(profile)))
+  @draft.segments.retain(listing => not sources.any(source => source.number == listing.number))
 }
 
 fn Change.flush(edit self) {

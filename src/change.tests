@@ -42,6 +42,22 @@ test "a delete counts each profile that it found once" {
   expect profiles_in(Snapshot.open("db")) == [parsed(ben)]
 }
 
+test "a merge keeps each live block whole, and drops the others" {
+  init("db")
+  put_all([ana, chloe])
+  put_all([ana_ashore, ben])
+  apply("db", (edit change) => change.merge_all())
+  expect io.list_names("db") == ["000003.segment", "manifest"]
+  expect profiles_in(Snapshot.open("db")) == [parsed(ana_ashore), parsed(ben), parsed(chloe)]
+  expect not io.read("db/000003.segment").contains("Petrel")
+}
+
+test "many small changes leave few segments" {
+  init("db")
+  for number in 0..75 { put_all([ben.replace(`"ben"`, "\"b{number}\"")]) }
+  expect manifest.load("db").segments.map(listing => listing.row_count) == [64, 8, 1, 1, 1]
+}
+
 type GaveUp {}
 
 test "a change that fails leaves nothing behind" {

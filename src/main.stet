@@ -23,6 +23,7 @@ type Command =
   // find candidates, as in 'job(role=chef length>=50) port=palma'
   | search(store: cli.File, query: Text, Search)
   | export(store: cli.File)          // print every profile, as put reads them
+  | merge(store: cli.File)           // rewrite the store as one segment, without old versions
   | generate(count: Size, Generate)  // print made-up profiles, as put reads them
 
 type Ids = List<Text> where it.size > 0
@@ -54,6 +55,7 @@ fn run(command: Command) {
       print_profile(Snapshot.open(store.path()).get(id) else fail NoSuchProfile { id })
     :search(store, text, options) => print_search(store.path(), text, options)
     :export(store) => Snapshot.open(store.path()).each_profile(profile => print_profile(profile))
+    :merge(store) => change.apply(store.path(), (edit draft) => draft.merge_all())
     :generate(count, options) => for number in 0..count {
       print_profile(samples.make_up(options.seed, number + 1))
     }

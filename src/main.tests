@@ -120,6 +120,23 @@ test "a delete survives whole, or not at all" with scenarios {
   with_tool(() => check_all_or_nothing("delete db ana chloe", reads: reads))
 }
 
+test "a merge that's killed changes no answer" with scenarios {
+  with_tool(() => {
+    expect run_command("put db update").exit_code == 0
+    check_all_or_nothing("merge db", reads: reads)
+  })
+}
+
+test "a put that sets off a merge survives whole, or not at all" with scenarios {
+  with_tool(() => {
+    for number in 0..6 {
+      expect run_command("put db", ben.replace(`"ben"`, "\"b{number}\"")).exit_code == 0
+    }
+
+    check_all_or_nothing("put db update", reads: reads)
+  })
+}
+
 test "an init survives whole, or not at all" with scenarios {
   with_tool(() => check_all_or_nothing("init new", reads: ["export new"]))
 }
@@ -128,6 +145,7 @@ table Concurrent | arguments: Str {
   init           | "init db"
   put            | "put db update"
   delete         | "delete db ben chloe"
+  merge          | "merge db"
   export         | "export db"
   search         | "search db port=antibes"
 }
