@@ -1,0 +1,199 @@
+// A slow and obvious search over whole profiles, written from the spec's words. It has no terms,
+// bitmaps or segments, and calls nothing of the engine's.
+import random { Rng }
+import time
+import ./profile { Certificate, Job, Profile, YachtType }
+import ./search { Candidate, Count, Results }
+
+pub type Wish =
+  | named(Text)
+  | based_in(Text)
+  | speaks(Text)
+  | role(Text)
+  | yacht(Text)
+  | yacht_type(YachtType)
+  | length(Sign, Int)
+  | year(Sign, Int)
+  | months(Sign, Int)
+  | title(Text)
+  | issuer(Text)
+  | expires(Sign, time.Date?)
+  | one_job(Wish)
+  | one_certificate(Wish)
+  | both(Wish, Wish)
+  | either(Wish, Wish)
+  | opposite(Wish)
+
+pub table Sign | text: Str | if_less: Bool | if_same: Bool | if_more: Bool {
+  less         | "<"       | true          | false         | false
+  no_more      | "<="      | true          | true          | false
+  same         | "="       | false         | true          | false
+  no_less      | ">="      | false         | true          | true
+  more         | ">"       | false         | false         | true
+}
+
+fn Sign.holds(self, left: Int, right: Int) -> Bool {
+  if left < right { @if_less } else if left == right { @if_same } else { @if_more }
+}
+
+pub fn Wish.text(self) -> Text {
+  match self {
+    :named(name) => "name=\"{name}\""
+    :based_in(place) => "port=\"{place}\""
+    :speaks(language) => "language={language}"
+    :role(role) => "role=\"{role}\""
+    :yacht(yacht) => "yacht=\"{yacht}\""
+    :yacht_type(kind) => "type={kind.name}"
+    :length(sign, metres) => "length{sign.text}{metres}"
+    :year(sign, year) => "year{sign.text}{year}"
+    :months(sign, months) => "months{sign.text}{months}"
+    :title(title) => "title=\"{title}\""
+    :issuer(issuer) => "issuer={issuer}"
+    :expires(sign, some(day)) => "expires{sign.text}{day}"
+    :expires(sign, none) => "expires{sign.text}never"
+    :one_job(inner) => "job({inner.text()})"
+    :one_certificate(inner) => "certificate({inner.text()})"
+    :both(a, b) => "({a.text()} {b.text()})"
+    :either(a, b) => "({a.text()} or {b.text()})"
+    :opposite(inner) => "not {inner.text()}"
+  }
+}
+
+fn days(date: time.Date?) -> Int {
+  if date is some(day) { day.day_number() } else { Int.max_value() }
+}
+
+// `job` and `held` are the entry that the enclosing group is being tried on.
+fn Wish.is_met(self, person: Profile, job: Job? = none, held: Certificate? = none) -> Bool {
+  match self {
+    :named(name) => person.name == name
+    :based_in(place) => person.home_port == place
+    :speaks(language) => person.languages.any(spoken => spoken == language)
+    :role(role) => job is some(it) and it.role == role
+    :yacht(yacht) => job is some(it) and it.yacht == yacht
+    :yacht_type(kind) => job is some(it) and it.yacht_type == kind
+    :length(sign, metres) => job is some(it) and sign.holds(it.length, metres)
+    :year(sign, year) => job is some(it) and sign.holds(it.year, year)
+    :months(sign, months) => job is some(it) and sign.holds(it.months, months)
+    :title(title) => held is some(it) and it.title == title
+    :issuer(issuer) => held is some(it) and it.issuer == issuer
+    :expires(sign, date) => held is some(it) and sign.holds(days(it.expires), days(date))
+    :one_job(inner) => person.jobs.any(one => inner.is_met(person, job: one))
+    :one_certificate(inner) => person.certificates.any(one => inner.is_met(person, held: one))
+    :both(a, b) => a.is_met(person, job, held) and b.is_met(person, job, held)
+    :either(a, b) => a.is_met(person, job, held) or b.is_met(person, job, held)
+    :opposite(inner) => not inner.is_met(person, job, held)
+  }
+}
+
+// Returns the groups that helped this person to match.
+fn Wish.helpful_groups(self, person: Profile) -> List<Wish> {
+  if not @is_met(person) { return [] }
+  match self {
+    :one_job(_) | :one_certificate(_) => [self]
+    :both(a, b) | :either(a, b) => a.helpful_groups(person) + b.helpful_groups(person)
+    else => []
+  }
+}
+
+fn candidate(person: Profile, wish: Wish) -> Candidate {
+  groups = wish.helpful_groups(person)
+  Candidate {
+    id: person.id,
+    name: person.name,
+    home_port: person.home_port,
+    languages: person.languages,
+    matching_jobs: person.jobs.filter(job => {
+      groups.any(group => group is :one_job(inner) and inner.is_met(person, job: job))
+    }),
+    matching_certificates: person.certificates.filter(held => {
+      groups.any(group => group is :one_certificate(inner) and inner.is_met(person, held: held))
+    }),
+  }
+}
+
+// Made-up profiles never repeat a language, and Göcek is their only port or language with an
+// accent.
+fn tally(values: [Text]) -> List<Count> {
+  var counts = Set.of(values).map(value => Count {
+    value: value.lower_ascii().replace("ö", "o"),
+    candidates: values.count(other => other == value),
+  })
+
+  counts.sort_by(count => count.value[..])
+  counts.sort_by(count => -count.candidates)
+  counts
+}
+
+pub fn answer(everyone: [Profile], wish: Wish, after: Str, limit: Size) -> Results {
+  found = everyone.filter(person => wish.is_met(person)).sorted_by(person => person.id[..])
+  shown = found.filter(person => person.id > after)
+  Results {
+    total: found.size,
+    candidates: shown.first_items(limit).map(person => candidate(person, wish)),
+    counts: Map.of_pairs([
+      ("language", tally(found.flat_map(person => person.languages.map(spoken => Text(spoken))))),
+      ("port", tally(found.map(person => Text(person.home_port)))),
+    ]),
+  }
+}
+
+// Makes up a wish from the parts of one person's profile, so that it often nearly matches.
+pub fn wish_near(person: Profile, edit rng: Rng) -> Wish {
+  parts = List.filled_by(1 + rng.below(3), _ => match rng.below(9) {
+    0..=3 if not person.jobs.is_empty() => Wish.one_job(about_jobs(person.jobs, edit rng))
+    4..=5 if not person.certificates.is_empty() => {
+      Wish.one_certificate(about_certificates(person.certificates, edit rng))
+    }
+    6 => Wish.named(person.name)
+    7 => Wish.based_in(person.home_port)
+    else => Wish.speaks(pick(person.languages, edit rng))
+  })
+
+  combine(parts, edit rng)
+}
+
+// Each part may come from a different job.
+fn about_jobs(jobs: [Job], edit rng: Rng) -> Wish {
+  parts = List.filled_by(1 + rng.below(3), _ => {
+    job = pick(jobs, edit rng)
+    sign = pick(Sign.all, edit rng)
+    choices: List<Wish> = [
+      :role(job.role),
+      :yacht(job.yacht),
+      :yacht_type(job.yacht_type),
+      :length(sign, job.length),
+      :year(sign, job.year),
+      :months(sign, job.months),
+    ]
+    pick(choices, edit rng)
+  })
+
+  combine(parts, edit rng)
+}
+
+fn about_certificates(certificates: [Certificate], edit rng: Rng) -> Wish {
+  parts = List.filled_by(1 + rng.below(2), _ => {
+    held = pick(certificates, edit rng)
+    sign = pick(Sign.all, edit rng)
+    pick(
+      [Wish.title(held.title), Wish.issuer(held.issuer), Wish.expires(sign, held.expires)],
+      edit rng,
+    )
+  })
+
+  combine(parts, edit rng)
+}
+
+fn combine(parts: [Wish], edit rng: Rng) -> Wish {
+  var wish = parts[0]
+  if parts.size > 1 {
+    cut = 1 + rng.below(parts.size - 1)
+    (a, b) = (combine(parts[..cut], edit rng), combine(parts[cut..], edit rng))
+    wish = if rng.chance(0.7) { :both(a, b) } else { :either(a, b) }
+  }
+
+  if rng.chance(0.15) { :opposite(wish) } else { wish }
+}
+
+fn pick<T: Copy>(choices: [T], edit rng: Rng) -> T { choices[rng.below(choices.size)] }
