@@ -1,4 +1,5 @@
 import system { FakeDisk }
+import ./extents { Damaged }
 import ./fixtures { ana, ana_ashore, ben, chloe, parsed }
 import ./snapshot { Snapshot }
 
@@ -56,6 +57,16 @@ test "many small changes leave few segments" {
   init("db")
   for number in 0..75 { put_all([ben.replace(`"ben"`, "\"b{number}\"")]) }
   expect manifest.load("db").segments.map(listing => listing.row_count) == [64, 8, 1, 1, 1]
+}
+
+test "verify notices two live versions of a profile" {
+  init("db")
+  put_all([ana, ben])
+  put_all([ana_ashore])
+  var forged = manifest.load("db")
+  forged.segments[0].deleted.clear()
+  manifest.save("db", forged)
+  expect snapshot.verify("db") fails Damaged { path: "db", problem: "it has two versions of ana" }
 }
 
 type GaveUp {}

@@ -24,6 +24,8 @@ type Command =
   | search(store: cli.File, query: Text, Search)
   | export(store: cli.File)          // print every profile, as put reads them
   | merge(store: cli.File)           // rewrite the store as one segment, without old versions
+  | stats(store: cli.File)           // list the segments
+  | verify(store: cli.File)          // read everything, and report any damage
   | generate(count: Size, Generate)  // print made-up profiles, as put reads them
 
 type Ids = List<Text> where it.size > 0
@@ -56,6 +58,8 @@ fn run(command: Command) {
     :search(store, text, options) => print_search(store.path(), text, options)
     :export(store) => Snapshot.open(store.path()).each_profile(profile => print_profile(profile))
     :merge(store) => change.apply(store.path(), (edit draft) => draft.merge_all())
+    :stats(store) => print_stats(manifest.load(store.path()))
+    :verify(store) => Console.print("verified {profiles(snapshot.verify(store.path()))}")
     :generate(count, options) => for number in 0..count {
       print_profile(samples.make_up(options.seed, number + 1))
     }
@@ -77,13 +81,13 @@ fn put(folder: Path, take input: io.Reader) {
     },
   )
 
-  Console.print("stored {stored.with_noun("profile", "profiles")}")
+  Console.print("stored {profiles(stored)}")
 }
 
 fn delete(folder: Path, ids: [Text]) {
   var deleted = 0
   change.apply(folder, (edit draft) => deleted = draft.delete(ids))
-  Console.print("deleted {deleted.with_noun("profile", "profiles")}")
+  Console.print("deleted {profiles(deleted)}")
 }
 
 fn print_search(folder: Path, text: Str, options: Search) {
@@ -97,6 +101,18 @@ fn print_search(folder: Path, text: Str, options: Search) {
   results = search.run(Snapshot.open(folder), request)
   Console.print(if options.json { json.encode(results) } else { report.lines(results).join("\n") })
 }
+
+fn print_stats(store: manifest.Manifest) {
+  live = store.segments.sum(listing => listing.live_count())
+  Console.print("{profiles(live)} in {store.segments.size.with_noun("segment", "segments")}")
+  for listing in store.segments {
+    Console.print(
+      "segment {listing.number}: {listing.live_count()} live, {listing.deleted.count()} deleted"
+    )
+  }
+}
+
+fn profiles(count: Int) -> Text { count.with_noun("profile", "profiles") }
 
 fn print_profile(profile: Profile) { Console.print(json.encode(profile)) }
 

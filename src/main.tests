@@ -109,8 +109,53 @@ test "counts have each candidate once, whether or not they're shown" with scenar
   })
 }
 
+test "stats shows what a merge reclaims" with scenarios {
+  with_tool(() => {
+    expect run_command("put db update").exit_code == 0
+    expect run_command("stats db").stdout.lines() == [
+      "3 profiles in 2 segments",
+      "segment 1: 1 live, 1 deleted",
+      "segment 3: 2 live, 0 deleted",
+    ]
+    expect run_command("merge db") == CommandResult {}
+    expect run_command("stats db").stdout.lines()
+      == ["3 profiles in 1 segment", "segment 4: 3 live, 0 deleted"]
+    expect run_command("verify db") == CommandResult { stdout: "verified 3 profiles\n" }
+  })
+}
+
+test "verify notices any changed byte, and no command gives a wrong answer" with scenarios {
+  set_time_limit(120s)
+  with_tool(() => {
+    path = each("db/manifest", "db/000001.segment")
+    intact = scenarios.read_file_bytes(path) else panic("the store has this file")
+    answers = reads.map(command => run_command(command))
+    for at in 0..intact.size {
+      scenarios.write_file(path, concat([intact[..at], [intact[at] ^ 1], intact[at + 1..]]))
+      expect run_command("verify db").stderr.starts_with("crew: {path} is damaged: ")
+      for i, command in reads {
+        ran = run_command(command)
+        expect ran == answers[i] or (ran.exit_code == 4 and ran.stdout == "")
+      }
+    }
+  })
+}
+
+test "a missing segment is reported, and a merge doesn't hide it" with scenarios {
+  with_tool(() => {
+    scenarios.remove_file("db/000001.segment")
+    for command in ["merge db", "export db"] {
+      expect run_command(command) == refusal(4, "db/000001.segment is damaged: it's missing")
+    }
+  })
+}
+
 // These show the blocks and the index.
-const reads: List<Text> = ["export db", "search db 'job(type=sail) or port=antibes' --count port"]
+const reads: List<Text> = [
+  "export db",
+  "search db 'job(type=sail) or port=antibes' --count port",
+  "verify db",
+]
 
 test "a put survives a kill or a failing disk whole, or not at all" with scenarios {
   with_tool(() => check_all_or_nothing("put db update", reads: reads))

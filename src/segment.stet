@@ -43,9 +43,7 @@ pub fn Writer.row_count(self) -> Size { @index.blocks.parents.count() }
 pub fn Writer.finish(take self) -> Extent {
   boundaries = @out.add(@index.blocks)
   var terms = paged.Builder()
-  for (term, list) in @index.into_term_lists() {
-    terms.add(Row { key: term, value: bytes.encode(list) }, edit @out)
-  }
+  for (term, list) in @index.into_term_lists() { terms.add(term_row(term, list), edit @out) }
 
   footer = Footer {
     ids: @ids.finish(edit @out),
@@ -58,6 +56,8 @@ pub fn Writer.finish(take self) -> Extent {
   (take @out).finish()
   extent
 }
+
+fn term_row(term: Str, list: TermList) -> Row { Row { key: term, value: bytes.encode(list) } }
 
 pub type Segment { file: io.File, footer: Footer }
 
@@ -82,6 +82,29 @@ pub fn Segment.each_term(self, range: TermRange, visit: fn(Str, take TermList)) 
       else fail extents.damaged(@file, "a term list can't be decoded")
     visit(row.key, list)
   }
+}
+
+// Reads every byte, and compares the stored index with one that's built again from the blocks.
+pub fn Segment.verify(self) {
+  var ids = @ids(), blocks = @blocks(), rebuilt = Indexer()
+  for row in 0..@footer.blocks.row_count {
+    profile = blocks.profile_at(row)
+    if ids.find(profile.id) != row { fail @mismatch("ids") }
+    rebuilt.add(profile)
+  }
+
+  if @boundaries() != rebuilt.blocks { fail @mismatch("boundaries") }
+
+  expected = rebuilt.into_term_lists()
+  if @footer.terms.row_count != expected.size { fail @mismatch("terms") }
+  var terms = paged.Reader(@file, @footer.terms)
+  for number, (term, list) in expected {
+    if terms.row(number) != term_row(term, list) { fail @mismatch("terms") }
+  }
+}
+
+fn Segment.mismatch(self, what: Str) -> extents.Damaged {
+  extents.damaged(@file, "its {what} don't match its blocks")
 }
 
 pub type BlockReader { file: read io.File, rows: paged.Reader }

@@ -29,6 +29,14 @@ test "a range of terms is read with its lists" {
   expect seen == ["length=00056 [0]", "length=00058 [5]", "length=00062 [4]"]
 }
 
+test "verify notices an index that was built from other profiles" {
+  var writer = Writer.create("a"), other = Indexer()
+  writer.add(parsed(ana))
+  other.add(parsed(each(ana.replace("Palma", "Genoa"), Text(chloe))))
+  writer.index = other
+  expect Segment.open("a", writer.finish()).verify() fails extents.Damaged { .. }
+}
+
 test "another segment of the same shape isn't mistaken for this one" {
   footer = write_segment("a", [ana])
   _ = write_segment("b", [ana.replace("Palma", "Genoa")])

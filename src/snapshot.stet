@@ -61,6 +61,24 @@ pub fn Snapshot.each_profile<E>(self, visit: fn(take Profile) fails E) {
   }
 }
 
+// Verifies each segment, and that no profile has two live versions. Returns how many are live.
+pub fn verify(folder: Path) -> Size {
+  store = Snapshot.open(folder)
+  for part in store.parts { part.segment.verify() }
+
+  var previous_id = "", count = 0
+  store.each_profile(profile => {
+    if profile.id == previous_id {
+      fail Damaged { path: folder.display(), problem: "it has two versions of {profile.id}" }
+    }
+
+    previous_id = profile.id
+    count += 1
+  })
+
+  count
+}
+
 type Scan { listing: read Listing, blocks: BlockReader, row: Size = 0 }
 
 fn Scan.next(edit self) -> Profile? {
