@@ -120,6 +120,8 @@ fn Change.delete_blocks(edit self, sorted_ids: [Text]) -> Size {
 }
 
 fn Change.add_segment<E>(edit self, fill: fn(edit segment.Writer) fails E) {
+  claim if succeeds { segment.Writer.finish returned _ }
+
   number = @draft.next_number
   @draft.next_number += 1
   var writer = segment.Writer.create(segment_path(@folder, number))
@@ -149,6 +151,8 @@ fn commit(folder: Path, draft: Manifest) {
 
 // Removes what a failed or killed change has written. No manifest has ever listed these.
 fn remove_uncommitted(folder: Path, first_new: Size) {
+  claim before remove_segment(_, number) { number >= first_new }
+
   for number in segments_on_disk(folder) {
     if number >= first_new { remove_segment(folder, number) }
   }

@@ -14,6 +14,11 @@ import ./samples
 import ./search
 import ./snapshot { Snapshot }
 
+// Nothing gets around the order in which a commit syncs, saves and removes.
+claim never uses manifest.save except [change.init, change.commit]
+claim never uses io.remove except [change.remove_segment]
+claim never uses change.remove_segment except [change.commit, change.remove_uncommitted]
+
 // Stores yacht crew profiles, and searches them one job at a time.
 type Command =
   | init(store: cli.File)  // create an empty store in a folder

@@ -108,3 +108,31 @@ pub fn reasons(plan: Plan, blocks: Boundaries, hits: BitSet) -> BitSet {
     :has_child(inner) => select(inner, blocks, blocks.children_of(hits))
   }
 }
+
+// Nobody is found for having done one thing on one boat and the other thing on another.
+pub proof fn two_jobs_never_add_up(a: TermList, b: TermList, blocks: Boundaries, parent: Size) {
+  require every child in 0..parent {
+    not (blocks.is_parent_of(parent, child) and a.has(child) and b.has(child))
+  }
+
+  claim not select(:has_child(:all_of([:has_term([a]), :has_term([b])])), blocks, blocks.parents)
+    .has(parent)
+}
+
+// Nobody is shown with someone else's job.
+pub proof fn a_reason_is_the_parents_own(
+  child: Size,
+  parent: Size,
+  plan: Plan,
+  blocks: Boundaries,
+) {
+  claim if is_reason(child, parent, plan, blocks) { blocks.is_parent_of(parent, child) }
+
+  if plan is :all_of(parts) | :any_of(parts) {
+    prove every part in parts {
+      if is_reason(child, parent, part, blocks) { blocks.is_parent_of(parent, child) }
+    } by {
+      a_reason_is_the_parents_own(child, parent, part, blocks)
+    }
+  }
+}

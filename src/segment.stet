@@ -41,6 +41,8 @@ pub fn Writer.row_count(self) -> Size { @index.blocks.parents.count() }
 
 // Returns where the footer is, which `Segment.open` needs.
 pub fn Writer.finish(take self) -> Extent {
+  claim if succeeds { io.File.sync returned _ }
+
   boundaries = @out.add(@index.blocks)
   var terms = paged.Builder()
   for (term, list) in @index.into_term_lists() { terms.add(term_row(term, list), edit @out) }
