@@ -19,7 +19,40 @@ expect_text() {
 }
 
 expect_exit 0 "$PROGRAM" generate 3
-expect_text out c0000003
+mv out three
+expect_exit 2 "$PROGRAM" put db three
+expect_text err 'no store in db'
+
+expect_exit 0 "$PROGRAM" init db
+expect_exit 0 "$PROGRAM" put db three
+expect_exit 0 "$PROGRAM" export db
+diff three out
+
+# A reader doesn't wait for a writer, or this would never end.
+"$PROGRAM" export db | "$PROGRAM" put db > out
+expect_text out 'stored 3 profiles'
+
+expect_exit 0 "$PROGRAM" delete db c0000002
+expect_exit 1 "$PROGRAM" get db c0000002
+expect_exit 3 "$PROGRAM" put db missing
+
+# This fills more than one segment, and grep works out the answer from the same profiles.
+"$PROGRAM" generate 300000 | "$PROGRAM" put db > out
+"$PROGRAM" generate 300000 | grep '"port":"Palma"' > palma
+expected=$(grep -cE '"role":"Chief Engineer","yacht":"[^"]*","type":"sail","length":([5-9].|1..),' palma)
+search='job(role="chief engineer" type=sail length>=50)'
+expect_exit 0 "$PROGRAM" search db "$search" --count port
+expect_text out " $expected palma"
+
+mv out before_merge
+expect_exit 0 "$PROGRAM" merge db
+expect_exit 0 "$PROGRAM" search db "$search" --count port
+diff before_merge out
+expect_exit 0 "$PROGRAM" verify db
+expect_text out 'verified 300,000 profiles'
+
+for segment in db/*.segment; do : > "$segment"; done
+expect_exit 4 "$PROGRAM" verify db
 
 expect_exit 0 "$PROGRAM" --help
 expect_text out usage
