@@ -84,9 +84,11 @@ fn make_up_certificate(edit rng: random.Rng) -> Certificate {
   }
 }
 
+// allow(slow-guard): these labels are short.
 fn pick(edit rng: random.Rng, values: [Text]) -> Label { values[rng.below(values.size)] }
 
 fn pick_skewed(edit rng: random.Rng, values: [Text]) -> Label {
+  // allow(slow-guard): these labels are short.
   values[skewed_below(edit rng, values.size)]
 }
 

@@ -33,7 +33,11 @@ pub fn Writer.create(path: Path) -> Writer {
 // have to come in ascending order.
 pub fn Writer.add(edit self, take profile: Profile) {
   @index.add(profile)
+
+  // allow(slow-guard): comparing ids is cheap, and stops two versions from sharing a segment.
   @ids.add(Row { key: profile.id, value: [] }, edit @out)
+
+  // allow(slow-guard): this is the same comparison.
   @blocks.add(Row { key: profile.id, value: profile.into_block() }, edit @out)
 }
 
@@ -45,6 +49,8 @@ pub fn Writer.finish(take self) -> Extent {
 
   boundaries = @out.add(@index.blocks)
   var terms = paged.Builder()
+
+  // allow(slow-guard): it only compares two terms.
   for (term, list) in @index.into_term_lists() { terms.add(term_row(term, list), edit @out) }
 
   footer = Footer {
