@@ -16,3 +16,23 @@
    that reported success is kept.
 6. Commands that run at the same time act as if one ran after the other.
 7. A damaged file is reported. It never gives a wrong answer.
+
+## Other rules
+- One bad line, or an unknown field, refuses a whole `put`. Blank lines are skipped.
+- If a `put` has an id twice, the later line wins. The number that it prints counts both lines.
+- Ids are compared exactly, and results come in the order of their bytes. Nothing is ranked.
+- A profile's texts can't be blank, or have a character below a space, such as a line break.
+- Deleting an unknown id, or running `init` on a store, succeeds and changes nothing, so that either
+  can be run again after a kill.
+- A change that exits with 3 or is killed may have been stored, whole. It's safe to run it again.
+- A replaced or deleted profile stays in its segment's file until that's merged. `merge` drops it now.
+- A `put` or `delete` also merges any eight segments of about one size, and rewrites any that's
+  mostly deleted. That's part of the same change, so it needs disk space too.
+- An empty query matches everyone. A job's field outside `job(…)` is refused. Keywords and fields
+  are in lower case, `""` in a quoted value is one quote, and a query nests at most 1,000 deep.
+- A certificate with no expiry date counts as expiring later than any date.
+- A job or certificate is shown if it meets a group that helped its candidate to match. A group
+  under `not`, or in an alternative that the candidate fails, shows nothing.
+- The total and the counts cover every match, whatever `--limit` and `--after` say. A candidate
+  counts once under each language that they speak. Counted values are in lower case, without accents.
+- Lengths, years and months go from 0 to 65,535. A segment holds at most 2^32 entries.
