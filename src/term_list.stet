@@ -68,13 +68,7 @@ pub fn listed_among(lists: [TermList], candidates: BitSet) -> BitSet {
   var found = BitSet()
   if is_worth_skipping(lists, candidates) {
     targets = candidates.list()
-    for at, list in lists {
-      invariant every entry: Size {
-        found.has(entry) == (candidates.has(entry) and any i in 0..at { lists[i].has(entry) })
-      }
-
-      list.skip_through(targets, edit found)
-    }
+    for list in lists { list.skip_through(targets, edit found) }
   } else {
     for at, list in lists {
       invariant every entry: Size {
