@@ -132,11 +132,15 @@ fn Change.add_segment<E>(edit self, fill: fn(edit segment.Writer) fails E) {
 
 fn commit(folder: Path, draft: Manifest) {
   // The new segments' names are durable before a manifest refers to them.
-  claim before manifest.save(_, _) { io.sync returned _ }
+  claim before manifest.save(_, _) { io.sync(path: folder) returned _ }
 
   // A segment is only removed once the manifest that does without it is durable.
-  claim before remove_segment(_, number) { manifest.save returned _ and not draft.lists(number) }
-  claim if succeeds { manifest.save returned _ }
+  claim before remove_segment(_, number) {
+    manifest.save(folder: folder, manifest: draft) returned _
+      and every listing in draft.segments { listing.number != number }
+  }
+
+  claim if succeeds { manifest.save(folder: folder, manifest: draft) returned _ }
 
   io.sync(folder)
   manifest.save(folder, draft)
