@@ -30,7 +30,8 @@ pub table Field | word: Str  | owner: EntryKind | form: Form {
   expires       | "expires"  | :certificate     | :date
 }
 
-// Case, accents and spaces at the ends don't count.
+// Case, accents and spaces at the ends don't count. If a later library folds more characters,
+// `verify` reports the older terms, and `merge` builds them again.
 pub fn Field.words_term(self, words: Str) -> Text {
   "{@word}={text_search.fold(unicode.trim(words))}"
 }
