@@ -38,17 +38,17 @@ fn Sign.holds(self, left: Int, right: Int) -> Bool {
 
 pub fn Wish.text(self) -> Text {
   match self {
-    :named(name) => "name=\"{name}\""
-    :based_in(place) => "port=\"{place}\""
-    :speaks(language) => "language={language}"
-    :role(role) => "role=\"{role}\""
-    :yacht(yacht) => "yacht=\"{yacht}\""
+    :named(name) => "name={quoted(name)}"
+    :based_in(place) => "port={quoted(place)}"
+    :speaks(language) => "language={quoted_if_needed(language)}"
+    :role(role) => "role={quoted(role)}"
+    :yacht(yacht) => "yacht={quoted(yacht)}"
     :yacht_type(kind) => "type={kind.name}"
     :length(sign, metres) => "length{sign.text}{metres}"
     :year(sign, year) => "year{sign.text}{year}"
     :months(sign, months) => "months{sign.text}{months}"
-    :title(title) => "title=\"{title}\""
-    :issuer(issuer) => "issuer={issuer}"
+    :title(title) => "title={quoted(title)}"
+    :issuer(issuer) => "issuer={quoted_if_needed(issuer)}"
     :expires(sign, some(day)) => "expires{sign.text}{day}"
     :expires(sign, none) => "expires{sign.text}never"
     :one_job(inner) => "job({inner.text()})"
@@ -59,6 +59,28 @@ pub fn Wish.text(self) -> Text {
   }
 }
 
+fn quoted(text: Str) -> Text { `"` + text.replace(`"`, `""`) + `"` }
+
+fn quoted_if_needed(text: Str) -> Text {
+  if text.bytes.any(byte => ` "()<=>`.has(byte)) { quoted(text) } else { text }
+}
+
+// These are all that the tests' profiles need. They're written out, so that the model doesn't share
+// the engine's folding.
+const plain_spellings: List<(Text, Text)> = [
+  ("ö", "o"), ("é", "e"), ("è", "e"), ("ç", "c"), ("Ç", "c"), ("\u{308}", ""), ("\u{a0}", " "),
+]
+
+// Returns the text in lower case, without accents or spaces at the ends.
+fn plain(text: Str) -> Text {
+  var spelled = text.lower_ascii()
+  if not spelled.is_ascii() {
+    for (marked, bare) in plain_spellings { spelled = spelled.replace(marked, bare) }
+  }
+
+  spelled.trim()
+}
+
 fn days(date: time.Date?) -> Int {
   if date is some(day) { day.day_number() } else { Int.max_value() }
 }
@@ -66,17 +88,17 @@ fn days(date: time.Date?) -> Int {
 // `job` and `held` are the entry that the enclosing group is being tried on.
 fn Wish.is_met(self, person: Profile, job: Job? = none, held: Certificate? = none) -> Bool {
   match self {
-    :named(name) => person.name == name
-    :based_in(place) => person.home_port == place
-    :speaks(language) => person.languages.any(spoken => spoken == language)
-    :role(role) => job is some(it) and it.role == role
-    :yacht(yacht) => job is some(it) and it.yacht == yacht
+    :named(name) => plain(person.name) == plain(name)
+    :based_in(place) => plain(person.home_port) == plain(place)
+    :speaks(language) => person.languages.any(spoken => plain(spoken) == plain(language))
+    :role(role) => job is some(it) and plain(it.role) == plain(role)
+    :yacht(yacht) => job is some(it) and plain(it.yacht) == plain(yacht)
     :yacht_type(kind) => job is some(it) and it.yacht_type == kind
     :length(sign, metres) => job is some(it) and sign.holds(it.length, metres)
     :year(sign, year) => job is some(it) and sign.holds(it.year, year)
     :months(sign, months) => job is some(it) and sign.holds(it.months, months)
-    :title(title) => held is some(it) and it.title == title
-    :issuer(issuer) => held is some(it) and it.issuer == issuer
+    :title(title) => held is some(it) and plain(it.title) == plain(title)
+    :issuer(issuer) => held is some(it) and plain(it.issuer) == plain(issuer)
     :expires(sign, date) => held is some(it) and sign.holds(days(it.expires), days(date))
     :one_job(inner) => person.jobs.any(one => inner.is_met(person, job: one))
     :one_certificate(inner) => person.certificates.any(one => inner.is_met(person, held: one))
@@ -112,12 +134,11 @@ fn candidate(person: Profile, wish: Wish) -> Candidate {
   }
 }
 
-// Made-up profiles never repeat a language, and Göcek is their only port or language with an
-// accent.
-fn tally(values: [Text]) -> List<Count> {
-  var counts = Set.of(values).map(value => Count {
-    value: value.lower_ascii().replace("ö", "o"),
-    candidates: values.count(other => other == value),
+// Each list has one candidate's values, and may repeat some.
+fn tally(lists: [List<Text>]) -> List<Count> {
+  var counts = Set.of(lists.flat_map(list => list)).map(value => Count {
+    value,
+    candidates: lists.count(list => list.has(value)),
   })
 
   counts.sort_by(count => count.value[..])
@@ -132,8 +153,8 @@ pub fn answer(everyone: [Profile], wish: Wish, after: Str, limit: Size) -> Resul
     total: found.size,
     candidates: shown.first_items(limit).map(person => candidate(person, wish)),
     counts: Map.of_pairs([
-      ("language", tally(found.flat_map(person => person.languages.map(spoken => Text(spoken))))),
-      ("port", tally(found.map(person => Text(person.home_port)))),
+      ("language", tally(found.map(person => person.languages.map(spoken => plain(spoken))))),
+      ("port", tally(found.map(person => List.filled(1, plain(person.home_port))))),
     ]),
   }
 }
@@ -147,7 +168,7 @@ pub fn wish_near(person: Profile, edit rng: Rng) -> Wish {
     }
     6 => Wish.named(person.name)
     7 => Wish.based_in(person.home_port)
-    else => Wish.speaks(pick(person.languages, edit rng))
+    else => Wish.speaks(rng.choice(person.languages) else person.home_port)
   })
 
   combine(parts, edit rng)
@@ -196,4 +217,4 @@ fn combine(parts: [Wish], edit rng: Rng) -> Wish {
   if rng.chance(0.15) { :opposite(wish) } else { wish }
 }
 
-fn pick<T: Copy>(choices: [T], edit rng: Rng) -> T { choices[rng.below(choices.size)] }
+pub fn pick<T: Copy>(choices: [T], edit rng: Rng) -> T { choices[rng.below(choices.size)] }

@@ -2,18 +2,24 @@ import random
 import system { FakeDisk }
 import ./change { Tuning }
 import ./model
+import ./odd_profiles
 import ./samples
 
 with Fs, Disk, FileInfo, FileControl = FakeDisk.new()
 
-fn expect_same_answers(everyone: [Profile], searches: Int, edit rng: random.Rng) {
+// One more search is about the `stranger`, whose id and values needn't be in the store.
+fn expect_same_answers(
+  everyone: [Profile],
+  stranger: Profile,
+  searches: Int,
+  edit rng: random.Rng,
+) {
   store = Snapshot.open("db")
   var stored = List<Profile>()
   store.each_profile(profile => stored.push(profile))
   expect stored == everyone.sorted_by(profile => profile.id[..])
 
-  for _ in 0..searches {
-    near = rng.choice(everyone) else samples.make_up(0, 0)
+  for near in List.filled_by(searches, _ => rng.choice(everyone) else stranger) + [stranger] {
     wish = model.wish_near(near, edit rng)
     after: Text? = if rng.chance(0.3) { near.id } else { none }
     request = Request {
@@ -34,8 +40,18 @@ type Edits = List<Edit> where it.size <= 12
 type History = List<Edits> where it.size <= 10
 
 test "after any changes, searches agree with the model" (history: History, seed: u8) {
+  expect_model_follows(history, seed, (version, who) => samples.make_up(version, who))
+}
+
+test "so do they with odd ids, spellings, numbers and careers" (history: History, seed: u8) {
+  set_time_limit(120s)
+  expect_model_follows(history, seed, (version, who) => odd_profiles.make_up(version, who))
+}
+
+fn expect_model_follows(history: History, seed: u8, make_up: fn(Int, Who) -> Profile) {
   var rng = random.new(seed), everyone = Map<Text, Profile>()
   tuning = Tuning { flush_entries: 1 + rng.below(40), merge_width: 2 + rng.below(3) }
+  ids = List.filled_by(10, who => Text(make_up(0, who).id))
   change.init("db")
   for edits in history {
     change.apply(
@@ -44,12 +60,12 @@ test "after any changes, searches agree with the model" (history: History, seed:
       (edit draft) => for step in edits {
         match step {
           :put(who, version) => {
-            profile = samples.make_up(version, who)
+            profile = make_up(version, who)
             everyone[profile.id] = profile
             draft.put(profile)
           }
           :delete(who) => {
-            id: Text = samples.make_up(0, who).id
+            id: Text = make_up(0, who).id
             expect draft.delete([id]) == Int(everyone.swap_remove(id) is not none)
           }
           :merge => draft.merge_all()
@@ -57,8 +73,29 @@ test "after any changes, searches agree with the model" (history: History, seed:
       },
     )
 
-    expect_same_answers(everyone.values(), 4, edit rng)
+    expect_same_answers(everyone.values(), make_up(-1, rng.below(10)), 4, edit rng)
+    store = Snapshot.open("db")
+    for id in ids { expect store.get(id) == everyone.get(id) }
   }
+
+  expect snapshot.verify("db") == everyone.size
+}
+
+// Generated histories are mostly short, so this one has all the ids, and many more searches.
+test "odd profiles in many segments agree with the model, before a merge and after it" {
+  set_time_limit(120s)
+  version = each(0..4)
+  var rng = random.new(version)
+  everyone = List.filled_by(10, who => odd_profiles.make_up(version, who))
+  stranger = odd_profiles.make_up(-1, 0)
+  change.init("db")
+  for batch in everyone.chunks(3) {
+    change.apply("db", (edit draft) => for profile in batch { draft.put(profile) })
+  }
+
+  expect_same_answers(everyone, stranger, 60, edit rng)
+  change.apply("db", (edit draft) => draft.merge_all())
+  expect_same_answers(everyone, stranger, 60, edit rng)
 }
 
 // This is large enough to have many pages, sparse term lists and searches that skip.
@@ -77,7 +114,7 @@ test "a large store agrees with the model, before a merge and after it" {
     )
   }
 
-  expect_same_answers(everyone.values(), 150, edit rng)
+  expect_same_answers(everyone.values(), samples.make_up(0, 3000), 150, edit rng)
   change.apply("db", (edit draft) => draft.merge_all())
-  expect_same_answers(everyone.values(), 150, edit rng)
+  expect_same_answers(everyone.values(), samples.make_up(0, 3000), 150, edit rng)
 }
