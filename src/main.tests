@@ -124,18 +124,72 @@ test "stats shows what a merge reclaims" with scenarios {
   })
 }
 
+fn with_bit_flipped(intact: [u8], at: Size) -> List<u8> {
+  concat([intact[..at], [intact[at] ^ 1], intact[at + 1..]])
+}
+
+const next_page = "search db 'job()' --after ana --count language"
+
 test "verify notices any changed byte, and no command gives a wrong answer" with scenarios {
   set_time_limit(120s)
   with_tool(() => {
     path = each("db/manifest", "db/000001.segment")
     intact = scenarios.read_file_bytes(path) else panic("the store has this file")
-    answers = reads.map(command => run_command(command))
+    commands = reads + ["get db ana", "get db chloe", "get db bea", "stats db", next_page]
+    answers = commands.map(command => run_command(command))
     for at in 0..intact.size {
-      scenarios.write_file(path, concat([intact[..at], [intact[at] ^ 1], intact[at + 1..]]))
+      scenarios.write_file(path, with_bit_flipped(intact, at))
       expect run_command("verify db").stderr.starts_with("crew: {path} is damaged: ")
-      for i, command in reads {
+      for i, command in commands {
         ran = run_command(command)
         expect ran == answers[i] or (ran.exit_code == 4 and ran.stdout == "")
+      }
+    }
+  })
+}
+
+// These are all that `with_tool`'s store can have after one more change.
+const store_paths: List<Text> = [
+  "db/manifest", "db/000001.segment", "db/000002.segment", "db/000003.segment",
+]
+
+fn store_files() -> List<List<u8>?> { store_paths.map(path => scenarios.read_file_bytes(path)) }
+
+fn restore(files: [List<u8>?]) {
+  for i, path in store_paths {
+    if files[i] is some(contents) {
+      scenarios.write_file(path, contents)
+    } else if scenarios.read_file_bytes(path) is not none {
+      scenarios.remove_file(path)
+    }
+  }
+}
+
+// So damage is never copied into a new file, where a fresh checksum would hide it.
+test "a change to a damaged store is refused, or writes what it would have anyway" with scenarios {
+  set_time_limit(120s)
+  with_tool(() => {
+    command = each("put db update", "delete db ben", "delete db ana ben", "merge db", "init db")
+    file = each(0..3)
+    before = store_files()
+    answer = run_command(command)
+    expect answer.exit_code == 0
+    after = store_files()
+
+    intact = before[file] else panic("the store has this file")
+    for at in 0..intact.size {
+      var damaged = copy before
+      damaged[file] = with_bit_flipped(intact, at)
+      restore(damaged)
+      ran = run_command(command)
+      if ran.exit_code == 4 {
+        expect ran.stdout == "" and ran.stderr.starts_with("crew: {store_paths[file]} is damaged: ")
+        expect store_files() == damaged
+      } else {
+        var expected = copy after
+        if after[file] == before[file] { expected[file] = damaged[file] }
+        expect store_paths[file] != "db/manifest"
+        expect (ran, store_files()) == (answer, expected)
       }
     }
   })
