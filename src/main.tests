@@ -148,6 +148,18 @@ test "verify notices any changed byte, and no command gives a wrong answer" with
   })
 }
 
+test "verify notices a file that has been cut short, or has grown" with scenarios {
+  with_tool(() => {
+    path = each("db/manifest", "db/000002.segment")
+    intact = scenarios.read_file_bytes(path) else panic("the store has this file")
+    longer = concat([intact, "\n"])
+    for size in 0..=longer.size {
+      scenarios.write_file(path, longer[..size])
+      expect run_command("verify db").exit_code == if size == intact.size { 0 } else { 4 }
+    }
+  })
+}
+
 // These are all that `with_tool`'s store can have after one more change.
 const store_paths: List<Text> = [
   "db/manifest", "db/000001.segment", "db/000002.segment", "db/000003.segment",
@@ -192,6 +204,28 @@ test "a change to a damaged store is refused, or writes what it would have anywa
         expect (ran, store_files()) == (answer, expected)
       }
     }
+  })
+}
+
+test "damage in a later page stops an export or a merge partway" with scenarios {
+  with_tool(() => {
+    expect run_command("put db", run_command("generate 400").stdout).exit_code == 0
+    everyone = run_command("export db").stdout.lines()
+    path = "db/000003.segment"
+    intact = scenarios.read_file_bytes(path) else panic("the store has this file")
+    at = intact.find_bytes("c0000150") else panic("the segment has this profile")
+    scenarios.write_file(path, with_bit_flipped(intact, at))
+
+    complaint = refusal(4, "{path} is damaged: a checksum doesn't match")
+    exported = run_command("export db")
+    printed = exported.stdout.lines()
+    expect CommandResult { ..exported, stdout: "" } == complaint
+    expect 0 < printed.size < 150 and printed == everyone[..printed.size]
+    expect run_command("merge db") == complaint
+    expect scenarios.read_file_bytes("db/000004.segment") is none
+
+    scenarios.write_file(path, intact)
+    expect run_command("export db").stdout.lines() == everyone
   })
 }
 

@@ -68,7 +68,13 @@ fn quoted_if_needed(text: Str) -> Text {
 // These are all that the tests' profiles need. They're written out, so that the model doesn't share
 // the engine's folding.
 const plain_spellings: List<(Text, Text)> = [
-  ("ö", "o"), ("é", "e"), ("è", "e"), ("ç", "c"), ("Ç", "c"), ("\u{308}", ""), ("\u{a0}", " "),
+  ("ö", "o"),
+  ("é", "e"),
+  ("è", "e"),
+  ("ç", "c"),
+  ("Ç", "c"),
+  ("\u{308}", ""),
+  ("\u{a0}", " "),
 ]
 
 // Returns the text in lower case, without accents or spaces at the ends.
@@ -136,10 +142,8 @@ fn candidate(person: Profile, wish: Wish) -> Candidate {
 
 // Each list has one candidate's values, and may repeat some.
 fn tally(lists: [List<Text>]) -> List<Count> {
-  var counts = Set.of(lists.flat_map(list => list)).map(value => Count {
-    value,
-    candidates: lists.count(list => list.has(value)),
-  })
+  var counts = Set.of(lists.flat_map(list => list))
+    .map(value => Count { value, candidates: lists.count(list => list.has(value)) })
 
   counts.sort_by(count => count.value[..])
   counts.sort_by(count => -count.candidates)

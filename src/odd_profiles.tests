@@ -10,8 +10,18 @@ const ids: List<Text> = ["a", "a ", "ab", "A", "9", "10", "é", "e\u{301}", "ｚ
 
 // Every field draws on these, so a term that strays into another field is noticed too.
 const words: List<Text> = [
-  "Göcek", "GOCEK", " gocek\u{a0}", "Go\u{308}cek", "Göcek Marina", "Français", "FRANÇAIS", "日本語",
-  `Al "Salty" (Jr)`, "port=or", "never", "🌊",
+  "Göcek",
+  "GOCEK",
+  " gocek\u{a0}",
+  "Go\u{308}cek",
+  "Göcek Marina",
+  "Français",
+  "FRANÇAIS",
+  "日本語",
+  `Al "Salty" (Jr)`,
+  "port=or",
+  "never",
+  "🌊",
 ]
 
 const numbers: List<u16> = [0, 1, 9, 10, 9_999, 10_000, 65_534, 65_535]

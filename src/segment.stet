@@ -67,11 +67,15 @@ pub fn Writer.finish(take self) -> Extent {
 
 fn term_row(term: Str, list: TermList) -> Row { Row { key: term, value: bytes.encode(list) } }
 
-pub type Segment { file: io.File, footer: Footer }
+pub type Segment { file: io.File, footer: Footer, written_size: Int }
 
 pub fn Segment.open(path: Path, footer: Extent) -> Segment {
   file = io.open(path)
-  Segment { footer: extents.load<Footer>(file, footer), file }
+  Segment {
+    footer: extents.load<Footer>(file, footer),
+    file,
+    written_size: footer.at + footer.size,
+  }
 }
 
 pub fn Segment.ids(self) -> paged.Reader { paged.Reader(@file, @footer.ids) }
@@ -94,6 +98,8 @@ pub fn Segment.each_term(self, range: TermRange, visit: fn(Str, take TermList)) 
 
 // Reads every byte, and compares the stored index with one that's built again from the blocks.
 pub fn Segment.verify(self) {
+  if @file.size() > @written_size { fail extents.damaged(@file, "it has bytes after its end") }
+
   var ids = @ids(), blocks = @blocks(), rebuilt = Indexer()
   for row in 0..@footer.blocks.row_count {
     profile = blocks.profile_at(row)
