@@ -2,7 +2,6 @@
 //
 // A change writes new segments that nothing refers to yet, and marks the blocks that they replace
 // in its own copy of the manifest. Saving that copy makes all of it visible at once.
-import bitset { BitSet }
 import file_trees
 import io
 import ./manifest { Listing, Manifest, NoStore, segment_path }
@@ -36,7 +35,7 @@ pub fn init(folder: Path) {
       fail FolderInUse { folder: folder.display() }
     }
 
-    Manifest {}
+    Manifest()
   }
 
   // An earlier run may have been killed before its save was durable.
@@ -45,6 +44,19 @@ pub fn init(folder: Path) {
 
 // Waits for other writers, and commits what `work` does unless that fails.
 pub fn apply<E>(folder: Path, tuning: Tuning = Tuning {}, work: fn(edit Change) fails E) {
+  // Until the commit, nothing removes a segment that the store's manifest lists.
+  claim before remove_segment(_, number) {
+    manifest.save returned _
+      or (last manifest.load(folder) returned found and not found.lists(number))
+  }
+
+  // There's one commit, however many segments the change writes.
+  claim manifest.save.calls.size <= 1
+  claim if succeeds { manifest.save(folder: folder) returned _ }
+
+  // A writer waits for its turn before it reads the manifest.
+  claim before manifest.load(_) { lock(folder) returned _ }
+
   _lock = lock(folder)
   var change = Change { folder, tuning, draft: manifest.load(folder) }
   first_new = change.draft.next_number
@@ -91,7 +103,7 @@ fn Change.merge_as_needed(edit self) {
 fn Change.merge(edit self, sources: [Listing]) {
   merged = Snapshot.of(@folder, sources)
   @add_segment((edit writer) => merged.each_profile(profile => writer.add(profile)))
-  @draft.segments.retain(listing => not sources.any(source => source.number == listing.number))
+  @draft.retain(listing => not sources.any(source => source.number == listing.number))
 }
 
 fn Change.flush(edit self) {
@@ -107,27 +119,24 @@ fn Change.flush(edit self) {
 
 fn Change.delete_blocks(edit self, sorted_ids: [Text]) -> Size {
   var deleted = 0
-  for edit listing in @draft.segments {
-    opened = snapshot.open_segment(@folder, listing)
-    var rows = opened.ids()
-    for id in sorted_ids {
-      if rows.find(id) is some(row) and listing.deleted.add(row) { deleted += 1 }
+  for position in 0..@draft.segments.size {
+    opened = snapshot.open_segment(@folder, @draft.segments[position])
+    for row in opened.rows_with(sorted_ids) {
+      if @draft.delete_row(position, row) { deleted += 1 }
     }
   }
 
-  @draft.segments.retain(listing => listing.live_count() > 0)
+  @draft.retain(listing => listing.live_count() > 0)
   deleted
 }
 
 fn Change.add_segment<E>(edit self, fill: fn(edit segment.Writer) fails E) {
   claim if succeeds { segment.Writer.finish returned _ }
 
-  number = @draft.next_number
-  @draft.next_number += 1
-  var writer = segment.Writer.create(segment_path(@folder, number))
+  var writer = segment.Writer.create(@folder, @draft.next_number)
   fill(edit writer)
   row_count = writer.row_count()
-  @draft.segments.push(Listing { number, footer: writer.finish(), row_count, deleted: BitSet() })
+  @draft.add(writer.finish(), row_count)
 }
 
 fn commit(folder: Path, draft: Manifest) {

@@ -1,3 +1,5 @@
+import bytes { Bytes }
+import crc
 import system { FakeDisk }
 import ./extents { Damaged }
 import ./fixtures { ana, ana_ashore, ben, chloe, parsed }
@@ -63,10 +65,29 @@ test "verify notices two live versions of a profile" {
   init("db")
   put_all([ana, ben])
   put_all([ana_ashore])
-  var forged = manifest.load("db")
-  forged.segments[0].deleted.clear()
+  var forged = Manifest()
+  for listing in manifest.load("db").segments { forged.add(listing.footer, listing.row_count) }
   manifest.save("db", forged)
   expect snapshot.verify("db") fails Damaged { path: "db", problem: "it has two versions of ana" }
+}
+
+data UncheckedManifest { segments: List<Listing>, next_number: Size }
+
+UncheckedManifest is Bytes { is_saved = true }
+
+test "a manifest whose next number is in use is refused, and its segments are kept" {
+  init("db")
+  put_all([ana])
+  next_number = each(1, 2)
+  body = bytes.encode(UncheckedManifest { segments: manifest.load("db").segments, next_number })
+  io.save("db/manifest", concat(["crew store 1\n", crc.crc32c(0, body).le_bytes(), body]))
+  if next_number == 1 {
+    expect put_all([ben]) fails Damaged { path: "db/manifest", .. }
+  } else {
+    expect put_all([ben]) succeeds
+  }
+
+  expect io.exists("db/000001.segment")
 }
 
 type GaveUp {}

@@ -8,10 +8,14 @@ import ./extents { Damaged, Extent }
 
 const magic = "crew store 1\n"
 
-pub data Manifest {
-  segments: List<Listing> = [],
-  next_number: Size = 1,  // A number that has been listed is never given to another segment.
-}
+pub type Manifest { pub readonly segments: List<Listing> = [], pub readonly next_number: Size = 1 }
+  claim every listing in @segments { listing.number < @next_number }
+  // allow(slow-guard): merges keep the segments few.
+  claim every j in 0..@segments.size {
+    every i in 0..j { @segments[i].number < @segments[j].number }
+  }
+  // So a number that has been listed is never given to another segment.
+  claim every method { @next_number >= old @next_number }
 
 pub Manifest is Bytes { is_saved = true }
 
@@ -24,7 +28,24 @@ pub data Listing {
 
 pub data NoStore { folder: Text }
 
+pub fn Listing.is_live(self, row: Size) -> Bool { row < @row_count and not @deleted.has(row) }
+
 pub fn Listing.live_count(self) -> Size { @row_count - @deleted.count() }
+
+pub fn Manifest.new() -> Manifest { Manifest {} }
+
+// Lists the segment that has just been written under `next_number`.
+pub fn Manifest.add(edit self, footer: Extent, row_count: Size) {
+  @segments.push(Listing { number: @next_number, footer, row_count, deleted: BitSet() })
+  @next_number += 1
+}
+
+// Deletes a row of the segment at this position. Returns false if it was deleted already.
+pub fn Manifest.delete_row(edit self, position: Size, row: Size) -> Bool {
+  @segments[position].deleted.add(row)
+}
+
+pub fn Manifest.retain(edit self, is_kept: fn(Listing) -> Bool) { @segments.retain(is_kept) }
 
 pub fn Manifest.lists(self, number: Size) -> Bool {
   @segments.any(listing => listing.number == number)

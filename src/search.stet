@@ -96,7 +96,7 @@ fn plan_for(asked: Query, source: Segment) -> Plan {
   match asked {
     :has_term(range) => {
       var lists = List<TermList>()
-      source.each_term(range, (_, list) => lists.push(list))
+      for (_, list) in take source.terms_in(range) { lists.push(list) }
       :has_term(lists)
     }
     :all_of(parts) => :all_of(parts.map(part => plan_for(part, source)))
@@ -107,10 +107,10 @@ fn plan_for(asked: Query, source: Segment) -> Plan {
 }
 
 fn Matches.count_by(self, field: Field, edit tally: Map<Text, Size>) {
-  @segment.each_term(field.all_terms(), (term, list) => {
+  for (term, list) in @segment.terms_in(field.all_terms()) {
     candidates = list.count_among(@hits)
     if candidates > 0 { tally.get_or_insert(field.value_in(term), 0) += candidates }
-  })
+  }
 }
 
 // Only the blocks of these candidates are read.
@@ -125,8 +125,8 @@ fn Matches.first_candidates(self, after: Text?, limit: Size) -> List<Candidate> 
 }
 
 fn Matches.first_rows(self, after: Text?, limit: Size) -> List<Size> {
-  var ids = @segment.ids(), rows = List<Size>()
-  start = if after is some(id) { ids.rows_before(terms.just_after(id)) } else { 0 }
+  var rows = List<Size>()
+  start = if after is some(id) { @segment.rows_through(id) } else { 0 }
   for row in start..@parent_of_row.size {
     if rows.size == limit { break }
     if @hits.has(@parent_of_row[row]) { rows.push(row) }

@@ -6,10 +6,11 @@ import io
 import ./boundaries { Boundaries }
 import ./extents { Extent }
 import ./indexer { Indexer }
+import ./manifest { segment_path }
 import ./paged { Directory, Row }
 import ./profile { Profile }
 import ./term_list { TermList }
-import ./terms { TermRange }
+import ./terms { TermRange, just_after }
 
 data Footer is Bytes {
   ids: Directory,     // the ids alone, so that an update can find its rows without reading blocks
@@ -18,11 +19,18 @@ data Footer is Bytes {
   boundaries: Extent,
 }
 
-pub type Writer { out: extents.Writer, ids: paged.Builder, blocks: paged.Builder, index: Indexer }
+pub type Writer {
+  pub readonly number: Size,
+  out: extents.Writer,
+  ids: paged.Builder,
+  blocks: paged.Builder,
+  index: Indexer,
+}
 
-pub fn Writer.create(path: Path) -> Writer {
+pub fn Writer.create(folder: Path, number: Size) -> Writer {
   Writer {
-    out: extents.Writer.create(path),
+    number,
+    out: extents.Writer.create(segment_path(folder, number)),
     ids: paged.Builder(),
     blocks: paged.Builder(),
     index: Indexer(),
@@ -67,33 +75,48 @@ pub fn Writer.finish(take self) -> Extent {
 
 fn term_row(term: Str, list: TermList) -> Row { Row { key: term, value: bytes.encode(list) } }
 
-pub type Segment { file: io.File, footer: Footer, written_size: Int }
+pub type Segment { pub readonly number: Size, file: io.File, footer: Footer, written_size: Int }
 
-pub fn Segment.open(path: Path, footer: Extent) -> Segment {
-  file = io.open(path)
+pub fn Segment.open(folder: Path, number: Size, footer: Extent) -> Segment {
+  file = io.open(segment_path(folder, number))
   Segment {
+    number,
     footer: extents.load<Footer>(file, footer),
     file,
     written_size: footer.at + footer.size,
   }
 }
 
-pub fn Segment.ids(self) -> paged.Reader { paged.Reader(@file, @footer.ids) }
+fn Segment.ids(self) -> paged.Reader { paged.Reader(@file, @footer.ids) }
+
+// Returns the rows that have one of these ids. It's quickest if they're sorted.
+pub fn Segment.rows_with(self, ids: [Text]) -> List<Size> {
+  var stored = @ids()
+  ids.filter_map(id => stored.find(id))
+}
+
+// Returns how many rows have this id or an earlier one.
+pub fn Segment.rows_through(self, id: Str) -> Size {
+  var stored = @ids()
+  stored.rows_before(just_after(id))
+}
 
 pub fn Segment.boundaries(self) -> Boundaries {
   extents.load<Boundaries>(@file, @footer.boundaries)
 }
 
-// Visits the segment's terms that are in the range, in order.
-pub fn Segment.each_term(self, range: TermRange, visit: fn(Str, take TermList)) {
-  var terms = paged.Reader(@file, @footer.terms)
+// Returns the segment's terms that are in the range, in order, with their lists.
+pub fn Segment.terms_in(self, range: TermRange) -> List<(Text, TermList)> {
+  var terms = paged.Reader(@file, @footer.terms), found = List<(Text, TermList)>()
   first = terms.rows_before(range.first)
   for number in first..terms.rows_before(range.end) {
     row = terms.row(number)
     list = bytes.try_decode<TermList>(row.value)
       else fail extents.damaged(@file, "a term list can't be decoded")
-    visit(row.key, list)
+    found.push((row.key, list))
   }
+
+  found
 }
 
 // Reads every byte, and compares the stored index with one that's built again from the blocks.
@@ -121,10 +144,10 @@ fn Segment.mismatch(self, what: Str) -> extents.Damaged {
   extents.damaged(@file, "its {what} don't match its blocks")
 }
 
-pub type BlockReader { file: read io.File, rows: paged.Reader }
+pub type BlockReader { pub readonly number: Size, file: read io.File, rows: paged.Reader }
 
 pub fn Segment.blocks(self) -> BlockReader {
-  BlockReader { file: @file, rows: paged.Reader(@file, @footer.blocks) }
+  BlockReader { number: @number, file: @file, rows: paged.Reader(@file, @footer.blocks) }
 }
 
 pub fn BlockReader.profile_at(edit self, row: Size) -> Profile {

@@ -4,14 +4,14 @@ import ./fixtures { ana, ben, chloe, parsed }
 
 with Fs, Disk, FileInfo, FileControl = FakeDisk.new()
 
-fn write_segment(path: Path, lines: [Str]) -> Extent {
-  var writer = Writer.create(path)
+fn write_segment(number: Size, lines: [Str]) -> Extent {
+  var writer = Writer.create(".", number)
   for line in lines { writer.add(parsed(line)) }
   writer.finish()
 }
 
 test "a segment gives back its profiles and their boundaries" {
-  segment = Segment.open("a", write_segment("a", [ana, ben, chloe]))
+  segment = Segment.open(".", 1, write_segment(1, [ana, ben, chloe]))
   var ids = segment.ids(), blocks = segment.blocks()
   expect blocks.profile_at(try ids.find("ben")) == parsed(ben)
   expect ids.find("bea") is none
@@ -19,26 +19,26 @@ test "a segment gives back its profiles and their boundaries" {
 }
 
 test "a range of terms is read with its lists" {
-  segment = Segment.open("a", write_segment("a", [ana, ben, chloe]))
+  segment = Segment.open(".", 1, write_segment(1, [ana, ben, chloe]))
   everything = BitSet().complement(10)
   var seen = List<Text>()
-  segment.each_term(TermRange { first: "length=00056", end: "length=00070" }, (term, list) => {
+  for (term, list) in segment.terms_in(TermRange { first: "length=00056", end: "length=00070" }) {
     seen.push("{term} {term_list.listed_among([list], everything).list()}")
-  })
+  }
 
   expect seen == ["length=00056 [0]", "length=00058 [5]", "length=00062 [4]"]
 }
 
 test "verify notices an index that was built from other profiles" {
-  var writer = Writer.create("a"), other = Indexer()
+  var writer = Writer.create(".", 1), other = Indexer()
   writer.add(parsed(ana))
   other.add(parsed(each(ana.replace("Palma", "Genoa"), Text(chloe))))
   writer.index = other
-  expect Segment.open("a", writer.finish()).verify() fails extents.Damaged { .. }
+  expect Segment.open(".", 1, writer.finish()).verify() fails extents.Damaged { .. }
 }
 
 test "another segment of the same shape isn't mistaken for this one" {
-  footer = write_segment("a", [ana])
-  _ = write_segment("b", [ana.replace("Palma", "Genoa")])
-  expect Segment.open("b", footer) fails extents.Damaged { path: "b", .. }
+  footer = write_segment(1, [ana])
+  _ = write_segment(2, [ana.replace("Palma", "Genoa")])
+  expect Segment.open(".", 2, footer) fails extents.Damaged { path: "./000002.segment", .. }
 }

@@ -29,36 +29,52 @@ pub fn Snapshot.of(folder: Path, listings: [Listing]) -> Snapshot {
 }
 
 pub fn open_segment(folder: Path, listing: Listing) -> Segment {
-  path = manifest.segment_path(folder, listing.number)
-  Segment.open(path, listing.footer) catch io.Error { reason: :missing, .. } {
+  Segment.open(folder, listing.number, listing.footer) catch io.Error { reason: :missing, .. } {
+    path = manifest.segment_path(folder, listing.number)
     fail Damaged { path: path.display(), problem: "it's missing" }
   }
 }
 
 pub fn Snapshot.get(self, id: Str) -> Profile? {
   for part in @parts {
-    var ids = part.segment.ids(), blocks = part.segment.blocks()
-    if ids.find(id) is some(row) and not part.listing.deleted.has(row) {
-      return blocks.profile_at(row)
+    var blocks = part.segment.blocks()
+    for row in part.segment.rows_with([Text(id)]) {
+      if part.listing.is_live(row) { return blocks.profile_at(row) }
     }
   }
 
   none
 }
 
-// Visits the live profiles in the order of their ids, and holds one from each segment at a time.
+// Visits the live profiles in the order of their ids.
 pub fn Snapshot.each_profile<E>(self, visit: fn(take Profile) fails E) {
-  var scans = @parts.map(part => Scan { listing: part.listing, blocks: part.segment.blocks() })
-  var heads = List<(Profile, Size)>()
-  for source, edit scan in scans {
-    if scan.next() is some(profile) { heads.push((profile, source)) }
+  var live = @live_profiles()
+  while live.next() is some(profile) { visit(profile) }
+}
+
+// Reads the live profiles in the order of their ids, and holds one from each segment at a time.
+pub type LiveProfiles { heads: List<Head> }
+
+data Head { profile: Profile, rest: Scan }
+
+pub fn Snapshot.live_profiles(self) -> LiveProfiles {
+  var live = LiveProfiles { heads: [] }
+  for part in @parts {
+    live.add(Scan { listing: part.listing, blocks: part.segment.blocks() })
   }
 
-  while heads.find_min_by(head => head.0.id[..]) is some(least) {
-    (profile, source) = heads.swap_remove(least)
-    visit(profile)
-    if scans[source].next() is some(next) { heads.push((next, source)) }
-  }
+  live
+}
+
+pub fn LiveProfiles.next(edit self) -> Profile? {
+  least = try @heads.find_min_by(head => head.profile.id[..])
+  Head { profile, rest } = @heads.swap_remove(least)
+  @add(rest)
+  profile
+}
+
+fn LiveProfiles.add(edit self, take scan: Scan) {
+  if scan.next() is some(profile) { @heads.push(Head { profile, rest: scan }) }
 }
 
 // Verifies each segment, and that no profile has two live versions. Returns how many are live.
