@@ -1,6 +1,8 @@
 import bitset { BitSet }
 import system { FakeDisk }
 import ./fixtures { ana, ben, chloe, parsed }
+import ./odd_profiles
+import ./samples
 
 with Fs, Disk, FileInfo, FileControl = FakeDisk.new()
 
@@ -16,6 +18,43 @@ test "a segment gives back its profiles and their boundaries" {
   expect blocks.profile_at(try ids.find("ben")) == parsed(ben)
   expect ids.find("bea") is none
   expect segment.boundaries().parents.list() == [3, 7, 9]
+}
+
+// The odd profiles, among enough others to fill several pages of ids, of blocks and of terms.
+fn many_profiles(version: Int) -> List<Profile> {
+  odd = List.filled_by(10, who => odd_profiles.make_up(version, who))
+  plain = List.filled_by(300, number => {
+    made_up = samples.make_up(version, number)
+    Profile { ..made_up, id: made_up.id.repeat(1 + number % 30) }
+  })
+
+  (odd + plain).sorted_by(profile => profile.id[..])
+}
+
+fn segment_of(profiles: [Profile]) -> Segment {
+  var writer = Writer.create(".", 1)
+  for profile in profiles { writer.add(profile) }
+  Segment.open(".", 1, writer.finish())
+}
+
+// The claims suppose this, as `Contents.rows_read_back`.
+test "each row reads back as it was written, and is found by its id alone" {
+  profiles = many_profiles(each(0..3))
+  segment = segment_of(profiles)
+  expect segment.footer.ids.pages.size > 1
+
+  var blocks = segment.blocks()
+  for row, profile in profiles { expect blocks.profile_at(row) == profile }
+
+  var ids = List<Text>()
+  for profile in profiles {
+    ids.append([Text(profile.id.first_bytes(1)), Text(profile.id), "{profile.id}!"])
+  }
+
+  for asked in [ids, ids.reversed()] {
+    expect segment.rows_with(asked)
+      == asked.filter_map(id => profiles.find_where(profile => profile.id == id))
+  }
 }
 
 test "a range of terms is read with its lists" {

@@ -1,13 +1,19 @@
 // A store as one commit left it. Its files are held open, so later changes don't affect it.
 import io
+import ./contents { Contents }
 import ./extents { Damaged }
 import ./manifest { Listing }
 import ./profile { Profile }
 import ./segment { BlockReader, Segment }
 
-pub data Part { listing: Listing, segment: Segment }
+pub type Part { pub readonly listing: Listing, pub readonly segment: Segment }
+  claim @segment.number == @listing.number
 
 pub type Snapshot { pub readonly parts: List<Part> }
+
+pub spec fn Snapshot.holds(self, contents: Contents, profile: Profile) -> Bool {
+  any part in @parts { contents.has_live_row(part.listing, profile) }
+}
 
 // Readers take no lock. If a writer removes a segment before it's opened, there's a newer manifest
 // to start again from.
@@ -23,12 +29,16 @@ pub fn Snapshot.open(folder: Path) -> Snapshot {
 }
 
 pub fn Snapshot.of(folder: Path, listings: [Listing]) -> Snapshot {
+  claim if succeeds { result.parts.map(part => part.listing) == listings }
+
   Snapshot {
     parts: listings.map(listing => Part { listing, segment: open_segment(folder, listing) }),
   }
 }
 
 pub fn open_segment(folder: Path, listing: Listing) -> Segment {
+  claim if succeeds { result.number == listing.number }
+
   Segment.open(folder, listing.number, listing.footer) catch io.Error { reason: :missing, .. } {
     path = manifest.segment_path(folder, listing.number)
     fail Damaged { path: path.display(), problem: "it's missing" }
@@ -36,7 +46,24 @@ pub fn open_segment(folder: Path, listing: Listing) -> Segment {
 }
 
 pub fn Snapshot.get(self, id: Str) -> Profile? {
-  for part in @parts {
+  claim every contents: Contents {
+    if succeeds and contents.rows_read_back() {
+      match result {
+        some(found) => found.id == id and @holds(contents, found)
+        none => every profile: Profile {
+          if @holds(contents, profile) { profile.id != id }
+        }
+      }
+    }
+  }
+
+  for at, part in @parts {
+    invariant every contents: Contents, profile: Profile {
+      if contents.rows_read_back() and profile.id == id {
+        every i in 0..at { not contents.has_live_row(@parts[i].listing, profile) }
+      }
+    }
+
     var blocks = part.segment.blocks()
     for row in part.segment.rows_with([Text(id)]) {
       if part.listing.is_live(row) { return blocks.profile_at(row) }
@@ -57,9 +84,28 @@ pub type LiveProfiles { heads: List<Head> }
 
 data Head { profile: Profile, rest: Scan }
 
+pub spec fn LiveProfiles.has_left(self, contents: Contents, profile: Profile) -> Bool {
+  any head in @heads {
+    head.profile == profile or head.rest.has_left(contents, profile)
+  }
+}
+
 pub fn Snapshot.live_profiles(self) -> LiveProfiles {
+  claim every contents: Contents, profile: Profile {
+    if succeeds and contents.rows_read_back() {
+      result.has_left(contents, profile) == @holds(contents, profile)
+    }
+  }
+
   var live = LiveProfiles { heads: [] }
-  for part in @parts {
+  for at, part in @parts {
+    invariant every contents: Contents, profile: Profile {
+      if contents.rows_read_back() {
+        live.has_left(contents, profile)
+          == any i in 0..at { contents.has_live_row(@parts[i].listing, profile) }
+      }
+    }
+
     live.add(Scan { listing: part.listing, blocks: part.segment.blocks() })
   }
 
@@ -67,6 +113,13 @@ pub fn Snapshot.live_profiles(self) -> LiveProfiles {
 }
 
 pub fn LiveProfiles.next(edit self) -> Profile? {
+  claim every contents: Contents, other: Profile {
+    if succeeds and contents.rows_read_back() {
+      (old self).has_left(contents, other)
+        == (result is some(next) and (other == next or @has_left(contents, other)))
+    }
+  }
+
   least = try @heads.find_min_by(head => head.profile.id[..])
   Head { profile, rest } = @heads.swap_remove(least)
   @add(rest)
@@ -74,6 +127,13 @@ pub fn LiveProfiles.next(edit self) -> Profile? {
 }
 
 fn LiveProfiles.add(edit self, take scan: Scan) {
+  claim every contents: Contents, other: Profile {
+    if succeeds and contents.rows_read_back() {
+      @has_left(contents, other)
+        == ((old self).has_left(contents, other) or scan.has_left(contents, other))
+    }
+  }
+
   if scan.next() is some(profile) { @heads.push(Head { profile, rest: scan }) }
 }
 
@@ -96,10 +156,22 @@ pub fn verify(folder: Path) -> Size {
 }
 
 type Scan { listing: read Listing, blocks: BlockReader, row: Size = 0 }
+  claim @blocks.number == @listing.number
+
+spec fn Scan.has_left(self, contents: Contents, profile: Profile) -> Bool {
+  any row: Size { row >= @row and contents.live_at(@listing, row) == profile }
+}
 
 fn Scan.next(edit self) -> Profile? {
+  claim every contents: Contents, other: Profile {
+    if succeeds and contents.rows_read_back() {
+      (old self).has_left(contents, other)
+        == (result is some(next) and (other == next or @has_left(contents, other)))
+    }
+  }
+
   while @listing.deleted.has(@row) { @row += 1 }
-  if @row == @listing.row_count { return none }
+  if @row >= @listing.row_count { return none }
   @row += 1
   @blocks.profile_at(@row - 1)
 }
