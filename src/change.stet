@@ -4,6 +4,7 @@
 // in its own copy of the manifest. Saving that copy makes all of it visible at once.
 import file_trees
 import io
+import ./contents { Contents }
 import ./manifest { Listing, Manifest, NoStore, segment_path }
 import ./merge_policy
 import ./profile { Profile }
@@ -21,6 +22,32 @@ pub type Change {
   draft: Manifest,
   waiting: Map<Text, Profile> = Map(),
   waiting_entries: Size = 0,
+}
+  claim every id, profile in @waiting { profile.id == id }
+
+// Whether the store would have exactly this profile, if the change were committed now.
+pub spec fn Change.holds(self, contents: Contents, profile: Profile) -> Bool {
+  if @waiting.get(profile.id) is some(latest) {
+    latest == profile
+  } else {
+    contents.is_live(@draft, profile)
+  }
+}
+
+pub spec fn Change.holds_same_as(self, earlier: Change) -> Bool {
+  every contents: Contents, profile: Profile {
+    if contents.match_files() {
+      @holds(contents, profile) == earlier.holds(contents, profile)
+    }
+  }
+}
+
+pub spec fn Change.keeps_ids_unique(self, earlier: Change) -> Bool {
+  every contents: Contents {
+    if contents.match_files() and contents.has_unique_ids(earlier.draft) {
+      contents.has_unique_ids(@draft)
+    }
+  }
 }
 
 pub data FolderInUse { folder: Text }
@@ -75,6 +102,15 @@ pub fn apply<E>(folder: Path, tuning: Tuning = Tuning {}, work: fn(edit Change) 
 
 // Replaces the whole block of any profile that has this id.
 pub fn Change.put(edit self, take profile: Profile) {
+  claim every contents: Contents, other: Profile {
+    if succeeds and contents.match_files() {
+      @holds(contents, other)
+        == if other.id == profile.id { other == profile } else { (old self).holds(contents, other) }
+    }
+  }
+
+  claim if succeeds { @keeps_ids_unique(old self) }
+
   @waiting_entries += profile.jobs.size + profile.certificates.size + 1
   id: Text = profile.id
   @waiting[id] = profile
@@ -83,6 +119,14 @@ pub fn Change.put(edit self, take profile: Profile) {
 
 // Returns how many profiles were deleted.
 pub fn Change.delete(edit self, ids: [Text]) -> Size {
+  claim every contents: Contents, other: Profile {
+    if succeeds and contents.match_files() {
+      @holds(contents, other) == ((old self).holds(contents, other) and not ids.has(other.id))
+    }
+  }
+
+  claim if succeeds { @keeps_ids_unique(old self) }
+
   @flush()
   @delete_blocks(ids.sorted())
 }
@@ -102,40 +146,95 @@ fn Change.merge_as_needed(edit self) {
 // Whole profiles move, and are indexed afresh, so no entry number is carried over.
 fn Change.merge(edit self, sources: [Listing]) {
   merged = Snapshot.of(@folder, sources)
-  @add_segment((edit writer) => merged.each_profile(profile => writer.add(profile)))
+  var writer = segment.Writer.create(@folder, @draft.next_number)
+  merged.each_profile(profile => writer.add(profile))
+  @add_segment(writer)
   @draft.retain(listing => not sources.any(source => source.number == listing.number))
 }
 
 fn Change.flush(edit self) {
+  claim if succeeds { @waiting.is_empty() and @holds_same_as(old self) }
+  claim if succeeds { @keeps_ids_unique(old self) }
+
   if @waiting.is_empty() { return }
-  var profiles = List<Profile>()
-  for _, profile in take replace(edit @waiting, Map()) { profiles.push(profile) }
-  profiles.sort_by(profile => profile.id[..])
+  profiles = sorted_by_id(replace(edit @waiting, Map()))
   @waiting_entries = 0
 
   _ = @delete_blocks(profiles.map(profile => Text(profile.id)))
-  @add_segment((edit writer) => for profile in profiles { writer.add(profile) })
+  var writer = segment.Writer.create(@folder, @draft.next_number)
+  for at, profile in profiles {
+    invariant writer.profiles == profiles[..at]
+
+    writer.add(profile)
+  }
+
+  @add_segment(writer)
+}
+
+fn sorted_by_id(take by_id: Map<Text, Profile>) -> List<Profile> {
+  proved require every id, profile in by_id { profile.id == id }
+  claim every profile: Profile { result.has(profile) == (by_id.get(profile.id) == profile) }
+
+  var profiles = List<Profile>()
+  for _, profile in take by_id { profiles.push(profile) }
+  profiles.sort_by(profile => profile.id[..])
+  profiles
 }
 
 fn Change.delete_blocks(edit self, sorted_ids: [Text]) -> Size {
-  var deleted = 0
-  for position in 0..@draft.segments.size {
-    opened = snapshot.open_segment(@folder, @draft.segments[position])
-    for row in opened.rows_with(sorted_ids) {
-      if @draft.delete_row(position, row) { deleted += 1 }
+  claim every contents: Contents, number: Size, row: Size {
+    if succeeds and contents.rows_read_back() {
+      @draft.is_live(number, row)
+        == ((old @draft).is_live(number, row) and not contents.has_id_in(number, row, sorted_ids))
     }
   }
 
-  @draft.retain(listing => listing.live_count() > 0)
+  var deleted = 0
+  for position in 0..@draft.segments.size {
+    invariant @draft.segments.map(listing => listing.number)
+      == (old @draft.segments).map(listing => listing.number)
+    invariant every contents: Contents, number: Size, row: Size {
+      if contents.rows_read_back() {
+        is_done = any i in 0..position { (old @draft.segments)[i].number == number }
+        @draft.is_live(number, row)
+          == ((old @draft).is_live(number, row)
+            and not (is_done and contents.has_id_in(number, row, sorted_ids)))
+      }
+    }
+
+    opened = snapshot.open_segment(@folder, @draft.segments[position])
+    deleted += @draft.delete_rows(position, opened.rows_with(sorted_ids))
+  }
+
+  @draft.drop_dead_segments()
   deleted
 }
 
-fn Change.add_segment<E>(edit self, fill: fn(edit segment.Writer) fails E) {
+fn Change.add_segment(edit self, take writer: segment.Writer) {
+  proved require writer.number == @draft.next_number
   claim if succeeds { segment.Writer.finish returned _ }
+  claim every contents: Contents, profile: Profile {
+    if succeeds and contents.match_files() {
+      contents.is_live(@draft, profile)
+        == (contents.is_live(old @draft, profile) or writer.profiles.has(profile))
+    }
+  }
 
-  var writer = segment.Writer.create(@folder, @draft.next_number)
-  fill(edit writer)
-  row_count = writer.row_count()
+  // The ids stay unique if none of the new ones was live.
+  claim every contents: Contents {
+    if succeeds
+        and contents.match_files()
+        and contents.has_unique_ids(old @draft)
+        and every profile: Profile {
+          if contents.is_live(old @draft, profile) {
+            every added in writer.profiles { added.id != profile.id }
+          }
+        } {
+      contents.has_unique_ids(@draft)
+    }
+  }
+
+  row_count = writer.row_count
   @draft.add(writer.finish(), row_count)
 }
 

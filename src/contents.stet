@@ -2,14 +2,18 @@
 //
 // A proof can't look inside a file. So a claim is about any `Contents` that agrees with what was
 // written and read, and tests show that a segment reads back what it was given.
-import ./manifest { Listing }
+import ./manifest { Listing, Manifest }
 import ./profile { Profile }
-import ./segment { BlockReader, Segment }
+import ./segment { BlockReader, Segment, Writer }
 
 // For each segment's number, the profiles in its rows.
 pub spec data Contents { segments: List<List<Profile>> }
 
 pub spec fn Contents.rows(self, number: Size) -> [Profile] { @segments.get(number) else [] }
+
+pub spec fn Contents.has_id_in(self, number: Size, row: Size, ids: [Text]) -> Bool {
+  @rows(number).get(row) is some(profile) and ids.has(profile.id)
+}
 
 // Every block that has been read, and every id that has been looked up, agreed with these contents.
 pub spec fn Contents.rows_read_back(self) -> Bool {
@@ -17,10 +21,14 @@ pub spec fn Contents.rows_read_back(self) -> Bool {
     @rows(reader.number).get(row) == profile
   })
     and every Segment.rows_with(source, ids) returned found {
-      every row: Size {
-        found.has(row) == (@rows(source.number).get(row) is some(profile) and ids.has(profile.id))
-      }
+      every row: Size { found.has(row) == @has_id_in(source.number, row, ids) }
     }
+}
+
+// So did every segment that has been written.
+pub spec fn Contents.match_files(self) -> Bool {
+  @rows_read_back()
+    and every Writer.finish(writer) returned _ { @rows(writer.number) == writer.profiles }
 }
 
 // The profile in this row, unless the row is deleted.
@@ -32,6 +40,22 @@ pub spec fn Contents.has_live_row(self, listing: Listing, profile: Profile) -> B
   any row: Size { @live_at(listing, row) == profile }
 }
 
-pub spec fn Contents.is_live(self, listings: [Listing], profile: Profile) -> Bool {
-  any listing in listings { @has_live_row(listing, profile) }
+// Whether the store that has this manifest has exactly this profile.
+pub spec fn Contents.is_live(self, store: Manifest, profile: Profile) -> Bool {
+  any number: Size, row: Size {
+    store.is_live(number, row) and @rows(number).get(row) == profile
+  }
+}
+
+// No two live rows have the same id, even if they're alike in all else.
+pub spec fn Contents.has_unique_ids(self, store: Manifest) -> Bool {
+  every number: Size, row: Size, other_number: Size, other_row: Size {
+    if store.is_live(number, row)
+        and store.is_live(other_number, other_row)
+        and @rows(number).get(row) is some(profile)
+        and @rows(other_number).get(other_row) is some(other)
+        and profile.id == other.id {
+      number == other_number and row == other_row
+    }
+  }
 }

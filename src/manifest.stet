@@ -30,19 +30,51 @@ pub data NoStore { folder: Text }
 
 pub fn Listing.is_live(self, row: Size) -> Bool { row < @row_count and not @deleted.has(row) }
 
+pub fn Listing.has_live_rows(self) -> Bool {
+  any row in 0..@row_count { @is_live(row) }
+}
+
 pub fn Listing.live_count(self) -> Size { @row_count - @deleted.count() }
 
 pub fn Manifest.new() -> Manifest { Manifest {} }
 
+pub spec fn Manifest.is_live(self, number: Size, row: Size) -> Bool {
+  any listing in @segments { listing.number == number and listing.is_live(row) }
+}
+
 // Lists the segment that has just been written under `next_number`.
 pub fn Manifest.add(edit self, footer: Extent, row_count: Size) {
+  claim every number: Size, row: Size {
+    @is_live(number, row)
+      == if number == old @next_number { row < row_count } else { (old self).is_live(number, row) }
+  }
+
   @segments.push(Listing { number: @next_number, footer, row_count, deleted: BitSet() })
   @next_number += 1
 }
 
-// Deletes a row of the segment at this position. Returns false if it was deleted already.
-pub fn Manifest.delete_row(edit self, position: Size, row: Size) -> Bool {
-  @segments[position].deleted.add(row)
+// Deletes these rows of the segment at this position. Returns how many weren't deleted already.
+pub fn Manifest.delete_rows(edit self, position: Size, rows: [Size]) -> Size {
+  require position < @segments.size
+  claim @segments.map(listing => listing.number) == (old @segments).map(listing => listing.number)
+  claim every number: Size, row: Size {
+    @is_live(number, row)
+      == ((old self).is_live(number, row)
+        and not (number == (old @segments)[position].number and rows.has(row)))
+  }
+
+  var deleted = 0
+  for row in rows {
+    if @segments[position].deleted.add(row) { deleted += 1 }
+  }
+
+  deleted
+}
+
+pub fn Manifest.drop_dead_segments(edit self) {
+  claim every number: Size, row: Size { @is_live(number, row) == (old self).is_live(number, row) }
+
+  @segments.retain(listing => listing.has_live_rows())
 }
 
 pub fn Manifest.retain(edit self, is_kept: fn(Listing) -> Bool) { @segments.retain(is_kept) }

@@ -18,6 +18,11 @@ pub type Builder {
 
 pub fn Builder.new() -> Builder { Builder {} }
 
+// Whether a row with this key would be out of order.
+pub spec fn Builder.has_reached(self, key: Str) -> Bool {
+  @open_page.last() is some(previous) and key <= previous.key
+}
+
 // A row is never split. One that's larger than a page gets a page to itself.
 pub fn Builder.add(edit self, take row: Row, edit out: extents.Writer) {
   require if @open_page.last() is some(previous) { previous.key < row.key }

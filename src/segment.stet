@@ -25,7 +25,14 @@ pub type Writer {
   ids: paged.Builder,
   blocks: paged.Builder,
   index: Indexer,
+  pub readonly row_count: Size = 0,
+  pub readonly profiles: ProofOnly<List<Profile>> = proof_only([]),
 }
+  claim @row_count == @profiles.size
+  claim every profile in @profiles { @ids.has_reached(profile.id) }
+  claim every j in 0..@profiles.size {
+    every i in 0..j { @profiles[i].id != @profiles[j].id }
+  }
 
 pub fn Writer.create(folder: Path, number: Size) -> Writer {
   Writer {
@@ -40,6 +47,10 @@ pub fn Writer.create(folder: Path, number: Size) -> Writer {
 // This is the only way into a segment, so a profile can't be written without its entries. The ids
 // have to come in ascending order.
 pub fn Writer.add(edit self, take profile: Profile) {
+  claim @number == old @number
+  claim if succeeds { @profiles == old @profiles + [profile] }
+
+  spec added = profile
   @index.add(profile)
 
   // allow(slow-guard): comparing ids is cheap, and stops two versions from sharing a segment.
@@ -47,9 +58,10 @@ pub fn Writer.add(edit self, take profile: Profile) {
 
   // allow(slow-guard): this is the same comparison.
   @blocks.add(Row { key: profile.id, value: profile.into_block() }, edit @out)
-}
 
-pub fn Writer.row_count(self) -> Size { @index.blocks.parents.count() }
+  @row_count += 1
+  @profiles = proof_only(@profiles + [added])
+}
 
 // Returns where the footer is, which `Segment.open` needs.
 pub fn Writer.finish(take self) -> Extent {
