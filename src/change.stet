@@ -90,8 +90,7 @@ pub fn apply<E>(folder: Path, tuning: Tuning = Tuning {}, work: fn(edit Change) 
   remove_uncommitted(folder, first_new)
   {
     work(edit change)
-    change.flush()
-    change.merge_as_needed()
+    change.settle()
   } catch e {
     remove_uncommitted(folder, first_new) catch leftover { warn_of(leftover) }
     fail e
@@ -133,23 +132,80 @@ pub fn Change.delete(edit self, ids: [Text]) -> Size {
 
 // Rewrites the store as one segment, with no deleted blocks.
 pub fn Change.merge_all(edit self) {
+  claim if succeeds { @holds_same_as(old self) and @keeps_ids_unique(old self) }
+
   @flush()
   if not @draft.segments.is_empty() { @merge(@draft.segments) }
 }
 
-fn Change.merge_as_needed(edit self) {
+// Writes what's waiting, and makes the merges that are due, so that the draft can be committed.
+fn Change.settle(edit self) {
+  claim if succeeds { @waiting.is_empty() }
+  claim if succeeds { @holds_same_as(old self) and @keeps_ids_unique(old self) }
+
+  @flush()
   while merge_policy.next_merge(@draft.segments, @tuning.merge_width) is some(sources) {
+    invariant @holds_same_as(old self) and @keeps_ids_unique(old self)
+
     @merge(sources)
   }
 }
 
 // Whole profiles move, and are indexed afresh, so no entry number is carried over.
 fn Change.merge(edit self, sources: [Listing]) {
-  merged = Snapshot.of(@folder, sources)
-  var writer = segment.Writer.create(@folder, @draft.next_number)
-  merged.each_profile(profile => writer.add(profile))
-  @add_segment(writer)
-  @draft.retain(listing => not sources.any(source => source.number == listing.number))
+  claim if succeeds { @holds_same_as(old self) and @keeps_ids_unique(old self) }
+
+  numbers = sources.map(source => source.number)
+  merged = Snapshot.of(@folder, @draft.drop_segments(numbers))
+  prove every contents: Contents, profile: Profile {
+    merged.holds(contents, profile) == any number: Size, row: Size {
+      numbers.has(number)
+        and (old @draft).is_live(number, row)
+        and contents.rows(number).get(row) == profile
+    }
+  }
+
+  prove every contents: Contents, profile: Profile {
+    contents.is_live(old @draft, profile)
+      == (contents.is_live(@draft, profile) or merged.holds(contents, profile))
+  }
+
+  prove every contents: Contents {
+    if contents.has_unique_ids(old @draft) { contents.has_unique_ids(@draft) }
+  }
+
+  prove every contents: Contents, kept: Profile, moved: Profile {
+    if contents.has_unique_ids(old @draft)
+        and contents.is_live(@draft, kept)
+        and merged.holds(contents, moved) {
+      kept.id != moved.id
+    }
+  }
+
+  @add_segment(copy_live_profiles(merged, @folder, @draft.next_number))
+}
+
+fn copy_live_profiles(source: Snapshot, folder: Path, number: Size) -> segment.Writer {
+  claim if succeeds { result.number == number }
+  claim every contents: Contents, profile: Profile {
+    if succeeds and contents.rows_read_back() {
+      result.profiles.has(profile) == source.holds(contents, profile)
+    }
+  }
+
+  var writer = segment.Writer.create(folder, number), live = source.live_profiles()
+  while live.next() is some(next) {
+    invariant every contents: Contents, profile: Profile {
+      if contents.rows_read_back() {
+        source.holds(contents, profile)
+          == (writer.profiles.has(profile) or live.has_left(contents, profile))
+      }
+    }
+
+    writer.add(next)
+  }
+
+  writer
 }
 
 fn Change.flush(edit self) {

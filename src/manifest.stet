@@ -77,7 +77,21 @@ pub fn Manifest.drop_dead_segments(edit self) {
   @segments.retain(listing => listing.has_live_rows())
 }
 
-pub fn Manifest.retain(edit self, is_kept: fn(Listing) -> Bool) { @segments.retain(is_kept) }
+// Returns the listings that it drops.
+pub fn Manifest.drop_segments(edit self, numbers: [Size]) -> List<Listing> {
+  claim every number: Size, row: Size {
+    @is_live(number, row) == ((old self).is_live(number, row) and not numbers.has(number))
+  }
+
+  claim every number: Size, row: Size {
+    (any listing in result { listing.number == number and listing.is_live(row) })
+      == ((old self).is_live(number, row) and numbers.has(number))
+  }
+
+  dropped = @segments.filter(listing => numbers.has(listing.number))
+  @segments.retain(listing => not numbers.has(listing.number))
+  dropped
+}
 
 pub fn Manifest.lists(self, number: Size) -> Bool {
   @segments.any(listing => listing.number == number)

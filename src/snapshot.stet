@@ -30,6 +30,12 @@ pub fn Snapshot.open(folder: Path) -> Snapshot {
 
 pub fn Snapshot.of(folder: Path, listings: [Listing]) -> Snapshot {
   claim if succeeds { result.parts.map(part => part.listing) == listings }
+  claim every contents: Contents, profile: Profile {
+    if succeeds {
+      result.holds(contents, profile)
+        == any listing in listings { contents.has_live_row(listing, profile) }
+    }
+  }
 
   Snapshot {
     parts: listings.map(listing => Part { listing, segment: open_segment(folder, listing) }),
