@@ -55,6 +55,11 @@ pub data FolderInUse { folder: Text }
 // Creates an empty store, or leaves the one that's there. A folder with other files is refused,
 // since they may be the segments of a store that has lost its manifest.
 pub fn init(folder: Path) {
+  claim before manifest.save(_, saved) {
+    (last manifest.load(folder) returned found and identical(saved, found))
+      or (manifest.load(folder) failed NoStore and saved.segments.is_empty())
+  }
+
   io.make_folders(folder)
   _lock = lock(folder)
   current = manifest.load(folder) catch NoStore(_) {
@@ -80,6 +85,9 @@ pub fn apply<E>(folder: Path, tuning: Tuning = Tuning {}, work: fn(edit Change) 
   // There's one commit, however many segments the change writes.
   claim manifest.save.calls.size <= 1
   claim if succeeds { manifest.save(folder: folder) returned _ }
+  claim before manifest.save(_, saved) {
+    any Change.settle(settled) returned _ { identical(saved, settled.draft) }
+  }
 
   // A writer waits for its turn before it reads the manifest.
   claim before manifest.load(_) { lock(folder) returned _ }

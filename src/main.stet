@@ -5,6 +5,7 @@ import json
 import scan
 import system
 import ./change
+import ./contents { Contents }
 import ./extents
 import ./manifest
 import ./profile { Profile }
@@ -18,6 +19,20 @@ import ./snapshot { Snapshot }
 claim never uses manifest.save except [change.init, change.commit]
 claim never uses io.remove except [change.remove_segment]
 claim never uses change.remove_segment except [change.commit, change.remove_uncommitted]
+
+// A new store is empty, so no history of commands gives an id two live versions.
+claim before change.commit(_, saved) {
+  last manifest.load returned found and every contents: Contents {
+    if contents.match_files() and contents.has_unique_ids(found) { contents.has_unique_ids(saved) }
+  }
+}
+
+// A step that fails may leave half of its work in the draft, so no command carries on and commits.
+claim before change.commit(_, _) {
+  change.Change.put never failed
+    and change.Change.delete never failed
+    and change.Change.merge_all never failed
+}
 
 // Stores yacht crew profiles, and searches them one job at a time.
 type Command =
@@ -72,21 +87,29 @@ fn run(command: Command) {
 }
 
 fn put(folder: Path, take input: io.Reader) {
-  var line_number = 0, stored = 0
-  change.apply(
-    folder,
-    (edit draft) => while input.read_line() is some(line) {
-      line_number += 1
-      if line.trim().is_empty() { continue }
-      draft.put(json.decode_strict<Profile>(line) catch e {
-        fail BadLine { number: line_number, problem: "{e}" }
-      })
-
-      stored += 1
-    },
-  )
-
+  var stored = 0
+  change.apply(folder, (edit draft) => stored = put_lines(edit draft, edit input))
   Console.print("stored {profiles(stored)}")
+}
+
+// Returns how many profiles it has put.
+fn put_lines(edit draft: change.Change, edit input: io.Reader) -> Size {
+  claim if succeeds { draft.keeps_ids_unique(old draft) }
+
+  var line_number = 0, stored = 0
+  while input.read_line() is some(line) {
+    invariant draft.keeps_ids_unique(old draft)
+
+    line_number += 1
+    if line.trim().is_empty() { continue }
+    draft.put(json.decode_strict<Profile>(line) catch e {
+      fail BadLine { number: line_number, problem: "{e}" }
+    })
+
+    stored += 1
+  }
+
+  stored
 }
 
 fn delete(folder: Path, ids: [Text]) {
