@@ -4,6 +4,7 @@
 import bytes { Bytes }
 import io
 import ./boundaries { Boundaries }
+import ./entries { block_of }
 import ./extents { Extent }
 import ./indexer { Indexer }
 import ./manifest { segment_path }
@@ -49,6 +50,7 @@ pub fn Writer.create(folder: Path, number: Size) -> Writer {
 pub fn Writer.add(edit self, take profile: Profile) {
   claim @number == old @number
   claim if succeeds { @profiles == old @profiles + [profile] }
+  claim @index.entries == old @index.entries + block_of(profile)
 
   spec added = profile
   @index.add(profile)
