@@ -22,6 +22,12 @@ pub spec fn Boundaries.is_parent_of(self, parent: Size, child: Size) -> Bool {
     and every entry in child..parent { not @parents.has(entry) }
 }
 
+// Whether `listed` has all the parents and nothing else, in order.
+pub spec fn Boundaries.has_parents(self, listed: [Size]) -> Bool {
+  (every i in 1..listed.size { listed[i - 1] < listed[i] })
+    and every entry: Size { @parents.has(entry) == listed.has(entry) }
+}
+
 // The entries end with a whole block, so no child is waiting for the next parent.
 pub spec fn Boundaries.is_sealed(self) -> Bool {
   (@entry_count == 0 or @parents.has(@entry_count - 1)) and every entry: Size {

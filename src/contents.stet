@@ -2,6 +2,7 @@
 //
 // A proof can't look inside a file. So a claim is about any `Contents` that agrees with what was
 // written and read, and tests show that a segment reads back what it was given.
+import ./entries { Entry, are_lists_in, entries_of, marks_parents }
 import ./manifest { Listing, Manifest }
 import ./profile { Profile }
 import ./segment { BlockReader, Segment, Writer }
@@ -10,6 +11,8 @@ import ./segment { BlockReader, Segment, Writer }
 pub spec data Contents { segments: List<List<Profile>> }
 
 pub spec fn Contents.rows(self, number: Size) -> [Profile] { @segments.get(number) else [] }
+
+pub spec fn Contents.entries(self, number: Size) -> [Entry] { entries_of(@rows(number)) }
 
 pub spec fn Contents.has_id_in(self, number: Size, row: Size, ids: [Text]) -> Bool {
   @rows(number).get(row) is some(profile) and ids.has(profile.id)
@@ -29,6 +32,16 @@ pub spec fn Contents.rows_read_back(self) -> Bool {
 pub spec fn Contents.match_files(self) -> Bool {
   @rows_read_back()
     and every Writer.finish(writer) returned _ { @rows(writer.number) == writer.profiles }
+}
+
+// Every bitmap and term list that has been read is what an Indexer makes of these contents.
+pub spec fn Contents.index_reads_back(self) -> Bool {
+  (every Segment.boundaries(source) returned blocks {
+    marks_parents(blocks, @entries(source.number))
+  })
+    and every Segment.terms_in(source, range) returned lists {
+      are_lists_in(range, lists, @entries(source.number))
+    }
 }
 
 // The profile in this row, unless the row is deleted.

@@ -2,7 +2,7 @@
 import ./boundaries { Boundaries }
 import ./profile { Certificate, Job, Profile }
 import ./term_list { TermList }
-import ./terms { EntryKind, Field }
+import ./terms { EntryKind, Field, TermRange }
 
 pub spec type Entry = job(Job) | certificate(Certificate) | parent(Profile)
 
@@ -37,7 +37,7 @@ pub spec fn entries_of(profiles: [Profile]) -> [Entry] {
 }
 
 pub spec fn marks_parents(blocks: Boundaries, entries: [Entry]) -> Bool {
-  every number: Size {
+  blocks.entry_count == entries.size and every number: Size {
     blocks.parents.has(number) == (entries.get(number) is some(:parent(_)))
   }
 }
@@ -54,4 +54,82 @@ pub spec fn are_exact(lists: [(Text, TermList)], entries: [Entry]) -> Bool {
     and every pair in lists {
       every number: Size { pair.1.has(number) == has_term_at(entries, number, pair.0) }
     }
+}
+
+// These are the exact lists of all the terms in the range that any entry has.
+pub spec fn are_lists_in(range: TermRange, lists: [(Text, TermList)], entries: [Entry]) -> Bool {
+  opaque
+  are_exact(lists, entries)
+    and (every pair in lists { range.covers(pair.0) })
+    and every term: Text, number: Size {
+      if range.covers(term) and has_term_at(entries, number, term) {
+        any pair in lists { pair.0 == term }
+      }
+    }
+}
+
+pub spec fn child_count(profile: Profile) -> Int { profile.jobs.size + profile.certificates.size }
+
+// The profile's jobs and certificates come directly before `parent`, and after the last block.
+pub spec fn has_block_at(entries: [Entry], parent: Int, profile: Profile) -> Bool {
+  start = parent - child_count(profile)
+  0 <= start
+    and parent < entries.size
+    and (start == 0 or entries[start - 1] is :parent(_))
+    and entries[start..parent + 1] == block_of(profile)
+}
+
+pub spec fn has_whole_blocks(entries: [Entry]) -> Bool {
+  every parent, entry in entries {
+    if entry is :parent(profile) { has_block_at(entries, parent, profile) }
+  }
+}
+
+pub proof fn blocks_are_whole(profiles: [Profile]) {
+  claim has_whole_blocks(entries_of(profiles))
+
+  if profiles.last() is some(last) {
+    earlier = profiles[..profiles.size - 1]
+    blocks_are_whole(earlier)
+    prove entries_of(profiles) == entries_of(earlier) + block_of(last)
+  }
+}
+
+pub proof fn children_are_the_profiles_own(blocks: Boundaries, entries: [Entry], parent: Size) {
+  require has_whole_blocks(entries), marks_parents(blocks, entries)
+  claim if entries.get(parent) is some(:parent(profile)) {
+    start = parent - child_count(profile)
+    has_block_at(entries, parent, profile)
+      and (every child: Size {
+        blocks.is_parent_of(parent, child) == (start <= child < parent)
+      })
+      and (every i, job in profile.jobs { entries[start + i] == :job(job) })
+      and every i, held in profile.certificates {
+        entries[start + profile.jobs.size + i] == :certificate(held)
+      }
+  }
+}
+
+// The first parent is the first row's, and so on.
+pub proof fn parents_follow_rows(profiles: [Profile], parents: [Size]) {
+  entries = entries_of(profiles)
+
+  require every i in 1..parents.size { parents[i - 1] < parents[i] }
+  require every parent in parents { entries.get(parent) is some(:parent(_)) }
+  require every number, entry in entries {
+    if entry is :parent(_) {
+      any parent in parents { parent == number }
+    }
+  }
+
+  claim parents.size == profiles.size
+  claim every row, profile in profiles { entries[parents[row]] == :parent(profile) }
+
+  if profiles.last() is some(last) {
+    earlier = profiles[..profiles.size - 1]
+    prove entries == entries_of(earlier) + block_of(last)
+    prove entries[entries.size - 1] == :parent(last)
+    prove parents.size > 0 and parents[parents.size - 1] == entries.size - 1
+    parents_follow_rows(earlier, parents[..parents.size - 1])
+  }
 }

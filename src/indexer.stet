@@ -11,7 +11,7 @@ pub type Indexer {
   pub readonly entries: ProofOnly<List<Entry>> = proof_only([]),
 }
   claim @blocks.is_sealed()
-  claim @blocks.entry_count == @entries.size and marks_parents(@blocks, @entries)
+  claim marks_parents(@blocks, @entries)
   // A job's terms are on that job's entry, and on no other.
   claim every term: Text, entry: Size {
     @lists.has(term, entry) == has_term_at(@entries, entry, term)

@@ -3,13 +3,19 @@ import bitset { BitSet }
 import cli
 import json { Json }
 import ./boundaries { Boundaries }
+import ./contents { Contents }
+import ./entries { Entry, are_lists_in, entries_of, marks_parents }
+import ./meaning {
+  is_plan_for, rows_match_as_their_profiles_do, satisfies, stand_for, lists_stand_for_their_range,
+}
+import ./manifest { Listing }
 import ./matching { Plan }
 import ./profile { Certificate, Job, Label, Profile }
 import ./query { Query }
 import ./segment { Segment }
 import ./snapshot { Part, Snapshot }
 import ./term_list { TermList }
-import ./terms { Field }
+import ./terms { Field, TermRange }
 
 // What candidates can be counted by. Each is a field of the profile's own entry, and not of its
 // children, so that a candidate counts once however many of their jobs match.
@@ -78,32 +84,147 @@ type Matches {
   hits: BitSet,  // the entries of the live profiles that match
 }
 
+// Whether this row holds a live profile that the query asks for.
+spec fn is_match(contents: Contents, listing: Listing, row: Size, asked: Query) -> Bool {
+  contents.live_at(listing, row) is some(profile) and satisfies(:parent(profile), asked)
+}
+
+// The hits are exactly the rows that match, and each row's entry is that of its own profile.
+spec fn Matches.answer(self, contents: Contents, listing: Listing, asked: Query) -> Bool {
+  entries = contents.entries(listing.number)
+  @segment.number == listing.number
+    and marks_parents(@blocks, entries)
+    and is_plan_for(@plan, asked, entries)
+    and @parent_of_row.size == listing.row_count
+    and contents.rows(listing.number).size == listing.row_count
+    and every row, profile in contents.rows(listing.number) {
+      entries.get(@parent_of_row[row]) == Entry.parent(profile)
+        and @hits.has(@parent_of_row[row]) == is_match(contents, listing, row, asked)
+    }
+}
+
 fn Matches.find(part: Part, asked: Query) -> Matches {
   from part
+  claim every contents: Contents {
+    if succeeds and contents.index_reads_back() { result.answer(contents, part.listing, asked) }
+  }
 
   blocks = part.segment.boundaries()
   parent_of_row = blocks.parents.list()
-  var live = copy blocks.parents
-  for row in part.listing.deleted.iter() { live.remove(parent_of_row[row]) }
-
+  live = live_parents(blocks, parent_of_row, part.listing)
   plan = plan_for(asked, part.segment)
   hits = matching.select(plan, blocks, live)
+  prove every contents: Contents {
+    profiles = contents.rows(part.listing.number)
+    if contents.index_reads_back() {
+      parent_of_row.size == profiles.size and every row, profile in profiles {
+        entries_of(profiles).get(parent_of_row[row]) == Entry.parent(profile)
+          and matching.meets(parent_of_row[row], plan, blocks) == satisfies(:parent(profile), asked)
+      }
+    }
+  } by {
+    if contents.index_reads_back() {
+      rows_match_as_their_profiles_do(
+        plan,
+        asked,
+        blocks,
+        contents.rows(part.listing.number),
+        parent_of_row,
+      )
+    }
+  }
+
   Matches { segment: part.segment, plan, blocks, parent_of_row, hits }
+}
+
+// A replaced or deleted block stays in its segment, so this is what hides it from a search.
+fn live_parents(blocks: Boundaries, parent_of_row: [Size], listing: Listing) -> BitSet {
+  require parent_of_row.size == listing.row_count
+  proved require blocks.has_parents(parent_of_row)
+  claim every entry: Size {
+    if result.has(entry) { blocks.parents.has(entry) }
+  }
+
+  claim every row, parent in parent_of_row { result.has(parent) == listing.is_live(row) }
+
+  var live = copy blocks.parents
+  deleted = listing.deleted.list()
+  for at, row in deleted {
+    invariant every entry: Size {
+      live.has(entry)
+        == (blocks.parents.has(entry)
+          and every i in 0..at { parent_of_row.get(deleted[i]) != entry })
+    }
+
+    live.remove(parent_of_row[row])
+  }
+
+  live
 }
 
 // Reads the term lists that the query names, and no others.
 fn plan_for(asked: Query, source: Segment) -> Plan {
-  match asked {
-    :has_term(range) => {
-      var lists = List<TermList>()
-      for (_, list) in take source.terms_in(range) { lists.push(list) }
-      :has_term(lists)
+  claim every contents: Contents {
+    if succeeds and contents.index_reads_back() {
+      is_plan_for(result, asked, contents.entries(source.number))
     }
-    :all_of(parts) => :all_of(parts.map(part => plan_for(part, source)))
-    :any_of(parts) => :any_of(parts.map(part => plan_for(part, source)))
+  }
+
+  match asked {
+    :has_term(range) => :has_term(lists_for(range, source))
+    :all_of(parts) => :all_of(plans_for(parts, source))
+    :any_of(parts) => :any_of(plans_for(parts, source))
     :unless(inner) => :unless(plan_for(inner, source))
     :has_child(inner) => :has_child(plan_for(inner, source))
   }
+}
+
+fn plans_for(parts: [Query], source: Segment) -> List<Plan> {
+  claim if succeeds {
+    result.size == parts.size and are_plans_for(result, parts, source)
+  }
+
+  var plans = List<Plan>()
+  for at, part in parts {
+    invariant plans.size == at and are_plans_for(plans, parts, source)
+
+    plans.push(plan_for(part, source))
+  }
+
+  plans
+}
+
+spec fn are_plans_for(plans: [Plan], parts: [Query], source: Segment) -> Bool {
+  plans.size <= parts.size and every contents: Contents {
+    if contents.index_reads_back() {
+      every i, plan in plans { is_plan_for(plan, parts[i], contents.entries(source.number)) }
+    }
+  }
+}
+
+fn lists_for(range: TermRange, source: Segment) -> List<TermList> {
+  claim every contents: Contents {
+    if succeeds and contents.index_reads_back() {
+      stand_for(range, result, contents.entries(source.number))
+    }
+  }
+
+  pairs = source.terms_in(range)
+  spec found = pairs
+  prove every contents: Contents {
+    if contents.index_reads_back() { are_lists_in(range, found, contents.entries(source.number)) }
+  }
+
+  var lists = List<TermList>()
+  for (_, list) in take pairs { lists.push(list) }
+  prove identical(lists, found.map(pair => pair.1))
+  prove every contents: Contents {
+    if contents.index_reads_back() { stand_for(range, lists, contents.entries(source.number)) }
+  } by {
+    lists_stand_for_their_range(range, found, lists, contents.entries(source.number))
+  }
+
+  lists
 }
 
 fn Matches.count_by(self, field: Field, edit tally: Map<Text, Size>) {

@@ -57,6 +57,31 @@ test "each row reads back as it was written, and is found by its id alone" {
   }
 }
 
+// The claims suppose this, as `Contents.index_reads_back`.
+test "the bitmap and each range of terms read back as they were indexed" {
+  profiles = many_profiles(each(0..3))
+  segment = segment_of(profiles)
+  expect segment.footer.terms.pages.size > 1
+
+  var index = Indexer()
+  for profile in profiles { index.add(profile) }
+  expect segment.boundaries() == index.blocks
+
+  // These start and end on each page's edge, just past it, and outside all of the pages.
+  var edges: List<Text> = ["", "~"]
+  for page in segment.footer.terms.pages { edges.append([page.first_key, "{page.first_key}!"]) }
+
+  indexed = index.into_term_lists()
+  for first in edges {
+    for end in edges {
+      expect segment.terms_in(TermRange { first, end })
+        == indexed.filter(pair => first <= pair.0 < end)
+    }
+  }
+
+  for pair in indexed { expect segment.terms_in(TermRange.only(pair.0)) == [pair] }
+}
+
 test "a range of terms is read with its lists" {
   segment = Segment.open(".", 1, write_segment(1, [ana, ben, chloe]))
   everything = BitSet().complement(10)

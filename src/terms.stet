@@ -51,6 +51,8 @@ pub fn EntryKind.term(self) -> Text { "entry={@name}" }
 // The terms from `first` up to `end`, which isn't included.
 pub data TermRange { first: Text, end: Text }
 
+pub spec fn TermRange.covers(self, term: Text) -> Bool { @first <= term < @end }
+
 pub fn TermRange.only(term: Str) -> TermRange { TermRange { first: term, end: just_after(term) } }
 
 // `>` is the character after `=`.

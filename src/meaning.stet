@@ -1,0 +1,135 @@
+// What a query asks of a whole profile, and why matching entry numbers gives the same answer.
+import ./boundaries { Boundaries }
+import ./entries {
+  Entry, are_lists_in, has_term_at, blocks_are_whole, children_are_the_profiles_own, entries_of,
+  parents_follow_rows, has_whole_blocks, marks_parents,
+}
+import ./matching { Plan, meets }
+import ./profile { Profile }
+import ./query { Query }
+import ./term_list { TermList }
+import ./terms { TermRange }
+
+// One job or one certificate has to meet all of a group.
+pub spec fn satisfies(entry: Entry, asked: Query) -> Bool {
+  match asked {
+    :has_term(range) => has_term_in(entry, range)
+    :all_of(parts) => every part in parts { satisfies(entry, part) }
+    :any_of(parts) => any part in parts { satisfies(entry, part) }
+    :unless(inner) => not satisfies(entry, inner)
+    :has_child(inner) => entry is :parent(profile)
+      and ((any job in profile.jobs { satisfies(:job(job), inner) })
+        or any held in profile.certificates { satisfies(:certificate(held), inner) })
+  }
+}
+
+pub spec fn has_term_in(entry: Entry, range: TermRange) -> Bool {
+  any term: Text { range.covers(term) and entry.has_term(term) }
+}
+
+// Together, the lists have just the entries that have a term in the range.
+pub spec fn stand_for(range: TermRange, lists: [TermList], entries: [Entry]) -> Bool {
+  opaque
+  every number: Size {
+    (any list in lists { list.has(number) })
+      == (entries.get(number) is some(entry) and has_term_in(entry, range))
+  }
+}
+
+// The plan has the query's shape, with lists in place of its terms.
+pub spec fn is_plan_for(plan: Plan, asked: Query, entries: [Entry]) -> Bool {
+  match asked {
+    :has_term(range) => plan is :has_term(lists) and stand_for(range, lists, entries)
+    :all_of(parts) => plan is :all_of(plans)
+      and plans.size == parts.size
+      and every i, part in parts { is_plan_for(plans[i], part, entries) }
+    :any_of(parts) => plan is :any_of(plans)
+      and plans.size == parts.size
+      and every i, part in parts { is_plan_for(plans[i], part, entries) }
+    :unless(inner) => plan is :unless(planned) and is_plan_for(planned, inner, entries)
+    :has_child(inner) => plan is :has_child(planned) and is_plan_for(planned, inner, entries)
+  }
+}
+
+pub proof fn a_plan_means_its_query(
+  plan: Plan,
+  asked: Query,
+  blocks: Boundaries,
+  entries: [Entry],
+  number: Size,
+) {
+  require has_whole_blocks(entries), marks_parents(blocks, entries)
+  require is_plan_for(plan, asked, entries), number < entries.size
+  claim meets(number, plan, blocks) == satisfies(entries[number], asked)
+
+  if asked is :all_of(parts) | :any_of(parts) and plan is :all_of(plans) | :any_of(plans) {
+    prove every i, part in parts {
+      meets(number, plans[i], blocks) == satisfies(entries[number], part)
+    } by {
+      a_plan_means_its_query(plans[i], part, blocks, entries, number)
+    }
+  }
+
+  if asked is :unless(inner) | :has_child(inner)
+      and plan is :unless(planned) | :has_child(planned) {
+    prove every other in 0..=number {
+      meets(other, planned, blocks) == satisfies(entries[other], inner)
+    } by {
+      a_plan_means_its_query(planned, inner, blocks, entries, other)
+    }
+
+    children_are_the_profiles_own(blocks, entries, number)
+  }
+}
+
+pub proof fn rows_match_as_their_profiles_do(
+  plan: Plan,
+  asked: Query,
+  blocks: Boundaries,
+  profiles: [Profile],
+  parent_of_row: [Size],
+) {
+  entries = entries_of(profiles)
+
+  require marks_parents(blocks, entries), blocks.has_parents(parent_of_row)
+  require is_plan_for(plan, asked, entries)
+
+  claim parent_of_row.size == profiles.size
+  claim every row, profile in profiles {
+    entries.get(parent_of_row[row]) == Entry.parent(profile)
+      and meets(parent_of_row[row], plan, blocks) == satisfies(:parent(profile), asked)
+  }
+
+  blocks_are_whole(profiles)
+  parents_follow_rows(profiles, parent_of_row)
+  prove every parent in parent_of_row {
+    meets(parent, plan, blocks) == satisfies(entries[parent], asked)
+  } by {
+    a_plan_means_its_query(plan, asked, blocks, entries, parent)
+  }
+}
+
+pub proof fn lists_stand_for_their_range(
+  range: TermRange,
+  pairs: [(Text, TermList)],
+  lists: [TermList],
+  entries: [Entry],
+) {
+  require are_lists_in(range, pairs, entries), identical(lists, pairs.map(pair => pair.1))
+  claim stand_for(range, lists, entries)
+
+  prove every number: Size {
+    every i, pair in pairs {
+      if lists[i].has(number) {
+        number < entries.size and range.covers(pair.0) and entries[number].has_term(pair.0)
+      }
+    }
+  }
+
+  prove every number: Size, term: Text {
+    if number < entries.size and range.covers(term) and entries[number].has_term(term) {
+      has_term_at(entries, number, term)
+        and any i, pair in pairs { pair.0 == term and lists[i].has(number) }
+    }
+  }
+}
