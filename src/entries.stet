@@ -7,6 +7,7 @@ import ./terms { EntryKind, Field, TermRange }
 pub spec type Entry = job(Job) | certificate(Certificate) | parent(Profile)
 
 pub spec fn Entry.has_term(self, term: Text) -> Bool {
+  opaque
   match self {
     :job(job) => term == EntryKind.job.term()
       or term == Field.role.words_term(job.role)
@@ -46,14 +47,15 @@ pub spec fn has_term_at(entries: [Entry], number: Size, term: Text) -> Bool {
   entries.get(number) is some(entry) and entry.has_term(term)
 }
 
+pub spec fn is_list_of(term: Text, list: TermList, entries: [Entry]) -> Bool {
+  every number: Size { list.has(number) == has_term_at(entries, number, term) }
+}
+
 // No term comes twice, and each lists exactly the entries that have it.
 pub spec fn are_exact(lists: [(Text, TermList)], entries: [Entry]) -> Bool {
-  (every j in 0..lists.size {
-    every i in 0..j { lists[i].0 != lists[j].0 }
-  })
-    and every pair in lists {
-      every number: Size { pair.1.has(number) == has_term_at(entries, number, pair.0) }
-    }
+  every j, pair in lists {
+    is_list_of(pair.0, pair.1, entries) and every i in 0..j { lists[i].0 != pair.0 }
+  }
 }
 
 // These are the exact lists of all the terms in the range that any entry has.

@@ -77,11 +77,26 @@ pub fn Indexer.into_term_lists(take self) -> List<(Text, TermList)> {
     }
   }
 
-  var sorted = List<(Text, TermList)>()
-  for term, listed in take @lists.by_term {
-    sorted.push((term, TermList.of(listed, @blocks.entry_count)))
+  (take @lists).into_sorted(@blocks.entry_count)
+}
+
+fn Lists.into_sorted(take self, entry_count: Size) -> List<(Text, TermList)> {
+  claim every j, pair in result {
+    every i in 0..j { result[i].0 != pair.0 }
   }
 
+  claim every pair in result {
+    every entry: Size { pair.1.has(entry) == @has(pair.0, entry) }
+  }
+
+  claim every term: Text {
+    if @by_term.has(term) {
+      any pair in result { pair.0 == term }
+    }
+  }
+
+  var sorted = List<(Text, TermList)>()
+  for term, listed in take @by_term { sorted.push((term, TermList.of(listed, entry_count))) }
   sorted.sort_by(pair => pair.0[..])
   sorted
 }

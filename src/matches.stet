@@ -20,6 +20,7 @@ spec fn Matches.answer(self, contents: Contents, listing: Listing, asked: Query)
   entries = contents.entries(listing.number)
   @segment.number == listing.number
     and marks_parents(@blocks, entries)
+    and lists_each_once(@parent_of_row, @hits)
     and is_plan_for(@plan, asked, entries)
     and @parent_of_row.size == listing.row_count
     and contents.rows(listing.number).size == listing.row_count

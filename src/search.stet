@@ -6,7 +6,10 @@ import cli
 import json { Json }
 import ./boundaries { Boundaries }
 import ./contents { Contents }
-import ./entries { Entry, are_lists_in, entries_of, marks_parents }
+import ./counting { lists_each_once, size_of }
+import ./entries {
+  are_exact, has_term_at, are_lists_in, is_list_of, Entry, are_lists_in, entries_of, marks_parents,
+}
 import ./meaning {
   is_plan_for, rows_match_as_their_profiles_do, satisfies, stand_for, lists_stand_for_their_range,
 }
@@ -16,6 +19,7 @@ import ./profile { Certificate, Job, Label, Profile }
 import ./query { Query }
 import ./segment { Segment }
 import ./snapshot { Part, Snapshot }
+import ./term_list { TermList }
 import ./terms { Field, TermRange }
 import ./planner
 
@@ -57,17 +61,55 @@ pub data Candidate {
 pub Candidate is Json { home_port as "port" }
 
 pub fn run(store: Snapshot, request: Request) -> Results {
+  claim every contents: Contents {
+    if succeeds and contents.index_reads_back() {
+      result.total == total_of(contents, store.parts, request.query)
+    }
+  }
+
+  claim every contents: Contents, facet: Facet {
+    if succeeds and contents.index_reads_back() and request.facets.has(facet) {
+      result.counts.get(facet.field.word) is some(counts)
+        and are_counts_by(facet.field, counts, contents, store.parts, request.query)
+    }
+  }
+
   var results = Results {}
-  var tallies = Map.of(request.facets, facet => (facet.field, Map<Text, Size>()))
-  for part in store.parts {
+  var tallies = Set.of(request.facets).map(facet => Tally { field: facet.field })
+  for at, part in store.parts {
+    invariant every contents: Contents {
+      if contents.index_reads_back() {
+        results.total == total_of(contents, store.parts[..at], request.query)
+          and every tally in tallies { tally.sums_up(contents, store.parts[..at], request.query) }
+      }
+    }
+
+    invariant every facet in request.facets {
+      any tally in tallies { tally.field == facet.field }
+    }
+
     matches = Matches.find(part, request.query)
-    results.total += matches.hits.count()
+    results.total += matches.total()
     results.candidates.append(matches.first_candidates(request.after, request.limit))
     results.candidates.sort_by(candidate => candidate.id[..])
     results.candidates.truncate(request.limit)
-    for field, edit tally in tallies { matches.count_by(field, edit tally) }
+    spec earlier = tallies
+    add_to_each(edit tallies, matches)
+    prove every contents: Contents {
+      if contents.index_reads_back() {
+        every tally in tallies {
+          tally.sums_up(contents, store.parts[..at + 1], request.query)
+        }
+      }
+    } by {
+      prove every i, tally in tallies {
+        tally.sums_up(contents, store.parts[..at + 1], request.query)
+      } by {
+        one_more_part(earlier[i], tally, contents, store.parts, at, request.query)
+      }
+    }
   }
 
-  for field, tally in tallies { results.counts[field.word] = commonest_first(tally) }
+  results.counts = counts_by_field(tallies)
   results
 }

@@ -1,6 +1,7 @@
 // A term list: the numbers of the entries in a segment that have one term, such as `role=chef`.
 import bitset { BitSet }
 import bytes { Bytes }
+import ./counting { lists_each_once, same_members_same_count, size_of }
 
 pub type TermList = sparse(Ascending) | dense(BitSet)
 
@@ -53,9 +54,35 @@ pub spec fn TermList.has(self, entry: Size) -> Bool {
 
 // Returns how many of the candidates are in the list.
 pub fn TermList.count_among(self, candidates: BitSet) -> Size {
+  claim every all: List<Size> {
+    if lists_each_once(all, candidates) {
+      result == all.count(entry => candidates.has(entry) and @has(entry))
+    }
+  }
+
   match self {
-    :sparse(listed) => listed.entries.count(entry => candidates.has(entry))
-    :dense(set) => set.count_shared(candidates)
+    :sparse(listed) => {
+      prove every all: List<Size> {
+        if lists_each_once(all, candidates) {
+          listed.entries.count(entry => candidates.has(entry))
+            == all.count(entry => candidates.has(entry) and listed.has(entry))
+        }
+      } by {
+        same_members_same_count(
+          listed.entries,
+          all,
+          entry => candidates.has(entry),
+          entry => candidates.has(entry) and listed.has(entry),
+        )
+      }
+
+      listed.entries.count(entry => candidates.has(entry))
+    }
+    :dense(set) => {
+      var shared = copy set
+      shared.retain_all(candidates)
+      size_of(shared)
+    }
   }
 }
 

@@ -1,0 +1,57 @@
+// Counts a set's members in a way that proofs can follow.
+import bitset { BitSet }
+
+spec fn is_ascending(numbers: [Size]) -> Bool {
+  every i in 1..numbers.size { numbers[i - 1] < numbers[i] }
+}
+
+// Whether `all` has each member of the set once. It may have other numbers too.
+pub spec fn lists_each_once(all: [Size], set: BitSet) -> Bool {
+  is_ascending(all) and every number: Size {
+    if set.has(number) { all.has(number) }
+  }
+}
+
+// Proofs know nothing of what `BitSet.count` returns.
+pub fn size_of(set: BitSet) -> Size {
+  claim every all: List<Size> {
+    if lists_each_once(all, set) { result == all.count(number => set.has(number)) }
+  }
+
+  members = set.list()
+  prove every all: List<Size> {
+    if lists_each_once(all, set) { members.size == all.count(number => set.has(number)) }
+  } by {
+    same_members_same_count(members, all, _ => true, number => set.has(number))
+  }
+
+  members.size
+}
+
+pub proof fn same_members_same_count(
+  a: [Size],
+  b: [Size],
+  in_a: fn(Size) -> Bool,
+  in_b: fn(Size) -> Bool,
+) {
+  require is_ascending(a), is_ascending(b)
+  require every number in a {
+    if in_a(number) { b.has(number) and in_b(number) }
+  }
+
+  require every number in b {
+    if in_b(number) { a.has(number) and in_a(number) }
+  }
+
+  decreases a.size + b.size
+  claim a.count(in_a) == b.count(in_b)
+
+  if a.last() is some(last_a) and b.last() is some(last_b) {
+    same_members_same_count(
+      if last_a >= last_b { a[..a.size - 1] } else { a },
+      if last_b >= last_a { b[..b.size - 1] } else { b },
+      in_a,
+      in_b,
+    )
+  }
+}
