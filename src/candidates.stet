@@ -1,18 +1,100 @@
 // Turns hits into candidates, with the jobs and certificates that matched.
 part of search
 
+// The candidate is this profile, with just the jobs and certificates that helped it to match.
+spec fn Candidate.shows(self, profile: Profile, asked: Query) -> Bool {
+  opaque
+  (@id, @name, @home_port, @languages)
+      == (profile.id, profile.name, profile.home_port, profile.languages)
+    and @matching_jobs == profile.jobs.filter(job => helped(:job(job), profile, asked))
+    and @matching_certificates
+      == profile.certificates.filter(held => helped(:certificate(held), profile, asked))
+}
+
+spec fn Candidate.is_found_at(
+  self,
+  contents: Contents,
+  listing: Listing,
+  row: Size,
+  asked: Query,
+) -> Bool {
+  is_match(contents, listing, row, asked)
+    and contents.live_at(listing, row) is some(profile)
+    and @shows(profile, asked)
+}
+
+spec fn Candidate.is_found_in(self, contents: Contents, store: Snapshot, asked: Query) -> Bool {
+  any part in store.parts {
+    any row: Size { @is_found_at(contents, part.listing, row, asked) }
+  }
+}
+
 // Only the blocks of these candidates are read.
 fn Matches.first_candidates(self, after: Text?, limit: Size) -> List<Candidate> {
+  claim every contents: Contents, listing: Listing, asked: Query {
+    if succeeds and contents.rows_read_back() and @answer(contents, listing, asked) {
+      (every candidate in result {
+        any row: Size { candidate.is_found_at(contents, listing, row, asked) }
+      })
+        and if after is none {
+          result.size == min(matches_in(contents, listing, asked), limit)
+        }
+    }
+  }
+
   rows = @first_rows(after, limit)
-  shown = BitSet.of(rows.map(row => @parent_of_row[row]))
-  reasons = matching.reasons(@plan, @blocks, shown)
-  var stored = @segment.blocks()
-  rows.map(row => {
-    Candidate.of(stored.profile_at(row), @blocks.block_start(@parent_of_row[row]), reasons)
-  })
+  reasons = @reasons_for(rows)
+  var stored = @segment.blocks(), candidates = List<Candidate>()
+  for at, row in rows {
+    invariant candidates.size == at
+    invariant every contents: Contents, listing: Listing, asked: Query {
+      if contents.rows_read_back() and @answer(contents, listing, asked) {
+        every i, candidate in candidates {
+          candidate.is_found_at(contents, listing, rows[i], asked)
+        }
+      }
+    }
+
+    candidates.push(Candidate.of(stored.profile_at(row), @block_start(row), reasons))
+  }
+
+  candidates
+}
+
+fn Matches.block_start(self, row: Size) -> Size { @blocks.block_start(@parent_of_row[row]) }
+
+fn Matches.reasons_for(self, rows: [Size]) -> BitSet {
+  proved require every row in rows { row < @parent_of_row.size }
+  claim every contents: Contents, listing: Listing, asked: Query, row: Size {
+    if @answer(contents, listing, asked) and rows.has(row) {
+      are_helpful(result, @block_start(row), contents.rows(listing.number)[row], asked)
+    }
+  } by {
+    profiles = contents.rows(listing.number)
+    reasons_are_helpful(
+      @plan,
+      asked,
+      @blocks,
+      profiles,
+      @parent_of_row[row],
+      profiles[row],
+      @block_start(row),
+      result,
+    )
+  }
+
+  matching.reasons(@plan, @blocks, BitSet.of(rows.map(row => @parent_of_row[row])))
 }
 
 fn Matches.first_rows(self, after: Text?, limit: Size) -> List<Size> {
+  claim if succeeds {
+    every row in result { row < @parent_of_row.size and @hits.has(@parent_of_row[row]) }
+  }
+
+  claim if succeeds and after is none {
+    result.size == min(@parent_of_row.count(parent => @hits.has(parent)), limit)
+  }
+
   var rows = List<Size>()
   start = if after is some(id) { @segment.rows_through(id) } else { 0 }
   for row in start..@parent_of_row.size {
@@ -24,6 +106,10 @@ fn Matches.first_rows(self, after: Text?, limit: Size) -> List<Size> {
 }
 
 fn Candidate.of(take profile: Profile, block_start: Size, reasons: BitSet) -> Candidate {
+  claim every asked: Query {
+    if are_helpful(reasons, block_start, profile, asked) { result.shows(profile, asked) }
+  }
+
   Profile { id, name, home_port, languages, jobs, certificates } = take profile
   Candidate {
     id,

@@ -1,8 +1,6 @@
 // Counts the candidates, in all and by language or home port.
 part of search
 
-import ./term_list
-
 // A profile is one row, so it counts once however many of its jobs match.
 spec fn matches_in(contents: Contents, listing: Listing, asked: Query) -> Int {
   range_list(0, listing.row_count).count(row => is_match(contents, listing, row, asked))

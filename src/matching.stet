@@ -87,6 +87,19 @@ pub fn reasons(plan: Plan, blocks: Boundaries, hits: BitSet) -> BitSet {
     result.has(child) == any hit: Size { hits.has(hit) and is_reason(child, hit, plan, blocks) }
   }
 
+  // So what's shown with one hit doesn't depend on the others.
+  claim every hit: Size, child: Size {
+    if hits.has(hit) and blocks.is_parent_of(hit, child) {
+      result.has(child) == is_reason(child, hit, plan, blocks)
+    }
+  } by {
+    prove every other: Size {
+      if is_reason(child, other, plan, blocks) { other == hit }
+    } by {
+      a_reason_is_the_parents_own(child, other, plan, blocks)
+    }
+  }
+
   match plan {
     :has_term(_) | :unless(_) => BitSet()
     :all_of(parts) | :any_of(parts) => {

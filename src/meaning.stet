@@ -1,10 +1,11 @@
 // What a query asks of a whole profile, and why matching entry numbers gives the same answer.
+import bitset { BitSet }
 import ./boundaries { Boundaries }
 import ./entries {
-  Entry, are_lists_in, has_term_at, blocks_are_whole, children_are_the_profiles_own, entries_of,
-  parents_follow_rows, has_whole_blocks, marks_parents,
+  Entry, are_lists_in, blocks_are_whole, child_count, children_are_the_profiles_own, entries_of,
+  has_term_at, has_whole_blocks, marks_parents, parents_follow_rows,
 }
-import ./matching { Plan, meets }
+import ./matching { Plan, is_reason, meets }
 import ./profile { Profile }
 import ./query { Query }
 import ./term_list { TermList }
@@ -20,6 +21,17 @@ pub spec fn satisfies(entry: Entry, asked: Query) -> Bool {
     :has_child(inner) => entry is :parent(profile)
       and ((any job in profile.jobs { satisfies(:job(job), inner) })
         or any held in profile.certificates { satisfies(:certificate(held), inner) })
+  }
+}
+
+// Whether this job or certificate meets a group that helped the profile to match.
+pub spec fn helped(child: Entry, profile: Profile, asked: Query) -> Bool {
+  match asked {
+    :has_term(_) | :unless(_) => false
+    :all_of(parts) | :any_of(parts) => any part in parts {
+      satisfies(:parent(profile), part) and helped(child, profile, part)
+    }
+    :has_child(inner) => satisfies(child, inner)
   }
 }
 
@@ -79,6 +91,80 @@ pub proof fn a_plan_means_its_query(
     }
 
     children_are_the_profiles_own(blocks, entries, number)
+  }
+}
+
+proof fn a_reason_is_an_entry_that_helped(
+  plan: Plan,
+  asked: Query,
+  blocks: Boundaries,
+  entries: [Entry],
+  parent: Size,
+  profile: Profile,
+  child: Size,
+) {
+  require has_whole_blocks(entries), marks_parents(blocks, entries)
+  require is_plan_for(plan, asked, entries)
+  require entries.get(parent) == Entry.parent(profile), blocks.is_parent_of(parent, child)
+  claim is_reason(child, parent, plan, blocks) == helped(entries[child], profile, asked)
+
+  if asked is :all_of(parts) | :any_of(parts) and plan is :all_of(plans) | :any_of(plans) {
+    prove every i, part in parts {
+      meets(parent, plans[i], blocks) == satisfies(:parent(profile), part)
+        and is_reason(child, parent, plans[i], blocks) == helped(entries[child], profile, part)
+    } by {
+      a_plan_means_its_query(plans[i], part, blocks, entries, parent)
+      a_reason_is_an_entry_that_helped(plans[i], part, blocks, entries, parent, profile, child)
+    }
+  }
+
+  if asked is :has_child(inner) and plan is :has_child(planned) {
+    a_plan_means_its_query(planned, inner, blocks, entries, child)
+  }
+}
+
+// Whether `chosen` has just those entries that helped, of the block that begins at `start`.
+pub spec fn are_helpful(chosen: BitSet, start: Size, profile: Profile, asked: Query) -> Bool {
+  opaque
+  (every i, job in profile.jobs { chosen.has(start + i) == helped(:job(job), profile, asked) })
+    and every i, held in profile.certificates {
+      chosen.has(start + profile.jobs.size + i) == helped(:certificate(held), profile, asked)
+    }
+}
+
+pub proof fn reasons_are_helpful(
+  plan: Plan,
+  asked: Query,
+  blocks: Boundaries,
+  profiles: [Profile],
+  parent: Size,
+  profile: Profile,
+  start: Size,
+  reasons: BitSet,
+) {
+  entries = entries_of(profiles)
+
+  require marks_parents(blocks, entries), is_plan_for(plan, asked, entries)
+  require entries.get(parent) == Entry.parent(profile), start <= parent
+  require every child: Size {
+    blocks.is_parent_of(parent, child) == (start <= child < parent)
+  }
+
+  require every child in start..parent {
+    reasons.has(child) == is_reason(child, parent, plan, blocks)
+  }
+
+  claim are_helpful(reasons, start, profile, asked)
+
+  blocks_are_whole(profiles)
+  children_are_the_profiles_own(blocks, entries, parent)
+  prove start == parent or blocks.is_parent_of(parent, start)
+  prove child_count(profile) == 0 or blocks.is_parent_of(parent, parent - child_count(profile))
+  prove start == parent - child_count(profile)
+  prove every child in start..parent {
+    reasons.has(child) == helped(entries[child], profile, asked)
+  } by {
+    a_reason_is_an_entry_that_helped(plan, asked, blocks, entries, parent, profile, child)
   }
 }
 

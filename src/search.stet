@@ -8,20 +8,20 @@ import ./boundaries { Boundaries }
 import ./contents { Contents }
 import ./counting { lists_each_once, size_of }
 import ./entries {
-  are_exact, has_term_at, are_lists_in, is_list_of, Entry, are_lists_in, entries_of, marks_parents,
-}
-import ./meaning {
-  is_plan_for, rows_match_as_their_profiles_do, satisfies, stand_for, lists_stand_for_their_range,
+  Entry, are_exact, are_lists_in, entries_of, has_term_at, is_list_of, marks_parents,
 }
 import ./manifest { Listing }
 import ./matching { Plan }
+import ./meaning {
+  are_helpful, helped, is_plan_for, reasons_are_helpful, rows_match_as_their_profiles_do, satisfies,
+}
+import ./planner
 import ./profile { Certificate, Job, Label, Profile }
 import ./query { Query }
 import ./segment { Segment }
 import ./snapshot { Part, Snapshot }
 import ./term_list { TermList }
-import ./terms { Field, TermRange }
-import ./planner
+import ./terms { Field }
 
 // What candidates can be counted by. Each is a field of the profile's own entry, and not of its
 // children, so that a candidate counts once however many of their jobs match.
@@ -74,6 +74,14 @@ pub fn run(store: Snapshot, request: Request) -> Results {
     }
   }
 
+  claim every contents: Contents {
+    if succeeds and contents.index_reads_back() and contents.rows_read_back() {
+      (every candidate in result.candidates {
+        candidate.is_found_in(contents, store, request.query)
+      }) and if request.after is none { result.candidates.size == min(result.total, request.limit) }
+    }
+  }
+
   var results = Results {}
   var tallies = Set.of(request.facets).map(facet => Tally { field: facet.field })
   for at, part in store.parts {
@@ -81,6 +89,17 @@ pub fn run(store: Snapshot, request: Request) -> Results {
       if contents.index_reads_back() {
         results.total == total_of(contents, store.parts[..at], request.query)
           and every tally in tallies { tally.sums_up(contents, store.parts[..at], request.query) }
+      }
+    }
+
+    invariant every contents: Contents {
+      if contents.index_reads_back() and contents.rows_read_back() {
+        (every candidate in results.candidates {
+          candidate.is_found_in(contents, store, request.query)
+        })
+          and if request.after is none {
+            results.candidates.size == min(results.total, request.limit)
+          }
       }
     }
 
