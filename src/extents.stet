@@ -13,6 +13,12 @@ pub data Damaged { path: Text, problem: Text }
 pub fn damaged(file: io.File, problem: Str) -> Damaged { Damaged { path: file.name, problem } }
 
 pub fn load<T: Bytes<Anywhere> + Owned>(file: io.File, extent: Extent) -> T {
+  claim if succeeds {
+    any io.File.read_exact(_, at, size) returned some(stored) {
+      at == extent.at and size == extent.size and crc.crc32c(0, stored) == extent.checksum
+    }
+  }
+
   stored = file.read_exact(extent.at, extent.size) else fail damaged(file, "it's cut short")
   if crc.crc32c(0, stored) != extent.checksum { fail damaged(file, "a checksum doesn't match") }
   bytes.try_decode<T>(stored) else fail damaged(file, "a value can't be decoded")

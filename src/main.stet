@@ -20,6 +20,9 @@ claim never uses manifest.save except [change.init, change.commit]
 claim never uses io.remove except [change.remove_segment]
 claim never uses change.remove_segment except [change.commit, change.remove_uncommitted]
 
+// A segment's values are read with their checksums.
+claim never uses io.File.read_exact except [extents.load]
+
 // A new store is empty, so no history of commands gives an id two live versions.
 claim before change.commit(_, saved) {
   last manifest.load returned found and every contents: Contents {

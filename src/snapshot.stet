@@ -18,6 +18,15 @@ pub spec fn Snapshot.holds(self, contents: Contents, profile: Profile) -> Bool {
 // Readers take no lock. If a writer removes a segment before it's opened, there's a newer manifest
 // to start again from.
 pub fn Snapshot.open(folder: Path) -> Snapshot {
+  // It never mixes the segments or the deletions of two commits.
+  claim if succeeds {
+    any manifest.load(from) returned found {
+      from == folder and result.parts.map(part => part.listing) == found.segments
+    }
+  }
+
+  claim never uses files except [files.read]
+
   loop {
     seen = manifest.load(folder)
     return Snapshot.of(folder, seen.segments) catch Damaged(damage) {
