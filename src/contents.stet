@@ -2,6 +2,7 @@
 //
 // A proof can't look inside a file. So a claim is about any `Contents` that agrees with what was
 // written and read, and tests show that a segment reads back what it was given.
+import ./counting { bit_counts_are_right }
 import ./entries { Entry, are_lists_in, entries_of, marks_parents }
 import ./manifest { Listing, Manifest }
 import ./profile { Profile }
@@ -34,11 +35,13 @@ pub spec fn Contents.match_files(self) -> Bool {
     and every Writer.finish(writer) returned _ { @rows(writer.number) == writer.profiles }
 }
 
-// Every bitmap and term list that has been read is what an Indexer makes of these contents.
+// Every bitmap and term list that has been read is what an Indexer makes of these contents, and
+// their bits have been counted right.
 pub spec fn Contents.index_reads_back(self) -> Bool {
-  (every Segment.boundaries(source) returned blocks {
-    marks_parents(blocks, @entries(source.number))
-  })
+  bit_counts_are_right()
+    and (every Segment.boundaries(source) returned blocks {
+      marks_parents(blocks, @entries(source.number))
+    })
     and every Segment.terms_in(source, range) returned lists {
       are_lists_in(range, lists, @entries(source.number))
     }

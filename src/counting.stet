@@ -1,4 +1,4 @@
-// Counts a set's members in a way that proofs can follow.
+// What it means to count a set's members, for claims. None of this runs.
 import bitset { BitSet }
 
 spec fn is_ascending(numbers: [Size]) -> Bool {
@@ -12,20 +12,19 @@ pub spec fn lists_each_once(all: [Size], set: BitSet) -> Bool {
   }
 }
 
-// Proofs know nothing of what `BitSet.count` returns.
-pub fn size_of(set: BitSet) -> Size {
-  claim every all: List<Size> {
-    if lists_each_once(all, set) { result == all.count(number => set.has(number)) }
-  }
+// The library claims nothing of its counts, so this is supposed, and tested. Counting by `list`
+// can be proved, but takes twice as long on a search that matches everyone.
+pub spec fn bit_counts_are_right() -> Bool {
+  (every BitSet.count(set) returned size { is_overlap(size, set, set) })
+    and every BitSet.count_shared(set, other) returned size { is_overlap(size, set, other) }
+}
 
-  members = set.list()
-  prove every all: List<Size> {
-    if lists_each_once(all, set) { members.size == all.count(number => set.has(number)) }
-  } by {
-    same_members_same_count(members, all, _ => true, number => set.has(number))
+spec fn is_overlap(size: Size, set: BitSet, other: BitSet) -> Bool {
+  every all: List<Size> {
+    if lists_each_once(all, other) {
+      size == all.count(number => other.has(number) and set.has(number))
+    }
   }
-
-  members.size
 }
 
 pub proof fn same_members_same_count(

@@ -81,15 +81,18 @@ pub proof fn no_count_exceeds_the_total(
 
 fn Matches.total(self) -> Size {
   claim every contents: Contents, listing: Listing, asked: Query {
-    if @answer(contents, listing, asked) { result == matches_in(contents, listing, asked) }
+    if bit_counts_are_right() and @answer(contents, listing, asked) {
+      result == matches_in(contents, listing, asked)
+    }
   }
 
-  size_of(@hits)
+  @hits.count()
 }
 
 fn Matches.count_in(self, list: TermList) -> Size {
   claim every contents: Contents, listing: Listing, asked: Query, term: Text {
-    if @answer(contents, listing, asked)
+    if bit_counts_are_right()
+        and @answer(contents, listing, asked)
         and is_list_of(term, list, contents.entries(listing.number)) {
       result == matches_under(term, contents, listing, asked)
     }
@@ -232,7 +235,8 @@ fn Tally.add(edit self, matches: Matches) {
 
   for at, (term, list) in lists {
     invariant every contents: Contents, listing: Listing, asked: Query, other: Text {
-      if matches.answer(contents, listing, asked)
+      if bit_counts_are_right()
+          and matches.answer(contents, listing, asked)
           and are_exact(lists, contents.entries(listing.number)) {
         @under(other)
           == (old self).under(other)

@@ -6,7 +6,7 @@ import cli
 import json { Json }
 import ./boundaries { Boundaries }
 import ./contents { Contents }
-import ./counting { lists_each_once, size_of }
+import ./counting { bit_counts_are_right, lists_each_once }
 import ./entries {
   Entry, are_exact, are_lists_in, entries_of, has_term_at, is_list_of, marks_parents,
 }

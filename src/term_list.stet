@@ -1,7 +1,7 @@
 // A term list: the numbers of the entries in a segment that have one term, such as `role=chef`.
 import bitset { BitSet }
 import bytes { Bytes }
-import ./counting { lists_each_once, same_members_same_count, size_of }
+import ./counting { bit_counts_are_right, lists_each_once, same_members_same_count }
 
 pub type TermList = sparse(Ascending) | dense(BitSet)
 
@@ -55,7 +55,7 @@ pub spec fn TermList.has(self, entry: Size) -> Bool {
 // Returns how many of the candidates are in the list.
 pub fn TermList.count_among(self, candidates: BitSet) -> Size {
   claim every all: List<Size> {
-    if lists_each_once(all, candidates) {
+    if bit_counts_are_right() and lists_each_once(all, candidates) {
       result == all.count(entry => candidates.has(entry) and @has(entry))
     }
   }
@@ -78,11 +78,7 @@ pub fn TermList.count_among(self, candidates: BitSet) -> Size {
 
       listed.entries.count(entry => candidates.has(entry))
     }
-    :dense(set) => {
-      var shared = copy set
-      shared.retain_all(candidates)
-      size_of(shared)
-    }
+    :dense(set) => set.count_shared(candidates)
   }
 }
 

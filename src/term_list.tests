@@ -28,3 +28,11 @@ test "a skip lands on the first entry at or after its target" {
     for start in 0..=expected { expect skip_to(entries, start, target) == expected }
   }
 }
+
+// The claims suppose this, as `bit_counts_are_right`.
+test "a bitmap's counts have each member once" (listed: List<u8>, candidates: List<u8>) {
+  set = BitSet.of(listed.map(entry => Size(entry)))
+  expect set.count() == Set.of(listed).size
+  expect set.count_shared(BitSet.of(candidates.map(entry => Size(entry))))
+    == Set.of(listed).count(entry => candidates.has(entry))
+}
