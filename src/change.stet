@@ -255,8 +255,6 @@ fn Change.delete_blocks(edit self, sorted_ids: [Text]) -> Size {
 
   var deleted = 0
   for position in 0..@draft.segments.size {
-    invariant @draft.segments.map(listing => listing.number)
-      == (old @draft.segments).map(listing => listing.number)
     invariant every contents: Contents, number: Size, row: Size {
       if contents.rows_read_back() {
         is_done = any i in 0..position { (old @draft.segments)[i].number == number }

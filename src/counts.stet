@@ -71,11 +71,6 @@ pub proof fn no_count_exceeds_the_total(
 
   prove every term: Text {
     total_under(term, contents, parts, asked) <= total_of(contents, parts, asked)
-  } by {
-    prove every part in parts {
-      matches_under(term, contents, part.listing, asked)
-        <= matches_in(contents, part.listing, asked)
-    }
   }
 }
 
@@ -196,9 +191,6 @@ fn add_to_each(edit tallies: List<Tally>, matches: Matches) {
   }
 
   for at in 0..tallies.size {
-    invariant tallies.size == old tallies.size
-    invariant every i, tally in tallies { tally.field == (old tallies)[i].field }
-    invariant every i in at..tallies.size { identical(tallies[i], (old tallies)[i]) }
     invariant every contents: Contents, listing: Listing, asked: Query {
       if contents.index_reads_back() and matches.answer(contents, listing, asked) {
         every i in 0..at {
@@ -229,7 +221,6 @@ fn Tally.add(edit self, matches: Matches) {
         }
     }
   } by {
-    prove are_lists_in(@field.all_terms(), lists, contents.entries(listing.number))
     an_unlisted_term_has_no_matches(matches, contents, listing, asked, term)
   }
 
@@ -282,18 +273,7 @@ fn counts_by_field(tallies: [Tally]) -> Map<Text, List<Count>> {
   }
 
   var by_field = Map<Text, List<Count>>()
-  for at, tally in tallies {
-    invariant every contents: Contents, store: Snapshot, asked: Query {
-      if every each in tallies { each.sums_up(contents, store.parts, asked) } {
-        every i in 0..at {
-          by_field.get(tallies[i].field.word) is some(counts)
-            and are_counts_by(tallies[i].field, counts, contents, store.parts, asked)
-        }
-      }
-    }
-
-    by_field[tally.field.word] = tally.commonest_first()
-  }
+  for tally in tallies { by_field[tally.field.word] = tally.commonest_first() }
 
   by_field
 }

@@ -93,7 +93,6 @@ pub proof fn blocks_are_whole(profiles: [Profile]) {
   if profiles.last() is some(last) {
     earlier = profiles[..profiles.size - 1]
     blocks_are_whole(earlier)
-    prove entries_of(profiles) == entries_of(earlier) + block_of(last)
   }
 }
 
@@ -130,8 +129,6 @@ pub proof fn parents_follow_rows(profiles: [Profile], parents: [Size]) {
   if profiles.last() is some(last) {
     earlier = profiles[..profiles.size - 1]
     prove entries == entries_of(earlier) + block_of(last)
-    prove entries[entries.size - 1] == :parent(last)
-    prove parents.size > 0 and parents[parents.size - 1] == entries.size - 1
     parents_follow_rows(earlier, parents[..parents.size - 1])
   }
 }

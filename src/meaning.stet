@@ -3,7 +3,7 @@ import bitset { BitSet }
 import ./boundaries { Boundaries }
 import ./entries {
   Entry, are_lists_in, blocks_are_whole, child_count, children_are_the_profiles_own, entries_of,
-  has_term_at, has_whole_blocks, marks_parents, parents_follow_rows,
+  has_whole_blocks, marks_parents, parents_follow_rows,
 }
 import ./matching { Plan, is_reason, meets }
 import ./profile { Profile }
@@ -117,10 +117,6 @@ proof fn a_reason_is_an_entry_that_helped(
       a_reason_is_an_entry_that_helped(plans[i], part, blocks, entries, parent, profile, child)
     }
   }
-
-  if asked is :has_child(inner) and plan is :has_child(planned) {
-    a_plan_means_its_query(planned, inner, blocks, entries, child)
-  }
 }
 
 // Whether `chosen` has just those entries that helped, of the block that begins at `start`.
@@ -158,9 +154,7 @@ pub proof fn reasons_are_helpful(
 
   blocks_are_whole(profiles)
   children_are_the_profiles_own(blocks, entries, parent)
-  prove start == parent or blocks.is_parent_of(parent, start)
   prove child_count(profile) == 0 or blocks.is_parent_of(parent, parent - child_count(profile))
-  prove start == parent - child_count(profile)
   prove every child in start..parent {
     reasons.has(child) == helped(entries[child], profile, asked)
   } by {
@@ -203,19 +197,4 @@ pub proof fn lists_stand_for_their_range(
 ) {
   require are_lists_in(range, pairs, entries), identical(lists, pairs.map(pair => pair.1))
   claim stand_for(range, lists, entries)
-
-  prove every number: Size {
-    every i, pair in pairs {
-      if lists[i].has(number) {
-        number < entries.size and range.covers(pair.0) and entries[number].has_term(pair.0)
-      }
-    }
-  }
-
-  prove every number: Size, term: Text {
-    if number < entries.size and range.covers(term) and entries[number].has_term(term) {
-      has_term_at(entries, number, term)
-        and any i, pair in pairs { pair.0 == term and lists[i].has(number) }
-    }
-  }
 }

@@ -1,18 +1,17 @@
 // Makes the plan for a query from one segment's term lists.
-import ./contents
-import ./entries
-import ./matching
-import ./meaning
-import ./query
-import ./segment
-import ./term_list
-import ./terms
+import ./contents { Contents }
+import ./matching { Plan }
+import ./meaning { is_plan_for, lists_stand_for_their_range, stand_for }
+import ./query { Query }
+import ./segment { Segment }
+import ./term_list { TermList }
+import ./terms { TermRange }
 
 // Reads the term lists that the query names, and no others.
-pub fn plan_for(asked: query.Query, source: segment.Segment) -> matching.Plan {
-  claim every contents: contents.Contents {
+pub fn plan_for(asked: Query, source: Segment) -> Plan {
+  claim every contents: Contents {
     if succeeds and contents.index_reads_back() {
-      meaning.is_plan_for(result, asked, contents.entries(source.number))
+      is_plan_for(result, asked, contents.entries(source.number))
     }
   }
 
@@ -25,59 +24,41 @@ pub fn plan_for(asked: query.Query, source: segment.Segment) -> matching.Plan {
   }
 }
 
-fn plans_for(parts: [query.Query], source: segment.Segment) -> List<matching.Plan> {
+fn plans_for(parts: [Query], source: Segment) -> List<Plan> {
   claim if succeeds {
     result.size == parts.size and are_plans_for(result, parts, source)
   }
 
-  var plans = List<matching.Plan>()
-  for at, part in parts {
-    invariant plans.size == at and are_plans_for(plans, parts, source)
-
-    plans.push(plan_for(part, source))
-  }
+  var plans = List<Plan>()
+  for part in parts { plans.push(plan_for(part, source)) }
 
   plans
 }
 
-spec fn are_plans_for(
-  plans: [matching.Plan],
-  parts: [query.Query],
-  source: segment.Segment,
-) -> Bool {
-  plans.size <= parts.size and every contents: contents.Contents {
+spec fn are_plans_for(plans: [Plan], parts: [Query], source: Segment) -> Bool {
+  plans.size <= parts.size and every contents: Contents {
     if contents.index_reads_back() {
-      every i, plan in plans {
-        meaning.is_plan_for(plan, parts[i], contents.entries(source.number))
-      }
+      every i, plan in plans { is_plan_for(plan, parts[i], contents.entries(source.number)) }
     }
   }
 }
 
-fn lists_for(range: terms.TermRange, source: segment.Segment) -> List<term_list.TermList> {
-  claim every contents: contents.Contents {
+fn lists_for(range: TermRange, source: Segment) -> List<TermList> {
+  claim every contents: Contents {
     if succeeds and contents.index_reads_back() {
-      meaning.stand_for(range, result, contents.entries(source.number))
+      stand_for(range, result, contents.entries(source.number))
     }
   }
 
   pairs = source.terms_in(range)
   spec found = pairs
-  prove every contents: contents.Contents {
-    if contents.index_reads_back() {
-      entries.are_lists_in(range, found, contents.entries(source.number))
-    }
-  }
 
-  var lists = List<term_list.TermList>()
+  var lists = List<TermList>()
   for (_, list) in take pairs { lists.push(list) }
-  prove identical(lists, found.map(pair => pair.1))
-  prove every contents: contents.Contents {
-    if contents.index_reads_back() {
-      meaning.stand_for(range, lists, contents.entries(source.number))
-    }
+  prove every contents: Contents {
+    if contents.index_reads_back() { stand_for(range, lists, contents.entries(source.number)) }
   } by {
-    meaning.lists_stand_for_their_range(range, found, lists, contents.entries(source.number))
+    lists_stand_for_their_range(range, found, lists, contents.entries(source.number))
   }
 
   lists
