@@ -25,6 +25,8 @@
 - Deleting an unknown id, or running `init` on a store, succeeds and changes nothing, so that either
   can be run again after a kill.
 - A change that exits with 3 or is killed may have been stored, whole. It's safe to run it again.
+- Only `verify` reads everything. Another command reports just the damage that it reads, and `export`
+  may have printed some profiles by then.
 - A replaced or deleted profile stays in its segment's file until that's merged. `merge` drops it now.
 - A `put` or `delete` also merges any eight segments of about one size, and rewrites any that's
   mostly deleted. That's part of the same change, so it needs disk space too.

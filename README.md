@@ -82,22 +82,59 @@ A merge keeps its term lists in memory, so it needs more as the store grows.
 
 ## What's proved, and what's tested
 
-Proved:
-- Given a segment's term lists and bitmap, matching finds exactly the profiles that meet the
-  conditions, with each group met by a single entry of that profile. The entries that it picks to
-  show are exactly the ones that matched, and never another profile's.
-- Adding a block to the bitmap gives its profile just its own entries, and moves nobody else's.
-- A block's bytes read back as the same profile, jobs and certificates.
-- A commit syncs the folder before it saves the manifest. It removes a segment only after that save,
-  and never one that the manifest lists. Finishing a segment syncs it.
+### Proved
 
-Only tested:
-- Parsing a query, indexing, finding term lists in the files, hiding replaced blocks, turning picked
-  entries into jobs, counts, paging and merges. These are compared with a plain model, after
-  generated histories of changes.
+Of a search, from a parsed query to its results (src/search.stet):
+- The total is the number of live profiles that meet the query, with each group met by one job or
+  one certificate of that profile. A replaced or deleted version is never counted or shown.
+- Each count by language or port is the number of those profiles that have that value, however many
+  of their jobs match. No value with a match is left out, and no count is above the total.
+- Each candidate that's shown is one of those profiles, with exactly its own jobs and certificates
+  that helped it to match. The first page is as long as the limit and the total allow.
+
+Of what's stored (src/change.stet, src/snapshot.stet, src/indexer.stet and src/profile.stet):
+- After a put, that id has just the profile that was given, and after a delete it has none. Nobody
+  else is affected. A merge keeps exactly the live profiles.
+- No command commits two live versions of an id, unless the store already had them.
+- `get` finds a profile exactly when it's live. The scan behind `export` gives all the live profiles,
+  and no others.
+- The index lists each job's terms for that job alone, and likewise a certificate's and a profile's.
+  Its bitmap gives each profile just its own entries.
+- A block's bytes decode to the same profile, jobs and certificates.
+
+Of commits (src/change.stet, and the top of src/main.stet):
+- A change saves the manifest at most once, and never after a put, a delete or a merge has failed.
+  It takes the lock before it reads the manifest. A reader gets the segments of a single manifest.
+- Finishing a segment syncs it, and a commit syncs the folder before it saves the manifest.
+- A change never removes a segment that the store's manifest lists, whether it's clearing up after a
+  killed change or after its own commit. `init` saves a manifest that it finds unchanged.
+
+### Where the proofs stop
+
+They can't see inside a file. So those about searches, changes and reads suppose that a segment gives
+back what it was given: its blocks, the rows of its ids, its bitmap and its term lists
+(src/contents.stet). Those about searches also suppose that the library counts a bitmap's bits
+right. Each of these has its own test. The proofs take the spelling of a term as given, and say
+nothing of a command's answer if it fails or panics.
+
+### Only tested
+
+- Parsing a query, folding case and accents, and that terms sort as their numbers and dates do.
+- The order of candidates, counts and exports, that none of them is listed twice, and `--after`.
+- Reading the input, passing it to the store, and printing the answers.
+- The engine as a whole, against a plain model after generated histories of changes. These have
+  made-up profiles, and odd ones with other spellings, awkward ids, limits and 130 jobs.
 - That a change is stored whole or not at all, with simulated kills, power cuts and disk failures,
   and with real kills.
 - That commands that run at once act as if they took turns.
+- That damage gives no wrong answer. With a bit changed in each byte of a small store's files in
+  turn, a read gives its usual answer or reports the damage, and a change is refused or writes what
+  it would have anyway. `verify` also notices a file that has been cut short or has grown.
 
-Checked as it runs: the checksum of everything that's read from the store, and that a segment is
-never given two versions of a profile.
+### Checked as it runs
+
+- The checksum of everything that's read from the store.
+- That a manifest's segments have ascending numbers, all below the next one to be used.
+- That a segment is given its ids in ascending order. The proof that an id has one live version
+  relies on this check within each segment.
+- That a segment that's searched has as many rows as the manifest says.
