@@ -76,10 +76,14 @@ pub fn init(folder: Path) {
 
 // Waits for other writers, and commits what `work` does unless that fails.
 pub fn apply<E>(folder: Path, tuning: Tuning = Tuning {}, work: fn(edit Change) fails E) {
-  // Until the commit, nothing removes a segment that the store's manifest lists.
+  // Nothing removes a segment that the store's manifest lists. A save that fails may have happened
+  // anyway, so nothing is removed after one.
   claim before remove_segment(_, number) {
-    manifest.save returned _
-      or (last manifest.load(folder) returned found and not found.lists(number))
+    if manifest.save called {
+      last manifest.save(folder, saved) returned _ and not saved.lists(number)
+    } else {
+      last manifest.load(folder) returned found and not found.lists(number)
+    }
   }
 
   // There's one commit, however many segments the change writes.
