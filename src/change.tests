@@ -123,3 +123,18 @@ test "a store that has lost its manifest isn't taken for an empty one" {
   expect put_all([ben]) fails NoStore { .. }
   expect io.list_names("db") == ["000001.segment"]
 }
+
+test "a backup that's moved into place during a change is left whole" {
+  init("db")
+  put_all([ana])
+  put_all([ben])
+  io.rename("db", "backup")
+  init("db")
+  apply("db", (edit change) => {
+    io.rename("db", "aside")
+    io.rename("backup", "db")
+    _ = change.delete(["nobody"])
+  })
+
+  expect profiles_in(Snapshot.open("db")) == [parsed(ana), parsed(ben)]
+}
