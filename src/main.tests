@@ -1,4 +1,5 @@
 // These tests run the real main on a simulated machine.
+import sim
 import server/scenarios { CommandResult, check_all_or_nothing, check_concurrent, run_command }
 import ./fixtures { ana, ana_ashore, ben, chloe }
 
@@ -288,6 +289,56 @@ test "two commands at once act as if one ran after the other" (
   second: Concurrent,
 ) with scenarios {
   with_tool(() => check_concurrent(first.arguments, second.arguments, reads: reads))
+}
+
+// Makes `db` and `other` afresh. Their segments have the same numbers, but not the same profiles.
+fn make_two_stores() {
+  for (store, lines) in [("db", [ana, chloe]), ("other", [ben, ana_ashore])] {
+    scenarios.main_host().run_function(() => io.remove_tree("./{store}"))
+    expect run_command("init {store}").exit_code == 0
+    for line in lines { expect run_command("put {store}", line).exit_code == 0 }
+  }
+}
+
+fn swap_stores() {
+  scenarios.main_host().run_function(() => {
+    io.rename("db", "aside")
+    io.rename("other", "db")
+    io.rename("aside", "other")
+  })
+}
+
+fn with_both_exports(ran: CommandResult) -> List<CommandResult> {
+  [ran, run_command("export db"), run_command("export other")]
+}
+
+test "a command keeps to one store, even if another takes its name meanwhile" with scenarios {
+  set_time_limit(120s)
+  with_tool(() => {
+    command = each(Concurrent.all).arguments
+
+    make_two_stores()
+    swap_stores()
+    if_swapped_first = with_both_exports(run_command(command))
+
+    make_two_stores()
+    undisturbed = run_command(command)
+    swap_stores()
+    if_swapped_last = with_both_exports(undisturbed)
+
+    var operation = 1
+    loop {
+      make_two_stores()
+      (ran, swapped) =
+        sim.pause_at_file_operation(operation, 1m, () => run_command(command), _ => swap_stores())
+      if swapped is none { break }
+      outcome = with_both_exports(ran)
+      expect outcome == if_swapped_first or outcome == if_swapped_last
+      operation += 1
+    }
+
+    expect operation > 1
+  })
 }
 
 test "generate prints the same valid profiles for the same seed" with scenarios {
