@@ -5,7 +5,8 @@
 import file_trees
 import io
 import ./contents { Contents }
-import ./manifest { Listing, Manifest, NoStore, segment_path }
+import ./folders { NoStore }
+import ./manifest { Listing, Manifest, segment_name }
 import ./merge_policy
 import ./profile { Profile }
 import ./segment
@@ -17,7 +18,7 @@ pub data Tuning {
 }
 
 pub type Change {
-  folder: Path,
+  folder: read io.Folder,
   tuning: Tuning,
   draft: Manifest,
   waiting: Map<Text, Profile> = Map(),
@@ -54,17 +55,16 @@ pub data FolderInUse { folder: Text }
 
 // Creates an empty store, or leaves the one that's there. A folder with other files is refused,
 // since they may be the segments of a store that has lost its manifest.
-pub fn init(folder: Path) {
+pub fn init(folder: io.Folder) {
   claim before manifest.save(_, saved) {
     (last manifest.load(folder) returned found and identical(saved, found))
       or (manifest.load(folder) failed NoStore and saved.segments.is_empty())
   }
 
-  io.make_folders(folder)
-  _lock = lock(folder)
+  _lock = folder.lock()
   current = manifest.load(folder) catch NoStore(_) {
-    if not io.list_names(folder).all(name => file_trees.is_unfinished(name)) {
-      fail FolderInUse { folder: folder.display() }
+    if not folder.list_names().all(name => file_trees.is_unfinished(name)) {
+      fail FolderInUse { folder: folder.name }
     }
 
     Manifest()
@@ -75,7 +75,7 @@ pub fn init(folder: Path) {
 }
 
 // Waits for other writers, and commits what `work` does unless that fails.
-pub fn apply<E>(folder: Path, tuning: Tuning = Tuning {}, work: fn(edit Change) fails E) {
+pub fn apply<E>(folder: io.Folder, tuning: Tuning = Tuning {}, work: fn(edit Change) fails E) {
   // Nothing removes a segment that the store's manifest lists. A save that fails may have happened
   // anyway, so nothing is removed after one.
   claim before remove_segment(_, number) {
@@ -94,9 +94,9 @@ pub fn apply<E>(folder: Path, tuning: Tuning = Tuning {}, work: fn(edit Change) 
   }
 
   // A writer waits for its turn before it reads the manifest.
-  claim before manifest.load(_) { lock(folder) returned _ }
+  claim before manifest.load(_) { io.Folder.lock(folder, shared: false) returned _ }
 
-  _lock = lock(folder)
+  _lock = folder.lock()
   var change = Change { folder, tuning, draft: manifest.load(folder) }
   first_new = change.draft.next_number
   remove_uncommitted(folder, first_new)
@@ -197,7 +197,7 @@ fn Change.merge(edit self, sources: [Listing]) {
   @add_segment(copy_live_profiles(merged, @folder, @draft.next_number))
 }
 
-fn copy_live_profiles(source: Snapshot, folder: Path, number: Size) -> segment.Writer {
+fn copy_live_profiles(source: Snapshot, folder: io.Folder, number: Size) -> segment.Writer {
   claim if succeeds { result.number == number }
   claim every contents: Contents, profile: Profile {
     if succeeds and contents.rows_read_back() {
@@ -304,9 +304,9 @@ fn Change.add_segment(edit self, take writer: segment.Writer) {
   @draft.add(writer.finish(), row_count)
 }
 
-fn commit(folder: Path, draft: Manifest) {
+fn commit(folder: io.Folder, draft: Manifest) {
   // The new segments' names are durable before a manifest refers to them.
-  claim before manifest.save(_, _) { io.sync(path: folder) returned _ }
+  claim before manifest.save(_, _) { io.Folder.sync(folder, path: "") returned _ }
 
   // A segment is only removed once the manifest that does without it is durable.
   claim before remove_segment(_, number) {
@@ -316,7 +316,7 @@ fn commit(folder: Path, draft: Manifest) {
 
   claim if succeeds { manifest.save(folder: folder, manifest: draft) returned _ }
 
-  io.sync(folder)
+  folder.sync()
   manifest.save(folder, draft)
   {
     for number in segments_on_disk(folder) {
@@ -328,7 +328,7 @@ fn commit(folder: Path, draft: Manifest) {
 }
 
 // Removes what a failed or killed change has written. No manifest has ever listed these.
-fn remove_uncommitted(folder: Path, first_new: Size) {
+fn remove_uncommitted(folder: io.Folder, first_new: Size) {
   claim before remove_segment(_, number) { number >= first_new }
 
   for number in segments_on_disk(folder) {
@@ -337,20 +337,14 @@ fn remove_uncommitted(folder: Path, first_new: Size) {
 }
 
 // If a power cut brings the file back, the next change removes it again.
-fn remove_segment(folder: Path, number: Size) {
-  io.remove(segment_path(folder, number), durable: false)
+fn remove_segment(folder: io.Folder, number: Size) {
+  folder.remove(segment_name(number), durable: false)
 }
 
-fn segments_on_disk(folder: Path) -> List<Size> {
-  io.list_names(folder).filter_map(name => manifest.segment_number(name))
+fn segments_on_disk(folder: io.Folder) -> List<Size> {
+  folder.list_names().filter_map(name => manifest.segment_number(name))
 }
 
 fn warn_of(leftover: io.Error) {
   Log.line("crew: an unused file is left for the next change to remove: {leftover}")
-}
-
-fn lock(folder: Path) -> io.Lock {
-  io.lock("{folder}/") catch io.Error { reason: :missing, .. } {
-    fail NoStore { folder: folder.display() }
-  }
 }

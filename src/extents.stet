@@ -28,8 +28,8 @@ const buffer_bytes = 1 << 20
 
 pub type Writer { file: io.File, written: Size = 0, buffer: List<u8> = [] }
 
-// Fails if the file exists.
-pub fn Writer.create(path: Path) -> Writer { Writer { file: io.create_new(path, replacing: none) } }
+// The file has to be empty.
+pub fn Writer.new(take file: io.File) -> Writer { Writer { file } }
 
 pub fn Writer.add<T: Bytes<Anywhere>>(edit self, value: T) -> Extent {
   if @buffer.size >= buffer_bytes { @flush() }

@@ -1,4 +1,5 @@
-// Profiles that several modules' tests share.
+// The profiles and the folder that several modules' tests share.
+import io
 import json
 import ./profile { Profile }
 
@@ -18,3 +19,5 @@ pub const chloe = `{"id":"chloe","name":"Chloé Moreau","port":"Antibes","langua
 pub fn parsed(line: Str) -> Profile {
   json.try_decode<Profile>(line) else panic("a test's profile is valid")
 }
+
+pub fn db() -> io.Folder { io.Folder.open_or_create("db") }

@@ -7,6 +7,7 @@ import system
 import ./change
 import ./contents { Contents }
 import ./extents
+import ./folders
 import ./manifest
 import ./profile { Profile }
 import ./query
@@ -17,8 +18,22 @@ import ./snapshot { Snapshot }
 
 // Nothing gets around the order in which a commit syncs, saves and removes.
 claim never uses manifest.save except [change.init, change.commit]
-claim never uses io.remove except [change.remove_segment]
 claim never uses change.remove_segment except [change.commit, change.remove_uncommitted]
+
+// Files are changed only through an open folder, and never by a path, which may come to lead to
+// another store.
+claim never uses files except [
+  files.read,
+  io.Folder.open_or_create,
+  io.Folder.open_to_edit,
+  io.Folder.lock,
+  io.Folder.sync,
+  io.Folder.create_new,
+  io.File.add,
+  io.File.sync,
+  manifest.save,
+  change.remove_segment,
+]
 
 // A segment's values are read with their checksums.
 claim never uses io.File.read_exact except [extents.load]
@@ -73,23 +88,24 @@ data NoSuchProfile { id: Text }
 
 fn run(command: Command) {
   match command {
-    :init(store) => change.init(store.path())
-    :put(store, file) => put(store.path(), io.reader_or_stdin(file?.path()))
-    :delete(store, ids) => delete(store.path(), ids)
+    :init(store) => change.init(io.Folder.open_or_create(store.path()))
+    :put(store, file) => put(folders.to_edit(store), io.reader_or_stdin(file?.path()))
+    :delete(store, ids) => delete(folders.to_edit(store), ids)
     :get(store, id) =>
-      print_profile(Snapshot.open(store.path()).get(id) else fail NoSuchProfile { id })
-    :search(store, text, options) => print_search(store.path(), text, options)
-    :export(store) => Snapshot.open(store.path()).each_profile(profile => print_profile(profile))
-    :merge(store) => change.apply(store.path(), (edit draft) => draft.merge_all())
-    :stats(store) => print_stats(manifest.load(store.path()))
-    :verify(store) => Console.print("verified {profiles(snapshot.verify(store.path()))}")
+      print_profile(Snapshot.open(folders.to_read(store)).get(id) else fail NoSuchProfile { id })
+    :search(store, text, options) => print_search(folders.to_read(store), text, options)
+    :export(store) =>
+      Snapshot.open(folders.to_read(store)).each_profile(profile => print_profile(profile))
+    :merge(store) => change.apply(folders.to_edit(store), (edit draft) => draft.merge_all())
+    :stats(store) => print_stats(manifest.load(folders.to_read(store)))
+    :verify(store) => Console.print("verified {profiles(snapshot.verify(folders.to_read(store)))}")
     :generate(count, options) => for number in 0..count {
       print_profile(samples.make_up(options.seed, number + 1))
     }
   }
 }
 
-fn put(folder: Path, take input: io.Reader) {
+fn put(folder: io.Folder, take input: io.Reader) {
   var stored = 0
   change.apply(folder, (edit draft) => stored = put_lines(edit draft, edit input))
   Console.print("stored {profiles(stored)}")
@@ -115,13 +131,13 @@ fn put_lines(edit draft: change.Change, edit input: io.Reader) -> Size {
   stored
 }
 
-fn delete(folder: Path, ids: [Text]) {
+fn delete(folder: io.Folder, ids: [Text]) {
   var deleted = 0
   change.apply(folder, (edit draft) => deleted = draft.delete(ids))
   Console.print("deleted {profiles(deleted)}")
 }
 
-fn print_search(folder: Path, text: Str, options: Search) {
+fn print_search(folder: io.Folder, text: Str, options: Search) {
   request = search.Request {
     query: query.parse(text),
     facets: options.count,
@@ -165,7 +181,7 @@ fn main() -> u8 {
       NoSuchProfile(e) => Exit.not_found.report("there's no profile with the id {e.id}")
       BadLine(e) => Exit.bad_input.report("nothing was stored: line {e.number}: {e.problem}")
       scan.ParseError(e) => Exit.bad_input.report("column {e.column} of the query: {e.message}")
-      manifest.NoStore(e) => Exit.bad_input.report("there's no store in {e.folder}; init makes one")
+      folders.NoStore(e) => Exit.bad_input.report("there's no store in {e.folder}; init makes one")
       change.FolderInUse(e) => Exit.bad_input.report("{e.folder} isn't a store, and isn't empty")
       io.Error(e) => Exit.file_failure.report(e.unquoted())
       extents.Damaged(e) => Exit.damaged.report("{e.path} is damaged: {e.problem}")

@@ -5,7 +5,9 @@ import bytes { Bytes }
 import crc
 import io
 import ./extents { Damaged, Extent }
+import ./folders { NoStore }
 
+const file_name = "manifest"
 const magic = "crew store 1\n"
 
 pub type Manifest { pub readonly segments: List<Listing> = [], pub readonly next_number: Size = 1 }
@@ -25,8 +27,6 @@ pub data Listing {
   row_count: Size,
   deleted: BitSet,  // rows, and not entries, so that a block can only be deleted whole
 }
-
-pub data NoStore { folder: Text }
 
 pub fn Listing.is_live(self, row: Size) -> Bool { row < @row_count and not @deleted.has(row) }
 
@@ -97,9 +97,7 @@ pub fn Manifest.lists(self, number: Size) -> Bool {
   @segments.any(listing => listing.number == number)
 }
 
-pub fn segment_path(folder: Path, number: Size) -> Path { "{folder}/{segment_name(number)}" }
-
-fn segment_name(number: Size) -> Text { "{number.zero_pad(6)}.segment" }
+pub fn segment_name(number: Size) -> Text { "{number.zero_pad(6)}.segment" }
 
 // Returns none for a name that the store wouldn't have chosen.
 pub fn segment_number(name: Str) -> Size? {
@@ -107,20 +105,20 @@ pub fn segment_number(name: Str) -> Size? {
   if segment_name(number) == name { number } else { none }
 }
 
-pub fn load(folder: Path) -> Manifest {
-  path: Path = "{folder}/manifest"
-  saved = io.read(path) catch io.Error { reason: :missing, .. } {
-    fail NoStore { folder: folder.display() }
+pub fn load(folder: io.Folder) -> Manifest {
+  saved = folder.read(file_name) catch io.Error { reason: :missing, .. } {
+    fail NoStore { folder: folder.name }
   }
 
-  decode(saved) else fail Damaged { path: path.display(), problem: "it isn't a valid manifest" }
+  decode(saved)
+    else fail Damaged { path: folder.name_of(file_name), problem: "it isn't a valid manifest" }
 }
 
-pub fn save(folder: Path, manifest: Manifest) {
-  claim if succeeds { io.save(durable: true) returned _ }
+pub fn save(folder: io.Folder, manifest: Manifest) {
+  claim if succeeds { io.Folder.save(durable: true) returned _ }
 
   body = bytes.encode(manifest)
-  io.save("{folder}/manifest", concat([magic, crc.crc32c(0, body).le_bytes(), body]))
+  folder.save(file_name, concat([magic, crc.crc32c(0, body).le_bytes(), body]))
 }
 
 fn decode(saved: [u8]) -> Manifest? {

@@ -8,7 +8,7 @@ fn row_of(number: Size, size: Size) -> Row {
 }
 
 fn write_rows(sizes: [Size]) -> Directory {
-  var out = extents.Writer.create("rows"), builder = Builder()
+  var out = extents.Writer(io.create_new("rows", replacing: none)), builder = Builder()
   for number, size in sizes { builder.add(row_of(number, size), edit out) }
   directory = builder.finish(edit out)
   out.finish()

@@ -1,6 +1,7 @@
 import random
 import system { FakeDisk }
 import ./change { Tuning }
+import ./fixtures { db }
 import ./model
 import ./odd_profiles
 import ./samples
@@ -14,7 +15,7 @@ fn expect_same_answers(
   searches: Int,
   edit rng: random.Rng,
 ) {
-  store = Snapshot.open("db")
+  store = Snapshot.open(db())
   var stored = List<Profile>()
   store.each_profile(profile => stored.push(profile))
   expect stored == everyone.sorted_by(profile => profile.id[..])
@@ -52,10 +53,10 @@ fn expect_model_follows(history: History, seed: u8, make_up: fn(Int, Who) -> Pro
   var rng = random.new(seed), everyone = Map<Text, Profile>()
   tuning = Tuning { flush_entries: 1 + rng.below(40), merge_width: 2 + rng.below(3) }
   ids = List.filled_by(10, who => Text(make_up(0, who).id))
-  change.init("db")
+  change.init(db())
   for edits in history {
     change.apply(
-      "db",
+      db(),
       tuning,
       (edit draft) => for step in edits {
         match step {
@@ -74,11 +75,11 @@ fn expect_model_follows(history: History, seed: u8, make_up: fn(Int, Who) -> Pro
     )
 
     expect_same_answers(everyone.values(), make_up(-1, rng.below(10)), 4, edit rng)
-    store = Snapshot.open("db")
+    store = Snapshot.open(db())
     for id in ids { expect store.get(id) == everyone.get(id) }
   }
 
-  expect snapshot.verify("db") == everyone.size
+  expect snapshot.verify(db()) == everyone.size
 }
 
 // Generated histories are mostly short, so this one has all the ids, and many more searches.
@@ -88,13 +89,13 @@ test "odd profiles in many segments agree with the model, before a merge and aft
   var rng = random.new(version)
   everyone = List.filled_by(10, who => odd_profiles.make_up(version, who))
   stranger = odd_profiles.make_up(-1, 0)
-  change.init("db")
+  change.init(db())
   for batch in everyone.chunks(3) {
-    change.apply("db", (edit draft) => for profile in batch { draft.put(profile) })
+    change.apply(db(), (edit draft) => for profile in batch { draft.put(profile) })
   }
 
   expect_same_answers(everyone, stranger, 60, edit rng)
-  change.apply("db", (edit draft) => draft.merge_all())
+  change.apply(db(), (edit draft) => draft.merge_all())
   expect_same_answers(everyone, stranger, 60, edit rng)
 }
 
@@ -102,10 +103,10 @@ test "odd profiles in many segments agree with the model, before a merge and aft
 test "a large store agrees with the model, before a merge and after it" {
   set_time_limit(120s)
   var rng = random.new(1), everyone = Map<Text, Profile>()
-  change.init("db")
+  change.init(db())
   for version, step in [1, 3, 50] {
     change.apply(
-      "db",
+      db(),
       (edit draft) => for number in 0..3000 by step {
         profile = samples.make_up(version, number)
         everyone[profile.id] = profile
@@ -115,6 +116,6 @@ test "a large store agrees with the model, before a merge and after it" {
   }
 
   expect_same_answers(everyone.values(), samples.make_up(0, 3000), 150, edit rng)
-  change.apply("db", (edit draft) => draft.merge_all())
+  change.apply(db(), (edit draft) => draft.merge_all())
   expect_same_answers(everyone.values(), samples.make_up(0, 3000), 150, edit rng)
 }

@@ -7,7 +7,7 @@ import ./boundaries { Boundaries }
 import ./entries { block_of }
 import ./extents { Extent }
 import ./indexer { Indexer }
-import ./manifest { segment_path }
+import ./manifest { segment_name }
 import ./paged { Directory, Row }
 import ./profile { Profile }
 import ./term_list { TermList }
@@ -35,10 +35,10 @@ pub type Writer {
     every i in 0..j { @profiles[i].id != @profiles[j].id }
   }
 
-pub fn Writer.create(folder: Path, number: Size) -> Writer {
+pub fn Writer.create(folder: io.Folder, number: Size) -> Writer {
   Writer {
     number,
-    out: extents.Writer.create(segment_path(folder, number)),
+    out: extents.Writer(folder.create_new(segment_name(number), replacing: none)),
     ids: paged.Builder(),
     blocks: paged.Builder(),
     index: Indexer(),
@@ -91,8 +91,8 @@ fn term_row(term: Str, list: TermList) -> Row { Row { key: term, value: bytes.en
 
 pub type Segment { pub readonly number: Size, file: io.File, footer: Footer, written_size: Int }
 
-pub fn Segment.open(folder: Path, number: Size, footer: Extent) -> Segment {
-  file = io.open(segment_path(folder, number))
+pub fn Segment.open(folder: io.Folder, number: Size, footer: Extent) -> Segment {
+  file = folder.open(segment_name(number))
   Segment {
     number,
     footer: extents.load<Footer>(file, footer),

@@ -1,19 +1,19 @@
 import bitset { BitSet }
 import system { FakeDisk }
-import ./fixtures { ana, ben, chloe, parsed }
+import ./fixtures { ana, ben, chloe, db, parsed }
 import ./odd_profiles
 import ./samples
 
 with Fs, Disk, FileInfo, FileControl = FakeDisk.new()
 
 fn write_segment(number: Size, lines: [Str]) -> Extent {
-  var writer = Writer.create(".", number)
+  var writer = Writer.create(db(), number)
   for line in lines { writer.add(parsed(line)) }
   writer.finish()
 }
 
 test "a segment gives back its profiles and their boundaries" {
-  segment = Segment.open(".", 1, write_segment(1, [ana, ben, chloe]))
+  segment = Segment.open(db(), 1, write_segment(1, [ana, ben, chloe]))
   var ids = segment.ids(), blocks = segment.blocks()
   expect blocks.profile_at(try ids.find("ben")) == parsed(ben)
   expect ids.find("bea") is none
@@ -32,9 +32,9 @@ fn many_profiles(version: Int) -> List<Profile> {
 }
 
 fn segment_of(profiles: [Profile]) -> Segment {
-  var writer = Writer.create(".", 1)
+  var writer = Writer.create(db(), 1)
   for profile in profiles { writer.add(profile) }
-  Segment.open(".", 1, writer.finish())
+  Segment.open(db(), 1, writer.finish())
 }
 
 // The claims suppose this, as `Contents.rows_read_back`.
@@ -83,7 +83,7 @@ test "the bitmap and each range of terms read back as they were indexed" {
 }
 
 test "a range of terms is read with its lists" {
-  segment = Segment.open(".", 1, write_segment(1, [ana, ben, chloe]))
+  segment = Segment.open(db(), 1, write_segment(1, [ana, ben, chloe]))
   everything = BitSet().complement(10)
   var seen = List<Text>()
   for (term, list) in segment.terms_in(TermRange { first: "length=00056", end: "length=00070" }) {
@@ -94,15 +94,15 @@ test "a range of terms is read with its lists" {
 }
 
 test "verify notices an index that was built from other profiles" {
-  var writer = Writer.create(".", 1), other = Indexer()
+  var writer = Writer.create(db(), 1), other = Indexer()
   writer.add(parsed(ana))
   other.add(parsed(each(ana.replace("Palma", "Genoa"), Text(chloe))))
   writer.index = other
-  expect Segment.open(".", 1, writer.finish()).verify() fails extents.Damaged { .. }
+  expect Segment.open(db(), 1, writer.finish()).verify() fails extents.Damaged { .. }
 }
 
 test "another segment of the same shape isn't mistaken for this one" {
   footer = write_segment(1, [ana])
   _ = write_segment(2, [ana.replace("Palma", "Genoa")])
-  expect Segment.open(".", 2, footer) fails extents.Damaged { path: "./000002.segment", .. }
+  expect Segment.open(db(), 2, footer) fails extents.Damaged { path: "db/000002.segment", .. }
 }

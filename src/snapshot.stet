@@ -17,7 +17,7 @@ pub spec fn Snapshot.holds(self, contents: Contents, profile: Profile) -> Bool {
 
 // Readers take no lock. If a writer removes a segment before it's opened, there's a newer manifest
 // to start again from.
-pub fn Snapshot.open(folder: Path) -> Snapshot {
+pub fn Snapshot.open(folder: io.Folder) -> Snapshot {
   // It never mixes the segments or the deletions of two commits.
   claim if succeeds {
     any manifest.load(from) returned found {
@@ -37,7 +37,7 @@ pub fn Snapshot.open(folder: Path) -> Snapshot {
   }
 }
 
-pub fn Snapshot.of(folder: Path, listings: [Listing]) -> Snapshot {
+pub fn Snapshot.of(folder: io.Folder, listings: [Listing]) -> Snapshot {
   claim if succeeds { result.parts.map(part => part.listing) == listings }
   claim every contents: Contents, profile: Profile {
     if succeeds {
@@ -51,12 +51,12 @@ pub fn Snapshot.of(folder: Path, listings: [Listing]) -> Snapshot {
   }
 }
 
-pub fn open_segment(folder: Path, listing: Listing) -> Segment {
+pub fn open_segment(folder: io.Folder, listing: Listing) -> Segment {
   claim if succeeds { result.number == listing.number }
 
   Segment.open(folder, listing.number, listing.footer) catch io.Error { reason: :missing, .. } {
-    path = manifest.segment_path(folder, listing.number)
-    fail Damaged { path: path.display(), problem: "it's missing" }
+    path = folder.name_of(manifest.segment_name(listing.number))
+    fail Damaged { path, problem: "it's missing" }
   }
 }
 
@@ -153,14 +153,14 @@ fn LiveProfiles.add(edit self, take scan: Scan) {
 }
 
 // Verifies each segment, and that no profile has two live versions. Returns how many are live.
-pub fn verify(folder: Path) -> Size {
+pub fn verify(folder: io.Folder) -> Size {
   store = Snapshot.open(folder)
   for part in store.parts { part.segment.verify() }
 
   var previous_id = "", count = 0
   store.each_profile(profile => {
     if profile.id == previous_id {
-      fail Damaged { path: folder.display(), problem: "it has two versions of {profile.id}" }
+      fail Damaged { path: folder.name, problem: "it has two versions of {profile.id}" }
     }
 
     previous_id = profile.id
