@@ -239,6 +239,20 @@ test "a missing segment is reported, and a merge doesn't hide it" with scenarios
   })
 }
 
+// A copy that was made during a change, or a restore of the manifest alone, looks like this.
+test "a manifest that's out of date doesn't cost the store its newer segments" with scenarios {
+  with_tool(() => {
+    older = scenarios.read_file_bytes("db/manifest") else panic("the store has this file")
+    expect run_command("put db update").exit_code == 0
+    scenarios.write_file("db/manifest", older)
+
+    before = store_files()
+    ran = run_command(each("delete db nobody", "put db update", "put db", "merge db"))
+    expect store_files() == before
+    expect ran == refusal(4, "db/000002.segment is damaged: it's missing")
+  })
+}
+
 // These show the blocks and the index.
 const reads: List<Text> = [
   "export db",
