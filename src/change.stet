@@ -86,6 +86,14 @@ pub fn apply<E>(folder: io.Folder, tuning: Tuning = Tuning {}, work: fn(edit Cha
     }
   }
 
+  // Nor is anything removed on the word of a manifest whose own segments aren't all there.
+  claim before remove_segment(_, _) {
+    last manifest.load(folder) returned found
+      and any Snapshot.of(from, listings) returned _ {
+        from == folder and listings == found.segments
+      }
+  }
+
   // There's one commit, however many segments the change writes.
   claim manifest.save.calls.size <= 1
   claim if succeeds { manifest.save(folder: folder) returned _ }
