@@ -106,6 +106,9 @@ pub fn apply<E>(folder: io.Folder, tuning: Tuning = Tuning {}, work: fn(edit Cha
 
   _lock = folder.lock()
   var change = Change { folder, tuning, draft: manifest.load(folder) }
+
+  // This fails if the manifest doesn't fit the files. What it omits may then be the only copy.
+  _ = Snapshot.of(folder, change.draft.segments)
   first_new = change.draft.next_number
   remove_uncommitted(folder, first_new)
   {
