@@ -1,5 +1,6 @@
 import bytes { Bytes }
 import crc
+import file_details
 import system { FakeDisk }
 import ./extents { Damaged }
 import ./fixtures { ana, ana_ashore, ben, chloe, db, parsed }
@@ -137,4 +138,21 @@ test "a backup that's moved into place during a change is left whole" {
   })
 
   expect profiles_in(Snapshot.open(db())) == [parsed(ana), parsed(ben)]
+}
+
+test "a change keeps the permissions that the store's files were given" {
+  init(db())
+  put_all([ana, ben])
+  mode = each(0o600, 0o660)
+  for name in io.list_names("db") { file_details.chmod("db/{name}", mode) }
+
+  if each(true, false) {
+    put_all([chloe])
+  } else {
+    apply(db(), (edit change) => change.merge_all())
+  }
+
+  for name in io.list_names("db") {
+    expect (name, file_details.metadata_in(db(), name)?.mode) == (name, some(mode))
+  }
 }
