@@ -7,7 +7,7 @@ import io
 import ./extents { Damaged, Extent }
 import ./folders { NoStore }
 
-const file_name = "manifest"
+pub const file_name = "manifest"
 const magic = "crew store 1\n"
 
 pub type Manifest { pub readonly segments: List<Listing> = [], pub readonly next_number: Size = 1 }

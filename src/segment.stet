@@ -35,10 +35,11 @@ pub type Writer {
     every i in 0..j { @profiles[i].id != @profiles[j].id }
   }
 
+// The file gets the manifest's permissions, so a change doesn't alter who may read the profiles.
 pub fn Writer.create(folder: io.Folder, number: Size) -> Writer {
   Writer {
     number,
-    out: extents.Writer(folder.create_new(segment_name(number), replacing: none)),
+    out: extents.Writer(folder.create_new(segment_name(number), replacing: manifest.file_name)),
     ids: paged.Builder(),
     blocks: paged.Builder(),
     index: Indexer(),
