@@ -36,6 +36,13 @@ expect_exit 0 "$PROGRAM" delete db c0000002
 expect_exit 1 "$PROGRAM" get db c0000002
 expect_exit 3 "$PROGRAM" put db missing
 
+# Output that's lost, as on a full disk, is a file that can't be written.
+for arguments in "export db" "get db c0000001" "search db job()" "stats db" "verify db" \
+    "put db /dev/null" "delete db nobody" "generate 1000"; do
+  expect_exit 3 sh -c '"$@" > /dev/full' sh "$PROGRAM" $arguments
+  expect_text err 'crew: standard output: '
+done
+
 # This fills more than one segment, and grep works out the answer from the same profiles.
 "$PROGRAM" generate 300000 | "$PROGRAM" put db > out
 "$PROGRAM" generate 300000 | grep '"port":"Palma"' > palma
