@@ -176,7 +176,9 @@ fn Exit.report(self, message: Str) -> u8 {
 
 fn main() -> u8 {
   command = cli.read<Command>("crew") catch e { return cli.report(e) }
-  run(command) catch failure {
+
+  // `with_stdout` fails if anything that the command printed was lost.
+  io.with_stdout(_ => run(command)) catch failure {
     return match failure {
       NoSuchProfile(e) => Exit.not_found.report("there's no profile with the id {e.id}")
       BadLine(e) => Exit.bad_input.report("nothing was stored: line {e.number}: {e.problem}")
