@@ -58,6 +58,14 @@ diff before_merge out
 expect_exit 0 "$PROGRAM" verify db
 expect_text out 'verified 300,000 profiles'
 
+# A program that joins alternatives one at a time nests them, as in ((a or b) or c). That takes a
+# fraction of a second, as it does without the parentheses.
+nested=port=palma
+for number in $(seq 900); do nested="($nested or name=nobody$number)"; done
+"$PROGRAM" search db port=palma --after c0299000 > plain
+expect_exit 0 sh -c 'ulimit -t 3; "$@"' sh "$PROGRAM" search db "$nested" --after c0299000
+diff plain out
+
 for segment in db/*.segment; do : > "$segment"; done
 expect_exit 4 "$PROGRAM" verify db
 
