@@ -26,11 +26,22 @@ pub spec fn meets(entry: Size, plan: Plan, blocks: Boundaries) -> Bool {
   }
 }
 
+spec fn condition_count(plan: Plan) -> Int {
+  match plan {
+    :has_term(_) => 1
+    :all_of(parts) | :any_of(parts) => parts.sum(part => condition_count(part))
+    :unless(inner) | :has_child(inner) => condition_count(inner)
+  }
+}
+
 // Each part of the plan only looks at the candidates that the parts before it have left.
 pub fn select(plan: Plan, blocks: Boundaries, candidates: BitSet) -> BitSet {
   claim every entry: Size {
     result.has(entry) == (candidates.has(entry) and meets(entry, plan, blocks))
   }
+
+  // Each condition is tried once, however deeply it's nested.
+  claim term_list.listed_among.calls.size <= condition_count(plan)
 
   match plan {
     :has_term(lists) => term_list.listed_among(lists, candidates)
@@ -99,6 +110,8 @@ pub fn reasons(plan: Plan, blocks: Boundaries, hits: BitSet) -> BitSet {
       a_reason_is_the_parents_own(child, other, plan, blocks)
     }
   }
+
+  claim term_list.listed_among.calls.size <= condition_count(plan)
 
   match plan {
     :has_term(_) | :unless(_) => BitSet()
