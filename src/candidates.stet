@@ -64,7 +64,7 @@ fn Matches.first_candidates(self, after: Text?, limit: Size) -> List<Candidate> 
 fn Matches.block_start(self, row: Size) -> Size { @blocks.block_start(@parent_of_row[row]) }
 
 fn Matches.reasons_for(self, rows: [Size]) -> BitSet {
-  proved require every row in rows { row < @parent_of_row.size }
+  proved require every row in rows { row < @parent_of_row.size and @hits.has(@parent_of_row[row]) }
   claim every contents: Contents, listing: Listing, asked: Query, row: Size {
     if @answer(contents, listing, asked) and rows.has(row) {
       are_helpful(result, @block_start(row), contents.rows(listing.number)[row], asked)
@@ -83,7 +83,7 @@ fn Matches.reasons_for(self, rows: [Size]) -> BitSet {
     )
   }
 
-  matching.reasons(@plan, @blocks, BitSet.of(rows.map(row => @parent_of_row[row])))
+  matching.explain(@plan, @blocks, BitSet.of(rows.map(row => @parent_of_row[row]))).reasons
 }
 
 fn Matches.first_rows(self, after: Text?, limit: Size) -> List<Size> {

@@ -9,6 +9,9 @@ type Matches {
   parent_of_row: List<Size>,
   hits: BitSet,  // the entries of the live profiles that match
 }
+  claim every entry: Size {
+    if @hits.has(entry) { matching.meets(entry, @plan, @blocks) }
+  }
 
 // Whether this row holds a live profile that the query asks for.
 spec fn is_match(contents: Contents, listing: Listing, row: Size, asked: Query) -> Bool {

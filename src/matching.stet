@@ -41,13 +41,15 @@ pub fn select(plan: Plan, blocks: Boundaries, candidates: BitSet) -> BitSet {
   }
 
   // Each condition is tried once, however deeply it's nested.
-  claim term_list.listed_among.calls.size <= condition_count(plan)
+  claim if succeeds { term_list.listed_among.calls.size <= condition_count(plan) }
 
   match plan {
     :has_term(lists) => term_list.listed_among(lists, candidates)
     :all_of(parts) => {
       var left = copy candidates
       for at, part in parts {
+        invariant term_list.listed_among.calls.size
+          <= parts[..at].sum(done => condition_count(done))
         invariant every entry: Size {
           left.has(entry)
             == (candidates.has(entry) and every i in 0..at { meets(entry, parts[i], blocks) })
@@ -61,6 +63,8 @@ pub fn select(plan: Plan, blocks: Boundaries, candidates: BitSet) -> BitSet {
     :any_of(parts) => {
       var found = BitSet()
       for at, part in parts {
+        invariant term_list.listed_among.calls.size
+          <= parts[..at].sum(done => condition_count(done))
         invariant every entry: Size {
           found.has(entry)
             == (candidates.has(entry) and any i in 0..at { meets(entry, parts[i], blocks) })
@@ -92,46 +96,82 @@ pub spec fn is_reason(child: Size, parent: Size, plan: Plan, blocks: Boundaries)
   }
 }
 
-// Returns the jobs and certificates to show with `hits`, which are parents that meet the plan.
-pub fn reasons(plan: Plan, blocks: Boundaries, hits: BitSet) -> BitSet {
-  claim every child: Size {
-    result.has(child) == any hit: Size { hits.has(hit) and is_reason(child, hit, plan, blocks) }
+// The candidates that meet a plan, and the jobs and certificates to show with them.
+pub data Explained { hits: BitSet, reasons: BitSet = BitSet() }
+
+pub fn explain(plan: Plan, blocks: Boundaries, candidates: BitSet) -> Explained {
+  claim every entry: Size {
+    result.hits.has(entry) == (candidates.has(entry) and meets(entry, plan, blocks))
   }
 
-  // So what's shown with one hit doesn't depend on the others.
-  claim every hit: Size, child: Size {
-    if hits.has(hit) and blocks.is_parent_of(hit, child) {
-      result.has(child) == is_reason(child, hit, plan, blocks)
-    }
-  } by {
-    prove every other: Size {
-      if is_reason(child, other, plan, blocks) { other == hit }
-    } by {
-      a_reason_is_the_parents_own(child, other, plan, blocks)
+  // So what's shown with one candidate doesn't depend on the others.
+  claim every parent: Size, child: Size {
+    if blocks.is_parent_of(parent, child) {
+      result.reasons.has(child)
+        == (result.hits.has(parent) and is_reason(child, parent, plan, blocks))
     }
   }
 
-  claim term_list.listed_among.calls.size <= condition_count(plan)
+  claim if succeeds { term_list.listed_among.calls.size <= condition_count(plan) }
 
   match plan {
-    :has_term(_) | :unless(_) => BitSet()
-    :all_of(parts) | :any_of(parts) => {
-      var found = BitSet()
+    :has_term(_) | :unless(_) => Explained { hits: select(plan, blocks, candidates) }
+    :all_of(parts) => {
+      var found = Explained { hits: copy candidates }
       for at, part in parts {
-        invariant every child: Size {
-          found.has(child) == any hit: Size {
-            hits.has(hit) and any i in 0..at {
-              meets(hit, parts[i], blocks) and is_reason(child, hit, parts[i], blocks)
-            }
+        invariant term_list.listed_among.calls.size
+          <= parts[..at].sum(done => condition_count(done))
+        invariant every entry: Size {
+          found.hits.has(entry)
+            == (candidates.has(entry) and every i in 0..at { meets(entry, parts[i], blocks) })
+        }
+
+        invariant every parent: Size, child: Size {
+          if blocks.is_parent_of(parent, child) and found.hits.has(parent) {
+            found.reasons.has(child)
+              == any i in 0..at { is_reason(child, parent, parts[i], blocks) }
           }
         }
 
-        found.add_all(reasons(part, blocks, select(part, blocks, hits)))
+        Explained { hits, reasons } = explain(part, blocks, found.hits)
+        found.hits = hits
+        found.reasons.add_all(reasons)
+      }
+
+      // An earlier part may have given reasons for a candidate that a later one ruled out.
+      found.reasons.retain_all(blocks.children_of(found.hits))
+      found
+    }
+    :any_of(parts) => {
+      var found = Explained { hits: BitSet() }
+      for at, part in parts {
+        invariant term_list.listed_among.calls.size
+          <= parts[..at].sum(done => condition_count(done))
+        invariant every entry: Size {
+          found.hits.has(entry)
+            == (candidates.has(entry) and any i in 0..at { meets(entry, parts[i], blocks) })
+        }
+
+        invariant every parent: Size, child: Size {
+          if blocks.is_parent_of(parent, child) {
+            found.reasons.has(child)
+              == (candidates.has(parent) and any i in 0..at {
+                meets(parent, parts[i], blocks) and is_reason(child, parent, parts[i], blocks)
+              })
+          }
+        }
+
+        Explained { hits, reasons } = explain(part, blocks, candidates)
+        found.hits.add_all(hits)
+        found.reasons.add_all(reasons)
       }
 
       found
     }
-    :has_child(inner) => select(inner, blocks, blocks.children_of(hits))
+    :has_child(inner) => {
+      reasons = select(inner, blocks, blocks.children_of(candidates))
+      Explained { hits: blocks.parents_of(reasons), reasons }
+    }
   }
 }
 

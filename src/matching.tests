@@ -13,8 +13,9 @@ fn sail() -> Plan { term([0, 1, 4]) }
 // Returns the parents that match, and the children that are shown with them.
 fn run(plan: Plan) -> (List<Size>, List<Size>) {
   blocks = three_blocks()
-  hits = select(plan, blocks, blocks.parents)
-  (hits.list(), reasons(plan, blocks, hits).list())
+  Explained { hits, reasons } = explain(plan, blocks, blocks.parents)
+  expect select(plan, blocks, blocks.parents).list() == hits.list()
+  (hits.list(), reasons.list())
 }
 
 test "grouped conditions have to be met by one job" {
