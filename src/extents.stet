@@ -42,6 +42,7 @@ pub fn Writer.add<T: Bytes<Anywhere>>(edit self, value: T) -> Extent {
 // Makes the contents durable, but not the file's name.
 pub fn Writer.finish(take self) {
   claim if succeeds { io.File.sync returned _ }
+  claim before io.File.add(_, _) { io.File.sync never called }
 
   @flush()
   @file.sync()
