@@ -1,3 +1,5 @@
+import crc
+
 fn TermRange.has(self, term: Str) -> Bool { @first <= term < @end }
 
 fn Comparison.holds(self, left: Int, right: Int) -> Bool {
@@ -43,4 +45,17 @@ test "words match whole, whatever their case and accents" {
   range = TermRange.only(Field.home_port.words_term("Göcek"))
   expect range.has(Field.home_port.words_term(" GOCEK "))
   expect not range.has(Field.home_port.words_term("Göcek Marina"))
+}
+
+// Stored terms were folded by an earlier build. If a new library fails this, searches will miss
+// profiles in existing stores until they're merged, so see to that before changing the checksum.
+test "the library folds every character as it did when stores were written" {
+  set_time_limit(120s)
+  var checksum: u32 = 0
+  for code in 0..=0x10ffff {
+    character = Char.of(u32(code)) else continue
+    checksum = crc.crc32c(checksum, Field.role.words_term("{character}"))
+  }
+
+  expect checksum == 2030255807
 }
