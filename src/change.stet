@@ -240,6 +240,19 @@ fn Change.flush(edit self) {
   @waiting_entries = 0
 
   _ = @delete_blocks(profiles.map(profile => Text(profile.id)))
+  prove every contents: Contents, profile: Profile {
+    if contents.rows_read_back() {
+      contents.is_live(@draft, profile)
+        == (contents.is_live(old @draft, profile) and not (old @waiting).has(profile.id))
+    }
+  }
+
+  prove every contents: Contents {
+    if contents.rows_read_back() and contents.has_unique_ids(old @draft) {
+      contents.has_unique_ids(@draft)
+    }
+  }
+
   var writer = segment.Writer.create(@folder, @draft.next_number)
   for at, profile in profiles {
     invariant writer.profiles == profiles[..at]
