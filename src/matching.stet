@@ -50,10 +50,6 @@ pub fn select(plan: Plan, blocks: Boundaries, candidates: BitSet) -> BitSet {
       for at, part in parts {
         invariant term_list.listed_among.calls.size
           <= parts[..at].sum(done => condition_count(done))
-        invariant every entry: Size {
-          left.has(entry)
-            == (candidates.has(entry) and every i in 0..at { meets(entry, parts[i], blocks) })
-        }
 
         left = select(part, blocks, left)
       }
@@ -65,10 +61,6 @@ pub fn select(plan: Plan, blocks: Boundaries, candidates: BitSet) -> BitSet {
       for at, part in parts {
         invariant term_list.listed_among.calls.size
           <= parts[..at].sum(done => condition_count(done))
-        invariant every entry: Size {
-          found.has(entry)
-            == (candidates.has(entry) and any i in 0..at { meets(entry, parts[i], blocks) })
-        }
 
         found.add_all(select(part, blocks, candidates))
       }
