@@ -4,6 +4,15 @@
 - SPEC.md doesn't list a profile's fields. Here a job has a role, a yacht, the yacht's type and
   length, a year and a number of months, and a certificate has a title, an issuer and an expiry date.
 - It doesn't say how long a "large" yacht is, so a search gives the length, as in `length>=50`.
+- Should a `put` read all of its input before it takes its turn? Now other writers wait while it
+  reads, so a script that runs `delete` while it's piped into `put` never ends. Reading first would
+  need room for a copy of the input.
+- Should a query that looks mistyped be refused? Now `job(role=chef, type=sail)` and `port='palma'`
+  find nobody, since the comma and the single quotes are part of the value, and `port= or job()` asks
+  for a port named "or". Refusing them would make such values need double quotes.
+- Should `delete` erase a person's details from the disk at once? Now they stay until a merge.
+  Erasing would rewrite a segment for each delete.
+- Should a store that has lost its manifest count as damaged? Now it's "no store", with exit code 2.
 
 ## What must always hold
 1. The conditions that I group on one job are all met by that same job, and likewise for a
@@ -25,13 +34,19 @@
 - Deleting an unknown id, or running `init` on a store, succeeds and changes nothing, so that either
   can be run again after a kill.
 - A change that exits with 3 or is killed may have been stored, whole. It's safe to run it again.
+- Output that can't be written exits with 3.
+- A command keeps to the folder that it opened, even if that's moved or replaced meanwhile. The
+  folder may be reached through a link, but the files in it can't be links.
+- A new segment gets the manifest's permissions.
+- If a segment that the manifest lists is missing, a change is refused and removes nothing. An older
+  manifest whose segments are all there restores that state, and the next change removes later ones.
 - Only `verify` reads everything. Another command reports just the damage that it reads, and `export`
   may have printed some profiles by then.
 - A replaced or deleted profile stays in its segment's file until that's merged. `merge` drops it now.
 - A `put` or `delete` also merges any eight segments of about one size, and rewrites any that's
   mostly deleted. That's part of the same change, so it needs disk space too.
 - An empty query matches everyone. A job's field outside `job(…)` is refused. Keywords and fields
-  are in lower case, `""` in a quoted value is one quote, and a query nests at most 1,000 deep.
+  are in lower case, `""` in a quoted value is one quote, and a query nests less than 1,000 deep.
 - A certificate with no expiry date counts as expiring later than any date.
 - A job or certificate is shown if it meets a group that helped its candidate to match. A group
   under `not`, or in an alternative that the candidate fails, shows nothing.

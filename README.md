@@ -105,9 +105,11 @@ Of what's stored (src/change.stet, src/snapshot.stet, src/indexer.stet and src/p
 Of commits (src/change.stet, and the top of src/main.stet):
 - A change saves the manifest at most once, and never after a put, a delete or a merge has failed.
   It takes the lock before it reads the manifest. A reader gets the segments of a single manifest.
-- Finishing a segment syncs it, and a commit syncs the folder before it saves the manifest.
+- Finishing a segment syncs it after its last write, and a commit syncs the folder before it saves
+  the manifest.
 - A change never removes a segment that the store's manifest lists, whether it's clearing up after a
-  killed change or after its own commit. `init` saves a manifest that it finds unchanged.
+  killed change or after its own commit. It removes nothing unless it could open every listed
+  segment. `init` saves a manifest that it finds unchanged.
 
 ### Where the proofs stop
 
@@ -126,7 +128,9 @@ nothing of a command's answer if it fails or panics.
   made-up profiles, and odd ones with other spellings, awkward ids, limits and 130 jobs.
 - That a change is stored whole or not at all, with simulated kills, power cuts and disk failures,
   and with real kills.
-- That commands that run at once act as if they took turns.
+- That commands that run at once act as if they took turns, and that a command keeps to one store if
+  another takes its name.
+- That a change keeps the files' permissions.
 - That damage gives no wrong answer. With a bit changed in each byte of a small store's files in
   turn, a read gives its usual answer or reports the damage, and a change is refused or writes what
   it would have anyway. `verify` also notices a file that has been cut short or has grown.
