@@ -1,4 +1,5 @@
 // These tests run the real main on a simulated machine.
+import shlex
 import sim
 import server/scenarios { CommandResult, check_all_or_nothing, check_concurrent, run_command }
 import ./fixtures { ana, ana_ashore, ben, chloe }
@@ -64,6 +65,47 @@ test "someone who did each part on a different boat isn't found" with scenarios 
     expect run_command(apart).stdout == "2 candidates, showing 0\n"
     expect run_command("search db type=sail")
       == refusal(2, "column 1 of the query: type has to go inside job(…)")
+  })
+}
+
+fn search_for(query: Str) -> CommandResult { run_command(shlex.join(["search", "db", query])) }
+
+test "a mistyped search is refused, and not answered" with scenarios {
+  with_tool(() => {
+    (text, column) = each(
+      ("job(role=chef, type=sail)", 10),
+      ("not port='palma'", 10),
+      ("port=palma,antibes", 6),
+      ("port=“palma”", 6),
+      ("job(role=chief*)", 10),
+      ("port= or job()", 7),
+    )
+
+    refused = refusal(2, "column {column} of the query: this value needs straight double quotes")
+    expect search_for(text) == refused
+    expect run_command(shlex.join(["search", "db", text, "--json"])) == refused
+  })
+}
+
+const punctuated: List<Text> = [
+  `{"id":"ana","name":"Ana Ruiz","port":"Palma, Mallorca","languages":["Spanish"],"jobs":[{"role":"Chef","yacht":"Salt & Light","type":"sail","length":56,"year":2021,"months":30}]}`,
+  `{"id":"bo","name":"O'Neil","port":"Palma","languages":["English"],"jobs":[{"role":"Chef","yacht":"Or","type":"motor","length":40,"year":2019,"months":12},{"role":"Deckhand","yacht":"Petrel","type":"sail","length":30,"year":2017,"months":6}]}`,
+  `{"id":"cy","name":"Cy Marsh","port":"Palma","jobs":[{"role":"Chef","yacht":"Or","type":"motor","length":40,"year":2022,"months":8}]}`,
+]
+
+test "punctuation and keywords are found in quotes, and an apostrophe without" with scenarios {
+  with_tool(() => {
+    expect run_command("put db", punctuated.join("\n")).stdout == "stored 3 profiles\n"
+    text = `(name=o'neil or port="Palma, Mallorca") job(yacht="or" or yacht="salt & light")`
+    expect search_for(text).stdout.lines() == [
+      "2 candidates",
+      "",
+      "ana: Ana Ruiz of Palma, Mallorca (Spanish)",
+      "  Chef on Salt & Light (56 m, sail), 30 months from 2021",
+      "",
+      "bo: O'Neil of Palma (English)",
+      "  Chef on Or (40 m, motor), 12 months from 2019",
+    ]
   })
 }
 
