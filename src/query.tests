@@ -45,3 +45,72 @@ test "a mistake is reported where it is" {
   expect complaint("port=a)").starts_with("7: expected")
   expect complaint("(".repeat(100_000)).ends_with("the query is nested too deeply")
 }
+
+// What a value without quotes is made of, and where in one each piece is taken for a slip.
+type Slip = anywhere | at_start | alone | nowhere
+
+table Piece    | text: Str | slip: Slip {
+  letter       | "é"       | :nowhere
+  digit        | "5"       | :nowhere
+  sail         | "sail"    | :nowhere
+  for_life     | "never"   | :nowhere
+  capitals     | "OR"      | :nowhere
+  other_marks  | "-./+?«"  | :nowhere
+  comma        | ","       | :anywhere
+  semicolon    | ";"       | :anywhere
+  bar          | "|"       | :anywhere
+  ampersand    | "&"       | :anywhere
+  star         | "*"       | :anywhere
+  left_double  | "“"       | :anywhere
+  right_double | "”"       | :anywhere
+  apostrophe   | "'"       | :at_start
+  left_single  | "‘"       | :at_start
+  right_single | "’"       | :at_start
+  and_word     | "and"     | :alone
+  or_word      | "or"      | :alone
+  not_word     | "not"     | :alone
+}
+
+// Returns what goes before and after a value of this field, at several depths.
+fn surroundings(field: Field) -> List<(Text, Text)> {
+  group = if field.owner == :profile { "(" } else { "{field.owner.name}(" }
+  sign = if field.form.is_ordered { ">=" } else { "=" }
+  var found: List<(Text, Text)> = [
+    ("{group}{field.word}=", ")"),
+    ("name=zoë or not ({group}not {field.word} {sign} ", " ) job())"),
+  ]
+
+  if field.owner == :profile { found.push(("{field.word}=", "")) }
+  found
+}
+
+fn expect_refused_or_as_quoted(field: Field, pieces: [Piece]) {
+  value = pieces.map(piece => piece.text).join("")
+  is_slip = pieces.any(piece => piece.slip == :anywhere)
+    or pieces[0].slip == :at_start
+    or (pieces is [piece] and piece.slip == :alone)
+
+  for (before, after) in surroundings(field) {
+    (bare, quoted) = ("{before}{value}{after}", "{before}\"{value}\"{after}")
+    column = before.char_count() + 1
+    if field.form == :words and is_slip {
+      expect (bare, complaint(bare)) == (bare, "{column}: this value needs straight double quotes")
+      expect parse(quoted) succeeds
+    } else if field.form != :words and (is_slip or complaint(quoted) != "none") {
+      expect (bare, complaint(bare)) == (bare, "{column}: expected {field.form.description}")
+    } else {
+      expect parse(bare) == parse(quoted)
+    }
+  }
+}
+
+test "a value without quotes is refused if it looks like a slip, or else means what it says" {
+  field = each(Field.all)
+  for first in Piece.all {
+    expect_refused_or_as_quoted(field, [first])
+    for second in Piece.all {
+      expect_refused_or_as_quoted(field, [first, second])
+      expect_refused_or_as_quoted(field, [first, second, :letter])
+    }
+  }
+}
