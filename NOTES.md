@@ -7,9 +7,6 @@
 - Should a `put` read all of its input before it takes its turn? Now other writers wait while it
   reads, so a script that runs `delete` while it's piped into `put` never ends. Reading first would
   need room for a copy of the input.
-- Should a query that looks mistyped be refused? Now `job(role=chef, type=sail)` and `port='palma'`
-  find nobody, since the comma and the single quotes are part of the value, and `port= or job()` asks
-  for a port named "or". Refusing them would make such values need double quotes.
 - Should `delete` erase a person's details from the disk at once? Now they stay until a merge.
   Erasing would rewrite a segment for each delete.
 - Should a store that has lost its manifest count as damaged? Now it's "no store", with exit code 2.

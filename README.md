@@ -63,6 +63,16 @@ Text matches a whole value, whatever its case and accents.
     crew search data 'job() not job(type=motor)'                      # has only worked under sail
     crew search data '(port=palma or language=french) certificate(title=eng1 expires>=2027-06-01)'
 
+A value needs straight double quotes if it has a space or any of `(` `)` `"` `<` `=` `>`. So that a
+mistyped search isn't answered, it also needs them if it:
+- contains any of `,` `;` `|` `&` `*` `“` `”`,
+- begins with `'`, `‘` or `’`, or
+- is exactly `and`, `or` or `not`.
+
+Without them such a value is refused, in any field and at any depth. The search exits with 2, and
+gives the column where the value begins. So `port=palma,antibes` and `port='palma'` are refused,
+while `name=o'neil` and `port="Palma, Mallorca"` work.
+
 ## How it's stored
 
 A store is a folder of segments, which never change, and a manifest that lists them.

@@ -62,7 +62,11 @@ pub fn Wish.text(self) -> Text {
 fn quoted(text: Str) -> Text { `"` + text.replace(`"`, `""`) + `"` }
 
 fn quoted_if_needed(text: Str) -> Text {
-  if text.bytes.any(byte => ` "()<=>`.has(byte)) { quoted(text) } else { text }
+  needs_quotes = ` "()<=>,;|&*“”`.chars.any(mark => text.contains("{mark}"))
+    or "'‘’".chars.any(mark => text.starts_with("{mark}"))
+    or ["and", "or", "not"].has(text)
+
+  if needs_quotes { quoted(text) } else { text }
 }
 
 // These are all that the tests' profiles need. They're written out, so that the model doesn't share
@@ -73,6 +77,7 @@ const plain_spellings: List<(Text, Text)> = [
   ("è", "e"),
   ("ç", "c"),
   ("Ç", "c"),
+  ("’", "'"),
   ("\u{308}", ""),
   ("\u{a0}", " "),
 ]

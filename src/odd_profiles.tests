@@ -21,6 +21,10 @@ const words: List<Text> = [
   `Al "Salty" (Jr)`,
   "port=or",
   "never",
+  "or",
+  "Salt & Light",
+  "’t Zandt",
+  "O'Neil",
   "🌊",
 ]
 

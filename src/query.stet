@@ -96,10 +96,23 @@ fn parse_comparison(edit input: Scanner, field: Field) -> Query {
   comparison = parse_sign(edit input, field)
   _ = input.skip_to_token()
   start = input.offset()
-  term = term_for(field, parse_value(edit input))
-    else fail input.error_at(start, "expected {field.form.description}")
+  is_quoted = input.peek() == '"'
+  value = parse_value(edit input)
+  term = term_for(field, value) else fail input.error_at(start, "expected {field.form.description}")
+
+  // Only a text field gets this far with such a value. Quotes wouldn't help any other.
+  if not is_quoted and looks_mistyped(value) {
+    fail input.error_at(start, "this value needs straight double quotes")
+  }
 
   :has_term(field.terms_that_are(comparison, term))
+}
+
+// A list, a wildcard, the wrong quotes or a missing value would otherwise just find nobody.
+fn looks_mistyped(value: Str) -> Bool {
+  value.chars.any(c => c is ',' | ';' | '|' | '&' | '*' | '“' | '”')
+    or value.chars.first() is some('\'' | '‘' | '’')
+    or value is "and" | "or" | "not"
 }
 
 fn parse_sign(edit input: Scanner, field: Field) -> Comparison {

@@ -17,7 +17,7 @@ test "a group asks for one child of its kind" {
 test "a value may be any text" {
   expect parse(`name="Al ""Salty"" (Jr)"`) == only(`name=al "salty" (jr)`)
   expect parse("name=O'Néill") == only("name=o'neill")
-  expect parse("port=or") == only("port=or")
+  expect parse(`port="or"`) == only("port=or")
 }
 
 fn complaint(text: Str) -> Text {
