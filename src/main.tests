@@ -109,6 +109,14 @@ test "punctuation and keywords are found in quotes, and an apostrophe without" w
   })
 }
 
+test "a text that's only a zero-width space is found in quotes" with scenarios {
+  with_tool(() => {
+    expect run_command("put db", ana.replace("Palma", "\u{200b}")).exit_code == 0
+    expect search_for("port=\"\u{200b}\"")
+      == CommandResult { stdout: "1 candidate\n\nana: Ana Ruiz of \u{200b} (Spanish, English)\n" }
+  })
+}
+
 test "a replaced profile isn't found by its old jobs" with scenarios {
   with_tool(() => {
     expect run_command("put db update").exit_code == 0
