@@ -1,3 +1,5 @@
+import ./profile { Label }
+
 fn only(term: Str) -> Query { :has_term(TermRange.only(term)) }
 
 test "not binds tighter than and, and and tighter than or" {
@@ -18,6 +20,31 @@ test "a value may be any text" {
   expect parse(`name="Al ""Salty"" (Jr)"`) == only(`name=al "salty" (jr)`)
   expect parse("name=O'Néill") == only("name=o'neill")
   expect parse(`port="or"`) == only("port=or")
+}
+
+fn expect_found_in_quotes(field: Field, stored: Label) {
+  condition = field.word + `="` + stored.replace(`"`, `""`) + `"`
+  has_term = only(field.words_term(stored))
+  if field.owner == :profile {
+    expect parse(condition) == has_term
+  } else {
+    expect parse("{field.owner.name}({condition})")
+      == :has_child(:all_of([has_term, only(field.owner.term())]))
+  }
+}
+
+test "any text that can be stored can be asked for in quotes" (stored: Label) {
+  for field in Field.all {
+    if field.form == :words { expect_found_in_quotes(field, stored) }
+  }
+}
+
+test "so can each character that can be stored by itself" {
+  set_time_limit(120s)
+  for code in 0..=0x10ffff {
+    character = Char.of(u32(code)) else continue
+    if Label.of("{character}") is some(stored) { expect_found_in_quotes(:full_name, stored) }
+  }
 }
 
 fn complaint(text: Str) -> Text {
