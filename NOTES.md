@@ -22,6 +22,7 @@
    that reported success is kept.
 6. Commands that run at the same time act as if one ran after the other.
 7. A damaged file is reported. It never gives a wrong answer.
+8. Any text that I can store in a searchable field can be searched for, in double quotes.
 
 ## Other rules
 - One bad line, or an unknown field, refuses a whole `put`. Blank lines are skipped.
@@ -44,6 +45,7 @@
   mostly deleted. That's part of the same change, so it needs disk space too.
 - An empty query matches everyone. A job's field outside `job(…)` is refused. Keywords and fields
   are in lower case, `""` in a quoted value is one quote, and a query nests less than 1,000 deep.
+- A value that's only zero-width characters needs double quotes too.
 - A certificate with no expiry date counts as expiring later than any date.
 - A job or certificate is shown if it meets a group that helped its candidate to match. A group
   under `not`, or in an alternative that the candidate fails, shows nothing.

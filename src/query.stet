@@ -7,6 +7,7 @@
 //             | field sign value
 import scan { Scanner }
 import time
+import unicode
 import ./matching { Condition }
 import ./profile { YachtType }
 import ./terms { Comparison, EntryKind, Field, TermRange }
@@ -113,6 +114,7 @@ fn looks_mistyped(value: Str) -> Bool {
   value.chars.any(c => c is ',' | ';' | '|' | '&' | '*' | '“' | '”')
     or value.chars.first() is some('\'' | '‘' | '’')
     or value is "and" | "or" | "not"
+    or value.is_blank()  // It has only zero-width characters.
 }
 
 fn parse_sign(edit input: Scanner, field: Field) -> Comparison {
@@ -143,7 +145,7 @@ fn parse_value(edit input: Scanner) -> Text {
 
 fn term_for(field: Field, value: Str) -> Text? {
   match field.form {
-    :words => if value.is_blank() { none } else { field.words_term(value) }
+    :words => if unicode.trim(value).is_empty() { none } else { field.words_term(value) }
     :yacht_type => field.words_term((try YachtType.from_name(value.lower_ascii())).name)
     :number => field.number_term(try u16.of(try value.to_u64()))
     :date if value == "never" => field.date_term(none)

@@ -64,6 +64,8 @@ test "a mistake is reported where it is" {
   expect complaint("port=a or").starts_with("10: expected a field")
   expect complaint("port>a") == "5: expected = after port"
   expect complaint("port=") == "6: expected a word, or words in quotes"
+  expect complaint(`port=" "`) == "6: expected a word, or words in quotes"
+  expect complaint("port=\u{200b}") == "6: this value needs straight double quotes"
   expect complaint(`port="a`) == "8: expected a closing quote"
   expect complaint("job(type=sailing)") == "10: expected sail or motor"
   expect complaint("job(length>65536)") == "12: expected a whole number up to 65535"
