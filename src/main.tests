@@ -1,7 +1,9 @@
 // These tests run the real main on a simulated machine.
 import shlex
 import sim
-import server/scenarios { CommandResult, check_all_or_nothing, check_concurrent, run_command }
+import server/scenarios {
+  CommandResult, check_all_or_nothing, check_concurrent, run_command, start_command,
+}
 import ./fixtures { ana, ana_ashore, ben, chloe }
 
 // The store `db` starts with Ana and Ben in one segment, and Chloé in another. `update` replaces a
@@ -353,6 +355,20 @@ test "two commands at once act as if one ran after the other" (
   second: Concurrent,
 ) with scenarios {
   with_tool(() => check_concurrent(first.arguments, second.arguments, reads: reads))
+}
+
+test "a script can delete someone while it feeds a put" with scenarios {
+  with_tool(() => {
+    waiting = start_command("put db")
+    scenarios.wait(1s)
+    deleting = start_command("delete db ana ben")
+    expect deleting.wait_for_exit(5s) == 0
+
+    waiting.type_text("{ana_ashore}\n")
+    waiting.close_input()
+    expect waiting.wait_for_exit(5s) == 0
+    expect run_command("export db").stdout.lines() == [ana_ashore, chloe]
+  })
 }
 
 // Makes `db` and `other` afresh. Their segments have the same numbers, but not the same profiles.
