@@ -106,6 +106,11 @@ fn run(command: Command) {
 }
 
 fn put(folder: io.Folder, take input: io.Reader) {
+  // Only an ordinary file has a size. Any other input has ended before the put takes its turn.
+  claim before io.Folder.lock(_) {
+    input.size() is not none or last io.Reader.read_line returned none
+  }
+
   var stored = 0
   change.apply(folder, (edit draft) => stored = put_lines(edit draft, edit input))
   Console.print("stored {profiles(stored)}")

@@ -2,7 +2,7 @@
 import shlex
 import sim
 import server/scenarios {
-  CommandResult, check_all_or_nothing, check_concurrent, run_command, start_command,
+  CommandResult, HostProcess, check_all_or_nothing, check_concurrent, run_command, start_command,
 }
 import ./fixtures { ana, ana_ashore, ben, chloe }
 
@@ -368,6 +368,54 @@ test "a script can delete someone while it feeds a put" with scenarios {
     waiting.close_input()
     expect waiting.wait_for_exit(5s) == 0
     expect run_command("export db").stdout.lines() == [ana_ashore, chloe]
+  })
+}
+
+fn start_waiting_put(so_far: Str, has_terminal: Bool = false) -> HostProcess {
+  waiting = start_command("put db", has_terminal: has_terminal)
+  waiting.type_text(so_far)
+  expect waiting.wait_for_exit(1s) is none
+  waiting
+}
+
+fn result_of(process: HostProcess) -> CommandResult? {
+  exit_code = try process.wait_for_exit(5s)
+  CommandResult { exit_code, stdout: process.stdout(), stderr: process.stderr() }
+}
+
+fn finish_put(waiting: HostProcess, rest: Str) {
+  waiting.type_text(rest)
+  waiting.close_input()
+  expect waiting.wait_for_exit(5s) == 0
+}
+
+test "a put that waits for input holds up no command, and comes after it" with scenarios {
+  with_tool(() => {
+    command = each(Concurrent.all).arguments
+    input = "{ben}\n{chloe}\n"
+    before = store_files()
+    answer = run_command(command)
+    expect run_command("put db", input).exit_code == 0
+    in_turn = reads.map(shown => run_command(shown))
+
+    scenarios.main_host().run_function(() => io.remove_tree("db"))
+    restore(before)
+    sent = each(0, 9, ben.size + 1, input.size)
+    waiting = start_waiting_put(input[..sent], has_terminal: each(false, true))
+    expect result_of(start_command(command)) == answer
+    finish_put(waiting, input[sent..])
+    expect reads.map(shown => run_command(shown)) == in_turn
+  })
+}
+
+test "puts that wait at once are stored in the order that their inputs end" with scenarios {
+  with_tool(() => {
+    versions = ["Split", "Genoa", "Göcek"].map(place => "{ana.replace("Palma", place)}\n")
+    waiting = versions.map(version => start_waiting_put(version))
+    for which in each([0, 1, 2], [2, 1, 0], [1, 2, 0]) {
+      finish_put(waiting[which], "")
+      expect run_command("get db ana").stdout == versions[which]
+    }
   })
 }
 
