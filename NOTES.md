@@ -4,9 +4,6 @@
 - SPEC.md doesn't list a profile's fields. Here a job has a role, a yacht, the yacht's type and
   length, a year and a number of months, and a certificate has a title, an issuer and an expiry date.
 - It doesn't say how long a "large" yacht is, so a search gives the length, as in `length>=50`.
-- Should a `put` read all of its input before it takes its turn? Now other writers wait while it
-  reads, so a script that runs `delete` while it's piped into `put` never ends. Reading first would
-  need room for a copy of the input.
 - Should `delete` erase a person's details from the disk at once? Now they stay until a merge.
   Erasing would rewrite a segment for each delete.
 - Should a store that has lost its manifest count as damaged? Now it's "no store", with exit code 2.
@@ -20,12 +17,15 @@
    update or merge separates them, or mixes two versions.
 5. If a change is killed, or the power or the disk fails, all of it is stored or none is. A change
    that reported success is kept.
-6. Commands that run at the same time act as if one ran after the other.
+6. Commands that run at the same time act as if one ran after the other. A `put` that's waiting for
+   input holds up none of them.
 7. A damaged file is reported. It never gives a wrong answer.
 8. Any text that I can store in a searchable field can be searched for, in double quotes.
 
 ## Other rules
 - One bad line, or an unknown field, refuses a whole `put`. Blank lines are skipped.
+- A `put` reports a missing store, a missing segment or a bad line without waiting for more input.
+- Standard input that's a file is copied like a pipe if it's partly read, or open for writing too.
 - If a `put` has an id twice, the later line wins. The number that it prints counts both lines.
 - Ids are compared exactly, and results come in the order of their bytes. Nothing is ranked.
 - A profile's texts can't be blank, or have a character below a space, such as a line break.

@@ -47,6 +47,12 @@ A profile is one line of JSON. The three lists and `expires` may be left out.
 
     {"id":"ana","name":"Ana Ruiz","port":"Palma","languages":["Spanish"],"jobs":[{"role":"Chief Engineer","yacht":"Petrel","type":"sail","length":56,"year":2021,"months":30}],"certificates":[{"title":"ENG1","issuer":"MCA","expires":"2028-03-01"}]}
 
+A `put` from a pipe or a terminal reads all of its input before it takes its turn. So it holds up no
+other command, and comes after every change that finished before its input ended. It needs room on
+the store's disk for a copy of the input, or else it exits with 3 and stores nothing. The copy has
+the manifest's permissions and no name, so it's gone however the `put` ends. A kill may leave an
+empty `.put-input`, which the next change removes. An ordinary file isn't copied.
+
 ## Queries
 
 | Where | Fields for `=` | Fields for `=`, `<`, `<=`, `>` and `>=` |

@@ -9,6 +9,7 @@ import ./folders { NoStore }
 import ./manifest { Listing, Manifest, segment_name }
 import ./merge_policy
 import ./profile { Profile }
+import ./scratch
 import ./segment
 import ./snapshot { Snapshot }
 
@@ -111,6 +112,7 @@ pub fn apply<E>(folder: io.Folder, tuning: Tuning = Tuning {}, work: fn(edit Cha
   _ = Snapshot.of(folder, change.draft.segments)
   first_new = change.draft.next_number
   remove_uncommitted(folder, first_new)
+  scratch.remove_name(folder)
   {
     work(edit change)
     change.settle()

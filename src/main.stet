@@ -13,6 +13,7 @@ import ./profile { Profile }
 import ./query
 import ./report
 import ./samples
+import ./scratch
 import ./search
 import ./snapshot { Snapshot }
 
@@ -33,6 +34,7 @@ claim never uses files except [
   io.File.sync,
   manifest.save,
   change.remove_segment,
+  scratch.remove_name,
 ]
 
 // A segment's values are read with their checksums.
@@ -111,9 +113,33 @@ fn put(folder: io.Folder, take input: io.Reader) {
     input.size() is not none or last io.Reader.read_line returned none
   }
 
+  if input.size() is none { input = copy_lines(folder, input) }
   var stored = 0
   change.apply(folder, (edit draft) => stored = put_lines(edit draft, edit input))
   Console.print("stored {profiles(stored)}")
+}
+
+const copy_buffer_bytes = 1 << 16
+
+// Reads the input to its end, and returns a copy that never has to be waited for. A missing or
+// damaged store, or a bad line, is reported without waiting for the rest.
+fn copy_lines(folder: io.Folder, take input: io.Reader) -> io.Reader {
+  _ = Snapshot.open(folder)
+  file = scratch.create(folder)
+  var buffer = List<u8>(), line_number = 0
+  while input.read_line() is some(line) {
+    line_number += 1
+    _ = parse_line(line, line_number)
+    buffer.extend(line)
+    buffer.push('\n')
+    if buffer.size >= copy_buffer_bytes {
+      file.add(buffer)
+      buffer.clear()
+    }
+  }
+
+  file.add(buffer)
+  file.into_reader()
 }
 
 // Returns how many profiles it has put.
@@ -125,15 +151,17 @@ fn put_lines(edit draft: change.Change, edit input: io.Reader) -> Size {
     invariant draft.keeps_ids_unique(old draft)
 
     line_number += 1
-    if line.trim().is_empty() { continue }
-    draft.put(json.decode_strict<Profile>(line) catch e {
-      fail BadLine { number: line_number, problem: "{e}" }
-    })
-
+    draft.put(parse_line(line, line_number) else continue)
     stored += 1
   }
 
   stored
+}
+
+// Returns none for a blank line.
+fn parse_line(line: [u8], number: Size) -> Profile? {
+  if line.trim().is_empty() { return none }
+  json.decode_strict<Profile>(line) catch e { fail BadLine { number, problem: "{e}" } }
 }
 
 fn delete(folder: io.Folder, ids: [Text]) {

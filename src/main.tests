@@ -312,8 +312,14 @@ const reads: List<Text> = [
   "verify db",
 ]
 
+const piped_update = "{ana_ashore}\n{ben.replace("Antibes", "Genoa")}\n"
+
 test "a put survives a kill or a failing disk whole, or not at all" with scenarios {
   with_tool(() => check_all_or_nothing("put db update", reads: reads))
+}
+
+test "so does a put from a pipe" with scenarios {
+  with_tool(() => check_all_or_nothing("put db", piped_update, reads: reads))
 }
 
 test "a delete survives whole, or not at all" with scenarios {
@@ -355,6 +361,21 @@ test "two commands at once act as if one ran after the other" (
   second: Concurrent,
 ) with scenarios {
   with_tool(() => check_concurrent(first.arguments, second.arguments, reads: reads))
+}
+
+test "so do a put from a pipe and any other command" with scenarios {
+  set_time_limit(120s)
+  with_tool(() => {
+    other = each(Concurrent.all).arguments
+    (first, second) = each(("put db", other), (other, "put db"))
+    check_concurrent(first, second, reads, first_input: piped_update, second_input: piped_update)
+  })
+}
+
+test "so do two puts from pipes" with scenarios {
+  with_tool(() => {
+    check_concurrent("put db", "put db", reads, first_input: piped_update, second_input: ben)
+  })
 }
 
 test "a script can delete someone while it feeds a put" with scenarios {
@@ -419,6 +440,73 @@ test "puts that wait at once are stored in the order that their inputs end" with
   })
 }
 
+test "a put doesn't wait for input to report a missing or damaged store" with scenarios {
+  with_tool(() => {
+    for store in ["x", "."] {
+      expect result_of(start_command("put {store}"))
+        == refusal(2, "there's no store in {store}; init makes one")
+    }
+
+    scenarios.remove_file("db/000001.segment")
+    expect result_of(start_command("put db"))
+      == refusal(4, "db/000001.segment is damaged: it's missing")
+  })
+}
+
+fn names_in_store() -> List<Text> {
+  scenarios.main_host().run_function(() => io.list_names("db"))
+}
+
+test "a put doesn't wait for more input to report a bad line" with scenarios {
+  with_tool(() => {
+    before = (names_in_store(), store_files())
+    waiting = start_waiting_put("{ana_ashore}\r\n\n")
+    waiting.type_text("{ben.replace("62", "-1")}\n")
+    expect result_of(waiting)
+      == refusal(2, `nothing was stored: line 3: "jobs[0].length": must be 0 to 65535`)
+    expect (names_in_store(), store_files()) == before
+  })
+}
+
+test "a put with no room for a copy of its input stores nothing" with scenarios {
+  with_tool(() => {
+    before = (names_in_store(), store_files())
+    scenarios.main_host().edit_disk((edit disk) => disk.free_bytes = 10_000)
+    ran = run_command("put db", "{ana_ashore}\n".repeat(each(200, 2000)))
+    expect (ran.exit_code, ran.stdout) == (3, "")
+    expect (names_in_store(), store_files()) == before
+
+    // There was room for the profile itself.
+    expect run_command("put db", ana_ashore).exit_code == 0
+  })
+}
+
+test "a put that's killed at any point leaves no copy of its input" with scenarios {
+  with_tool(() => {
+    var operation = 1
+    loop {
+      running = start_command("put db")
+      (_, killed) = sim.pause_at_file_operation(
+        operation,
+        1m,
+        () => {
+          running.type_text(ana)
+          running.close_input()
+          running.wait_for_exit(5s)
+        },
+        caller => sim.kill(caller),
+      )
+      if killed is none { break }
+
+      expect run_command("delete db ana").exit_code == 0
+      expect names_in_store() == ["000001.segment", "000002.segment", "manifest"]
+      operation += 1
+    }
+
+    expect operation > 1
+  })
+}
+
 // Makes `db` and `other` afresh. Their segments have the same numbers, but not the same profiles.
 fn make_two_stores() {
   for (store, lines) in [("db", [ana, chloe]), ("other", [ben, ana_ashore])] {
@@ -443,22 +531,26 @@ fn with_both_exports(ran: CommandResult) -> List<CommandResult> {
 test "a command keeps to one store, even if another takes its name meanwhile" with scenarios {
   set_time_limit(120s)
   with_tool(() => {
-    command = each(Concurrent.all).arguments
+    command = each(Concurrent.all.map(one => Text(one.arguments)) + ["put db"])
 
     make_two_stores()
     swap_stores()
-    if_swapped_first = with_both_exports(run_command(command))
+    if_swapped_first = with_both_exports(run_command(command, piped_update))
 
     make_two_stores()
-    undisturbed = run_command(command)
+    undisturbed = run_command(command, piped_update)
     swap_stores()
     if_swapped_last = with_both_exports(undisturbed)
 
     var operation = 1
     loop {
       make_two_stores()
-      (ran, swapped) =
-        sim.pause_at_file_operation(operation, 1m, () => run_command(command), _ => swap_stores())
+      (ran, swapped) = sim.pause_at_file_operation(
+        operation,
+        1m,
+        () => run_command(command, piped_update),
+        _ => swap_stores(),
+      )
       if swapped is none { break }
       outcome = with_both_exports(ran)
       expect outcome == if_swapped_first or outcome == if_swapped_last
