@@ -291,6 +291,15 @@ test "a missing segment is reported, and a merge doesn't hide it" with scenarios
   })
 }
 
+test "a store that has lost its manifest is reported as damaged" with scenarios {
+  with_tool(() => {
+    scenarios.write_file("lost/000001.segment", "the only copy\n")
+    for command in ["verify lost", "init lost"] {
+      expect run_command(command) == refusal(4, "lost is damaged: the manifest is missing")
+    }
+  })
+}
+
 // A copy that was made during a change, or a restore of the manifest alone, looks like this.
 test "a manifest that's out of date doesn't cost the store its newer segments" with scenarios {
   with_tool(() => {
