@@ -300,6 +300,60 @@ test "a store that has lost its manifest is reported as damaged" with scenarios 
   })
 }
 
+test "a folder with no manifest is left alone, and is damaged if it has a segment" with scenarios {
+  with_tool(() => {
+    (name, is_segment) = each(
+      ("000000.segment", true),
+      ("000002.segment", true),
+      ("1000000.segment", true),
+      ("2.segment", false),
+      ("0000002.segment", false),
+      ("000002.segment.bak", false),
+    )
+
+    restore([none, none, none, none])
+    names: List<Text> = [".put-input", name, "notes"]
+    for file in names { scenarios.write_file("db/{file}", "kept") }
+
+    others: List<Text> = ["put db", "get db ana", "stats db", "verify db"]
+    for command in Concurrent.all.map(one => Text(one.arguments)) + others {
+      expected = if is_segment {
+        refusal(4, "db is damaged: the manifest is missing")
+      } else if command == "init db" {
+        refusal(2, "db isn't a store, and isn't empty")
+      } else {
+        refusal(2, "there's no store in db; init makes one")
+      }
+
+      expect result_of(start_command(command)) == expected
+      expect names_in_store() == names
+      expect names.all(file => scenarios.read_file("db/{file}") == "kept")
+    }
+  })
+}
+
+test "a store that's made and filled during a read isn't taken for a damaged one" with scenarios {
+  with_tool(() => {
+    files = store_files()
+    answer = run_command("export db")
+    var operation = 1
+    loop {
+      restore([none, none, none, none])
+      (ran, filled) = sim.pause_at_file_operation(
+        operation,
+        1m,
+        () => run_command("export db"),
+        _ => restore(files),
+      )
+      if filled is none { break }
+      expect ran == answer or ran == refusal(2, "there's no store in db; init makes one")
+      operation += 1
+    }
+
+    expect operation > 1
+  })
+}
+
 // A copy that was made during a change, or a restore of the manifest alone, looks like this.
 test "a manifest that's out of date doesn't cost the store its newer segments" with scenarios {
   with_tool(() => {

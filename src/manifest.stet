@@ -106,6 +106,12 @@ pub fn segment_number(name: Str) -> Size? {
 }
 
 pub fn load(folder: io.Folder) -> Manifest {
+  // A folder is only called no store once it has been seen to have no segment.
+  claim if fails NoStore(_) {
+    last io.Folder.list_names(folder, "") returned names
+      and every name in names { segment_number(name) is none }
+  }
+
   saved = folder.read(file_name) catch io.Error { reason: :missing, .. } {
     fail NoStore { folder: folder.name }
   }
