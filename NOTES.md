@@ -6,7 +6,6 @@
 - It doesn't say how long a "large" yacht is, so a search gives the length, as in `length>=50`.
 - Should `delete` erase a person's details from the disk at once? Now they stay until a merge.
   Erasing would rewrite a segment for each delete.
-- Should a store that has lost its manifest count as damaged? Now it's "no store", with exit code 2.
 
 ## What must always hold
 1. The conditions that I group on one job are all met by that same job, and likewise for a
@@ -38,6 +37,8 @@
 - A new segment gets the manifest's permissions.
 - If a segment that the manifest lists is missing, a change is refused and removes nothing. An older
   manifest whose segments are all there restores that state, and the next change removes later ones.
+- A mistake in the command or query, or a `put`'s missing file, is reported ahead of any damage,
+  even a lost manifest.
 - Only `verify` reads everything. Another command reports just the damage that it reads, and `export`
   may have printed some profiles by then.
 - A replaced or deleted profile stays in its segment's file until that's merged. `merge` drops it now.

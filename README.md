@@ -41,7 +41,9 @@ yacht, and leaves out people who did each part of that on a different boat.
 | `generate COUNT [--seed N]` | Prints made-up profiles |
 
 The exit code is 1 if `get` finds nothing, 2 for a mistake in the command, query or input, 3 if a
-file can't be read or written, and 4 if the store is damaged.
+file can't be read or written, and 4 if the store is damaged. A folder that has a file with a
+segment's name, such as `000001.segment`, and no manifest is a damaged store. Every command on it,
+even `init`, says that the manifest is missing and changes nothing.
 
 A profile is one line of JSON. The three lists and `expires` may be left out.
 

@@ -54,8 +54,7 @@ pub spec fn Change.keeps_ids_unique(self, earlier: Change) -> Bool {
 
 pub data FolderInUse { folder: Text }
 
-// Creates an empty store, or leaves the one that's there. A folder with other files is refused,
-// since they may be the segments of a store that has lost its manifest.
+// Creates an empty store, or leaves the one that's there. A folder with other files is refused.
 pub fn init(folder: io.Folder) {
   claim before manifest.save(_, saved) {
     (last manifest.load(folder) returned found and identical(saved, found))
@@ -345,7 +344,7 @@ fn commit(folder: io.Folder, draft: Manifest) {
   folder.sync()
   manifest.save(folder, draft)
   {
-    for number in segments_on_disk(folder) {
+    for number in manifest.segments_on_disk(folder) {
       if not draft.lists(number) { remove_segment(folder, number) }
     }
   } catch leftover {
@@ -357,7 +356,7 @@ fn commit(folder: io.Folder, draft: Manifest) {
 fn remove_uncommitted(folder: io.Folder, first_new: Size) {
   claim before remove_segment(_, number) { number >= first_new }
 
-  for number in segments_on_disk(folder) {
+  for number in manifest.segments_on_disk(folder) {
     if number >= first_new { remove_segment(folder, number) }
   }
 }
@@ -365,10 +364,6 @@ fn remove_uncommitted(folder: io.Folder, first_new: Size) {
 // If a power cut brings the file back, the next change removes it again.
 fn remove_segment(folder: io.Folder, number: Size) {
   folder.remove(segment_name(number), durable: false)
-}
-
-fn segments_on_disk(folder: io.Folder) -> List<Size> {
-  folder.list_names().filter_map(name => manifest.segment_number(name))
 }
 
 fn warn_of(leftover: io.Error) {

@@ -120,8 +120,8 @@ test "a store that has lost its manifest isn't taken for an empty one" {
   init(db())
   put_all([ana])
   io.remove("db/manifest")
-  expect init(db()) fails FolderInUse { .. }
-  expect put_all([ben]) fails NoStore { .. }
+  expect init(db()) fails Damaged { path: "db", problem: "the manifest is missing" }
+  expect put_all([ben]) fails Damaged { path: "db", problem: "the manifest is missing" }
   expect io.list_names("db") == ["000001.segment"]
 }
 

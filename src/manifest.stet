@@ -100,9 +100,13 @@ pub fn Manifest.lists(self, number: Size) -> Bool {
 pub fn segment_name(number: Size) -> Text { "{number.zero_pad(6)}.segment" }
 
 // Returns none for a name that the store wouldn't have chosen.
-pub fn segment_number(name: Str) -> Size? {
+fn segment_number(name: Str) -> Size? {
   number = try Size.of(try name.cut('.').0.to_u64())
   if segment_name(number) == name { number } else { none }
+}
+
+pub fn segments_on_disk(folder: io.Folder) -> List<Size> {
+  folder.list_names().filter_map(name => segment_number(name))
 }
 
 pub fn load(folder: io.Folder) -> Manifest {
@@ -113,7 +117,12 @@ pub fn load(folder: io.Folder) -> Manifest {
   }
 
   saved = folder.read(file_name) catch io.Error { reason: :missing, .. } {
-    fail NoStore { folder: folder.name }
+    if segments_on_disk(folder).is_empty() { fail NoStore { folder: folder.name } }
+
+    // A reader has no lock, so the store may have been made and filled since the first try.
+    folder.read(file_name) catch io.Error { reason: :missing, .. } {
+      fail Damaged { path: folder.name, problem: "the manifest is missing" }
+    }
   }
 
   decode(saved)
