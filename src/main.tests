@@ -177,6 +177,20 @@ test "stats shows what a merge reclaims" with scenarios {
   })
 }
 
+test "a delete and a merge erase someone, even if the power then fails" with scenarios {
+  with_tool(() => {
+    details = ["Ana Ruiz", "ana ruiz", "Petrel", "petrel", "ENG1"]
+    expect details.all(detail => scenarios.count_files_containing(detail) > 0)
+    scenarios.main_host().run_function(() => io.remove("update"))
+
+    expect run_command("delete db ana").exit_code == 0
+    expect run_command("merge db") == CommandResult {}
+    for detail in details {
+      expect (detail, scenarios.count_files_containing(detail)) == (detail, 0)
+    }
+  })
+}
+
 fn with_bit_flipped(intact: [u8], at: Size) -> List<u8> {
   concat([intact[..at], [intact[at] ^ 1], intact[at + 1..]])
 }
