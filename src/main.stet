@@ -98,7 +98,7 @@ fn run(command: Command) {
     :search(store, text, options) => print_search(folders.to_read(store), text, options)
     :export(store) =>
       Snapshot.open(folders.to_read(store)).each_profile(profile => print_profile(profile))
-    :merge(store) => change.apply(folders.to_edit(store), (edit draft) => draft.merge_all())
+    :merge(store) => merge(folders.to_edit(store))
     :stats(store) => print_stats(manifest.load(folders.to_read(store)))
     :verify(store) => Console.print("verified {profiles(snapshot.verify(folders.to_read(store)))}")
     :generate(count, options) => for number in 0..count {
@@ -168,6 +168,16 @@ fn delete(folder: io.Folder, ids: [Text]) {
   var deleted = 0
   change.apply(folder, (edit draft) => deleted = draft.delete(ids))
   Console.print("deleted {profiles(deleted)}")
+}
+
+fn merge(folder: io.Folder) {
+  // A merge is how someone is erased, so each removal that it tries has to work, and to last.
+  claim if succeeds {
+    change.remove_segment never failed
+      and after change.remove_segment(_, _) returned _ { io.Folder.sync(folder, "") returned _ }
+  }
+
+  change.apply(folder, (edit draft) => draft.merge_all())
 }
 
 fn print_search(folder: io.Folder, text: Str, options: Search) {

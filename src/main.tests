@@ -191,6 +191,20 @@ test "a delete and a merge erase someone, even if the power then fails" with sce
   })
 }
 
+test "a merge that succeeds has erased them, whichever change to the disk fails" with scenarios {
+  with_tool(() => {
+    expect run_command("delete db ana").exit_code == 0
+    failing = each(0..20)
+    scenarios.main_host().edit_disk((edit disk) => disk.failing_changes = [failing])
+    exit_code = run_command("merge db").exit_code
+    if exit_code == 0 {
+      expect scenarios.count_files_containing("Petrel") == 0
+    } else {
+      expect exit_code == 3 and failing < 19  // The last one comes after the merge has ended.
+    }
+  })
+}
+
 fn with_bit_flipped(intact: [u8], at: Size) -> List<u8> {
   concat([intact[..at], [intact[at] ^ 1], intact[at + 1..]])
 }
