@@ -20,6 +20,8 @@
    input holds up none of them.
 7. A damaged file is reported. It never gives a wrong answer.
 8. Any text that I can store in a searchable field can be searched for, in double quotes.
+9. Once I've deleted someone and merged, with nothing else running, none of their details remain in
+   any file that the program made.
 
 ## Other rules
 - One bad line, or an unknown field, refuses a whole `put`. Blank lines are skipped.
@@ -42,6 +44,7 @@
 - Only `verify` reads everything. Another command reports just the damage that it reads, and `export`
   may have printed some profiles by then.
 - A replaced or deleted profile stays in its segment's file until that's merged. `merge` drops it now.
+- If an old segment can't be removed after a commit, `merge` exits with 3. A `put` or `delete` warns.
 - A `put` or `delete` also merges any eight segments of about one size, and rewrites any that's
   mostly deleted. That's part of the same change, so it needs disk space too.
 - An empty query matches everyone. A job's field outside `job(…)` is refused. Keywords and fields

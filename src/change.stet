@@ -24,6 +24,7 @@ pub type Change {
   draft: Manifest,
   waiting: Map<Text, Profile> = Map(),
   waiting_entries: Size = 0,
+  must_erase: Bool = false,  // whether the change fails unless the old segments are gone for good
 }
   claim every id, profile in @waiting { profile.id == id }
 
@@ -120,7 +121,7 @@ pub fn apply<E>(folder: io.Folder, tuning: Tuning = Tuning {}, work: fn(edit Cha
     fail e
   }
 
-  commit(folder, change.draft)
+  commit(folder, change.draft, change.must_erase)
 }
 
 // Replaces the whole block of any profile that has this id.
@@ -154,12 +155,13 @@ pub fn Change.delete(edit self, ids: [Text]) -> Size {
   @delete_blocks(ids.sorted())
 }
 
-// Rewrites the store as one segment, with no deleted blocks.
+// Rewrites the store as one segment, and erases the deleted blocks.
 pub fn Change.merge_all(edit self) {
   claim if succeeds { @holds_same_as(old self) and @keeps_ids_unique(old self) }
 
   @flush()
   if not @draft.segments.is_empty() { @merge(@draft.segments) }
+  @must_erase = true
 }
 
 // Writes what's waiting, and makes the merges that are due, so that the draft can be committed.
@@ -329,7 +331,7 @@ fn Change.add_segment(edit self, take writer: segment.Writer) {
   @draft.add(writer.finish(), row_count)
 }
 
-fn commit(folder: io.Folder, draft: Manifest) {
+fn commit(folder: io.Folder, draft: Manifest, must_erase: Bool) {
   // The new segments' names are durable before a manifest refers to them.
   claim before manifest.save(_, _) { io.Folder.sync(folder, path: "") returned _ }
 
@@ -340,6 +342,11 @@ fn commit(folder: io.Folder, draft: Manifest) {
   }
 
   claim if succeeds { manifest.save(folder: folder, manifest: draft) returned _ }
+  claim if succeeds and must_erase {
+    remove_segment never failed
+      and io.Folder.sync(folder, "") returned _
+      and after remove_segment(_, _) returned _ { io.Folder.sync(folder, "") returned _ }
+  }
 
   folder.sync()
   manifest.save(folder, draft)
@@ -347,7 +354,10 @@ fn commit(folder: io.Folder, draft: Manifest) {
     for number in manifest.segments_on_disk(folder) {
       if not draft.lists(number) { remove_segment(folder, number) }
     }
+
+    if must_erase { folder.sync() }
   } catch leftover {
+    if must_erase { fail leftover }
     warn_of(leftover)
   }
 }
@@ -355,6 +365,7 @@ fn commit(folder: io.Folder, draft: Manifest) {
 // Removes what a failed or killed change has written. No manifest has ever listed these.
 fn remove_uncommitted(folder: io.Folder, first_new: Size) {
   claim before remove_segment(_, number) { number >= first_new }
+  claim if succeeds { remove_segment never failed }
 
   for number in manifest.segments_on_disk(folder) {
     if number >= first_new { remove_segment(folder, number) }
