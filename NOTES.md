@@ -1,11 +1,7 @@
 # Notes
 
 ## Open questions
-- SPEC.md doesn't list a profile's fields. Here a job has a role, a yacht, the yacht's type and
-  length, a year and a number of months, and a certificate has a title, an issuer and an expiry date.
-- It doesn't say how long a "large" yacht is, so a search gives the length, as in `length>=50`.
-- Should `delete` erase a person's details from the disk at once? Now they stay until a merge.
-  Erasing would rewrite a segment for each delete.
+None.
 
 ## What must always hold
 1. The conditions that I group on one job are all met by that same job, and likewise for a
@@ -37,13 +33,11 @@
 - A command keeps to the folder that it opened, even if that's moved or replaced meanwhile. The
   folder may be reached through a link, but the files in it can't be links.
 - A new segment gets the manifest's permissions.
-- If a segment that the manifest lists is missing, a change is refused and removes nothing. An older
-  manifest whose segments are all there restores that state, and the next change removes later ones.
+- If a segment that the manifest lists is missing, a change is refused and removes nothing.
 - A mistake in the command or query, or a `put`'s missing file, is reported ahead of any damage,
   even a lost manifest.
 - Only `verify` reads everything. Another command reports just the damage that it reads, and `export`
   may have printed some profiles by then.
-- A replaced or deleted profile stays in its segment's file until that's merged. `merge` drops it now.
 - If an old segment can't be removed after a commit, `merge` exits with 3. A `put` or `delete` warns.
 - A `put` or `delete` also merges any eight segments of about one size, and rewrites any that's
   mostly deleted. That's part of the same change, so it needs disk space too.

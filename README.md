@@ -96,7 +96,18 @@ A store is a folder of segments, which never change, and a manifest that lists t
 
 On one core, a million made-up profiles (340 MB stored) take about 7 s to put and 5 s to merge,
 each in 200 MB of memory. The first search above takes 50 ms, and replacing one profile under 10 ms.
-A merge keeps its term lists in memory, so it needs more as the store grows.
+A merge keeps its term lists in memory, so it needs more as the store grows. A put from a pipe takes
+about 2 s more for its copy, and no more memory.
+
+### Erasing someone
+
+A deleted or replaced profile stays on the disk until its segment is merged. So erasing someone
+takes `delete` and then `merge`, with nothing else running. If the merge fails, run it again.
+
+### Backups
+
+Back up and restore the whole folder, while no change is running. An older manifest whose segments
+all exist restores that older state, and the next change then removes the later segments.
 
 ## What's proved, and what's tested
 
@@ -128,6 +139,11 @@ Of commits (src/change.stet, and the top of src/main.stet):
 - A change never removes a segment that the store's manifest lists, whether it's clearing up after a
   killed change or after its own commit. It removes nothing unless it could open every listed
   segment. `init` saves a manifest that it finds unchanged.
+- If `merge` succeeds, each segment that it set out to remove was removed, and the folder was synced
+  afterward. That this leaves nothing of a deleted person is only tested.
+- A `put` that isn't reading an ordinary file takes the lock only after it has read to the end.
+- A folder with no manifest is only called "no store" if its listing has no segment's name
+  (src/manifest.stet). Which names those are, and each command's answer, are only tested.
 
 ### Where the proofs stop
 
@@ -140,6 +156,7 @@ nothing of a command's answer if it fails or panics.
 ### Only tested
 
 - Parsing a query, folding case and accents, and that terms sort as their numbers and dates do.
+- That mistyped values are refused, and that any stored text can be asked for in double quotes.
 - The order of candidates, counts and exports, that none of them is listed twice, and `--after`.
 - Reading the input, passing it to the store, and printing the answers.
 - The engine as a whole, against a plain model after generated histories of changes. These have
@@ -148,7 +165,8 @@ nothing of a command's answer if it fails or panics.
   and with real kills.
 - That commands that run at once act as if they took turns, and that a command keeps to one store if
   another takes its name.
-- That a change keeps the files' permissions.
+- That a waiting `put` holds up no other command, and that its copy of the input is never left behind.
+- That a change keeps the files' permissions, and gives that copy the manifest's.
 - That damage gives no wrong answer. With a bit changed in each byte of a small store's files in
   turn, a read gives its usual answer or reports the damage, and a change is refused or writes what
   it would have anyway. `verify` also notices a file that has been cut short or has grown.
