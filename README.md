@@ -96,8 +96,9 @@ A store is a folder of segments, which never change, and a manifest that lists t
 
 On one core, a million made-up profiles (340 MB stored) take about 7 s to put and 5 s to merge,
 each in 200 MB of memory. The first search above takes 50 ms, and replacing one profile under 10 ms.
-A merge keeps its term lists in memory, so it needs more as the store grows. A put from a pipe takes
-about 2 s more for its copy, and no more memory.
+A merge keeps its term lists in memory, so it needs more as the store grows. That includes a merge
+that a put sets off: putting four million takes about 850 MB. Copying a put's input from a pipe adds
+about 2 s a million, and holds just a line and a small buffer in memory.
 
 ### Erasing someone
 
