@@ -18,13 +18,21 @@ None.
 8. Any text that I can store in a searchable field can be searched for, in double quotes.
 9. Once I've deleted someone and merged, with nothing else running, none of their details remain in
    any file that the program made.
+10. A sum of experience has each of that candidate's matching jobs exactly once, and nothing from
+    any other job, any other person or an earlier version of the profile.
+11. While the profiles stay the same, paging through a ranked search gives me every match exactly
+    once and in order, even with merges between the pages.
 
 ## Other rules
 - One bad line, or an unknown field, refuses a whole `put`. Blank lines are skipped.
 - A `put` reports a missing store, a missing segment or a bad line without waiting for more input.
 - Standard input that's a file is copied like a pipe if it's partly read, or open for writing too.
 - If a `put` has an id twice, the later line wins. The number that it prints counts both lines.
-- Ids are compared exactly, and results come in the order of their bytes. Nothing is ranked.
+- Ids are compared exactly, and results come in the order of their bytes. With `--rank`, the largest
+  sum comes first, and that order settles ties.
+- With `--rank`, `--after` goes by that person's profile as it's now stored, whether or not they
+  match. An unknown or deleted id exits with 2, even with `--limit 0`.
+- A mistake in the query is reported ahead of one in `--rank`.
 - A profile's texts can't be blank, or have a character below a space, such as a line break.
 - Deleting an unknown id, or running `init` on a store, succeeds and changes nothing, so that either
   can be run again after a kill.
@@ -46,7 +54,10 @@ None.
 - A value that's only zero-width characters needs double quotes too.
 - A certificate with no expiry date counts as expiring later than any date.
 - A job or certificate is shown if it meets a group that helped its candidate to match. A group
-  under `not`, or in an alternative that the candidate fails, shows nothing.
+  under `not`, or in an alternative that the candidate fails, shows nothing. An `experience(…)` is
+  such a group whatever its sign, and shows all the jobs that it added, even those of 0 months.
 - The total and the counts cover every match, whatever `--limit` and `--after` say. A candidate
   counts once under each language that they speak. Counted values are in lower case, without accents.
-- Lengths, years and months go from 0 to 65,535. A segment holds at most 2^32 entries.
+- Lengths, years and months go from 0 to 65,535. So does the number after `experience(…)`, which may
+  be in quotes like any other. The sum itself may be larger, and is exact.
+- A segment holds at most 2^32 entries.
