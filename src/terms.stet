@@ -45,6 +45,9 @@ pub fn Field.date_term(self, date: time.Date?) -> Text {
 
 pub fn Field.value_in(self, term: Str) -> Str { term.trim_prefix("{@word}=") }
 
+// Returns the number that `number_term` was given.
+pub fn Field.number_in(self, term: Str) -> u16? { u16.of(try @value_in(term).to_int()) }
+
 // Every job and certificate has this term, which tells them apart among a profile's children.
 pub fn EntryKind.term(self) -> Text { "entry={@name}" }
 

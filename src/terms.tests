@@ -22,6 +22,12 @@ test "a range of terms compares as the numbers do" (
   expect range.has(field.number_term(stored)) == comparison.holds(stored, asked)
 }
 
+test "a term gives back its number" {
+  for number in 0..=65_535 {
+    expect Field.months.number_in(Field.months.number_term(u16(number))) == u16(number)
+  }
+}
+
 test "a range of terms compares as the dates do, and never is the latest" (
   stored: time.Date?,
   comparison: Comparison,
