@@ -75,6 +75,7 @@ fn Matches.reasons_for(self, rows: [Size]) -> BitSet {
       @plan,
       asked,
       @blocks,
+      @months,
       profiles,
       @parent_of_row[row],
       profiles[row],
@@ -83,7 +84,7 @@ fn Matches.reasons_for(self, rows: [Size]) -> BitSet {
     )
   }
 
-  matching.explain(@plan, @blocks, BitSet.of(rows.map(row => @parent_of_row[row]))).reasons
+  matching.explain(@plan, @blocks, @months, BitSet.of(rows.map(row => @parent_of_row[row]))).reasons
 }
 
 fn Matches.first_rows(self, after: Text?, limit: Size) -> List<Size> {

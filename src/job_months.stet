@@ -9,6 +9,11 @@ import ./terms { Field }
 // A certificate or a profile's own entry has 0.
 pub type JobMonths { by_entry: List<u16> }
 
+pub spec fn JobMonths.at(self, entry: Int) -> Int { @by_entry.get(entry) else 0 }
+
+// This is for a query that adds nothing up.
+pub fn JobMonths.unread() -> JobMonths { JobMonths { by_entry: [] } }
+
 pub fn JobMonths.load(source: Segment, blocks: Boundaries) -> JobMonths {
   var by_entry = List.filled(blocks.entry_count, u16(0))
   for (term, list) in source.terms_in(Field.months.all_terms()) {

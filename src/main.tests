@@ -162,6 +162,76 @@ test "counts have each candidate once, whether or not they're shown" with scenar
   })
 }
 
+// Bo's second version replaces his first, and Ed has the same job twice.
+const captains: List<Text> = [
+  `{"id":"bo","name":"Bo Lund","port":"Antibes","languages":["English"],"jobs":[{"role":"Captain","yacht":"Marlin","type":"motor","length":60,"year":2018,"months":90}]}`,
+  `{"id":"ed","name":"Ed Price","port":"Palma","jobs":[{"role":"Captain","yacht":"Swift","type":"sail","length":35,"year":2022,"months":19},{"role":"Captain","yacht":"Swift","type":"sail","length":35,"year":2022,"months":19}]}`,
+  `{"id":"ana","name":"Ana Ruiz","port":"Palma","languages":["Spanish"],"jobs":[{"role":"Captain","yacht":"Petrel","type":"sail","length":56,"year":2023,"months":20},{"role":"Captain","yacht":"Tern","type":"motor","length":45,"year":2021,"months":18},{"role":"Deckhand","yacht":"Heron","type":"sail","length":30,"year":2019,"months":12}]}`,
+  `{"id":"cy","name":"Cy Marsh","port":"Palma","jobs":[{"role":"Captain","yacht":"Comet","type":"sail","length":40,"year":2024,"months":1},{"role":"Bosun","yacht":"Zephyr","type":"sail","length":50,"year":2019,"months":48}]}`,
+  `{"id":"di","name":"Di Costa","port":"Genoa","certificates":[{"title":"ENG1","issuer":"MCA"}]}`,
+  `{"id":"bo","name":"Bo Lund","port":"Antibes","languages":["English"],"jobs":[{"role":"Captain","yacht":"Marlin","type":"motor","length":60,"year":2022,"months":40}]}`,
+]
+
+fn with_captains(scene: fn()) {
+  scenarios.run(main, autostart: false, () => {
+    expect run_command("init db") == CommandResult {}
+    expect run_command("put db", captains.join("\n")).stdout == "stored 6 profiles\n"
+    scene()
+  })
+}
+
+test "experience adds up the jobs on several boats" with scenarios {
+  with_captains(() => {
+    expect run_command("search db 'experience(role=captain)>=38' --count port").stdout.lines() == [
+      "3 candidates",
+      "",
+      "ana: Ana Ruiz of Palma (Spanish)",
+      "  Captain on Petrel (56 m, sail), 20 months from 2023",
+      "  Captain on Tern (45 m, motor), 18 months from 2021",
+      "",
+      "bo: Bo Lund of Antibes (English)",
+      "  Captain on Marlin (60 m, motor), 40 months from 2022",
+      "",
+      "ed: Ed Price of Palma",
+      "  Captain on Swift (35 m, sail), 19 months from 2022",
+      "  Captain on Swift (35 m, sail), 19 months from 2022",
+      "",
+      "By port:",
+      "  2 palma",
+      "  1 antibes",
+    ]
+  })
+}
+
+test "someone with no such job has no experience" with scenarios {
+  with_captains(() => {
+    text = "experience(role=captain type=sail) < 12 not experience()=40"
+    expect search_for(text).stdout.lines() == [
+      "2 candidates",
+      "",
+      "cy: Cy Marsh of Palma",
+      "  Captain on Comet (40 m, sail), 1 month from 2024",
+      "",
+      "di: Di Costa of Genoa",
+    ]
+  })
+}
+
+test "experience shows the jobs that it added, only if it helped" with scenarios {
+  with_tool(() => {
+    expect run_command("put db", ana.replace(`"months":30`, `"months":0`)).exit_code == 0
+    found = "1 candidate\n\nana: Ana Ruiz of Palma (Spanish, English)\n"
+    for text in ["experience(type=sail)<1", "experience(type=sail)=0 job(length=56)"] {
+      expect search_for("port=palma {text}").stdout
+        == "{found}  Chief Engineer on Petrel (56 m, sail), 0 months from 2021\n"
+    }
+
+    for text in ["or experience()>99", "not experience()>99", "or experience()>0 port=split"] {
+      expect search_for("port=palma {text}").stdout == found
+    }
+  })
+}
+
 test "stats shows what a merge reclaims" with scenarios {
   with_tool(() => {
     expect run_command("put db update").exit_code == 0

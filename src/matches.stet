@@ -6,11 +6,12 @@ type Matches {
   segment: read Segment,
   plan: Plan,
   blocks: Boundaries,
+  months: JobMonths,
   parent_of_row: List<Size>,
   hits: BitSet,  // the entries of the live profiles that match
 }
   claim every entry: Size {
-    if @hits.has(entry) { matching.meets(entry, @plan, @blocks) }
+    if @hits.has(entry) { matching.meets(entry, @plan, @blocks, @months) }
   }
 
 // Whether this row holds a live profile that the query asks for.
@@ -43,13 +44,20 @@ fn Matches.find(part: Part, asked: Query) -> Matches {
   parent_of_row = blocks.parents.list()
   live = live_parents(blocks, parent_of_row, part.listing)
   plan = planner.plan_for(asked, part.segment)
-  hits = matching.select(plan, blocks, live)
+  months = if query.asks_for_experience(asked) {
+    JobMonths.load(part.segment, blocks)
+  } else {
+    JobMonths.unread()
+  }
+
+  hits = matching.select(plan, blocks, months, live)
   prove every contents: Contents {
     profiles = contents.rows(part.listing.number)
     if contents.index_reads_back() {
       parent_of_row.size == profiles.size and every row, profile in profiles {
         entries_of(profiles).get(parent_of_row[row]) == Entry.parent(profile)
-          and matching.meets(parent_of_row[row], plan, blocks) == satisfies(:parent(profile), asked)
+          and matching.meets(parent_of_row[row], plan, blocks, months)
+            == satisfies(:parent(profile), asked)
       }
     }
   } by {
@@ -58,13 +66,14 @@ fn Matches.find(part: Part, asked: Query) -> Matches {
         plan,
         asked,
         blocks,
+        months,
         contents.rows(part.listing.number),
         parent_of_row,
       )
     }
   }
 
-  Matches { segment: part.segment, plan, blocks, parent_of_row, hits }
+  Matches { segment: part.segment, plan, blocks, months, parent_of_row, hits }
 }
 
 // A replaced or deleted block stays in its segment, so this is what hides it from a search.

@@ -13,8 +13,9 @@ fn sail() -> Plan { term([0, 1, 4]) }
 // Returns the parents that match, and the children that are shown with them.
 fn run(plan: Plan) -> (List<Size>, List<Size>) {
   blocks = three_blocks()
-  Explained { hits, reasons } = explain(plan, blocks, blocks.parents)
-  expect select(plan, blocks, blocks.parents).list() == hits.list()
+  months = JobMonths.unread()
+  Explained { hits, reasons } = explain(plan, blocks, months, blocks.parents)
+  expect select(plan, blocks, months, blocks.parents).list() == hits.list()
   (hits.list(), reasons.list())
 }
 

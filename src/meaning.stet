@@ -5,6 +5,7 @@ import ./entries {
   Entry, are_lists_in, blocks_are_whole, child_count, children_are_the_profiles_own, entries_of,
   has_whole_blocks, marks_parents, parents_follow_rows,
 }
+import ./job_months { JobMonths }
 import ./matching { Plan, is_reason, meets }
 import ./profile { Profile }
 import ./query { Query }
@@ -21,7 +22,14 @@ pub spec fn satisfies(entry: Entry, asked: Query) -> Bool {
     :has_child(inner) => entry is :parent(profile)
       and ((any job in profile.jobs { satisfies(:job(job), inner) })
         or any held in profile.certificates { satisfies(:certificate(held), inner) })
+    :has_experience(inner, threshold) =>
+      threshold.allows(if entry is :parent(profile) { experience(profile, inner) } else { 0 })
   }
+}
+
+// The months of this profile's jobs that each meet all of a group.
+pub spec fn experience(profile: Profile, group: Query) -> Int {
+  profile.jobs.sum(job => if satisfies(:job(job), group) { Int(job.months) } else { 0 })
 }
 
 // Whether this job or certificate meets a group that helped the profile to match.
@@ -31,7 +39,7 @@ pub spec fn helped(child: Entry, profile: Profile, asked: Query) -> Bool {
     :all_of(parts) | :any_of(parts) => any part in parts {
       satisfies(:parent(profile), part) and helped(child, profile, part)
     }
-    :has_child(inner) => satisfies(child, inner)
+    :has_child(inner) | :has_experience(inner, _) => satisfies(child, inner)
   }
 }
 
@@ -60,6 +68,9 @@ pub spec fn is_plan_for(plan: Plan, asked: Query, entries: [Entry]) -> Bool {
       and every i, part in parts { is_plan_for(plans[i], part, entries) }
     :unless(inner) => plan is :unless(planned) and is_plan_for(planned, inner, entries)
     :has_child(inner) => plan is :has_child(planned) and is_plan_for(planned, inner, entries)
+    :has_experience(inner, threshold) => plan is :has_experience(planned, kept)
+      and kept == threshold
+      and is_plan_for(planned, inner, entries)
   }
 }
 
@@ -67,27 +78,28 @@ pub proof fn a_plan_means_its_query(
   plan: Plan,
   asked: Query,
   blocks: Boundaries,
+  months: JobMonths,
   entries: [Entry],
   number: Size,
 ) {
   require has_whole_blocks(entries), marks_parents(blocks, entries)
   require is_plan_for(plan, asked, entries), number < entries.size
-  claim meets(number, plan, blocks) == satisfies(entries[number], asked)
+  claim meets(number, plan, blocks, months) == satisfies(entries[number], asked)
 
   if asked is :all_of(parts) | :any_of(parts) and plan is :all_of(plans) | :any_of(plans) {
     prove every i, part in parts {
-      meets(number, plans[i], blocks) == satisfies(entries[number], part)
+      meets(number, plans[i], blocks, months) == satisfies(entries[number], part)
     } by {
-      a_plan_means_its_query(plans[i], part, blocks, entries, number)
+      a_plan_means_its_query(plans[i], part, blocks, months, entries, number)
     }
   }
 
   if asked is :unless(inner) | :has_child(inner)
       and plan is :unless(planned) | :has_child(planned) {
     prove every other in 0..=number {
-      meets(other, planned, blocks) == satisfies(entries[other], inner)
+      meets(other, planned, blocks, months) == satisfies(entries[other], inner)
     } by {
-      a_plan_means_its_query(planned, inner, blocks, entries, other)
+      a_plan_means_its_query(planned, inner, blocks, months, entries, other)
     }
 
     children_are_the_profiles_own(blocks, entries, number)
@@ -98,6 +110,7 @@ proof fn a_reason_is_an_entry_that_helped(
   plan: Plan,
   asked: Query,
   blocks: Boundaries,
+  months: JobMonths,
   entries: [Entry],
   parent: Size,
   profile: Profile,
@@ -106,15 +119,25 @@ proof fn a_reason_is_an_entry_that_helped(
   require has_whole_blocks(entries), marks_parents(blocks, entries)
   require is_plan_for(plan, asked, entries)
   require entries.get(parent) == Entry.parent(profile), blocks.is_parent_of(parent, child)
-  claim is_reason(child, parent, plan, blocks) == helped(entries[child], profile, asked)
+  claim is_reason(child, parent, plan, blocks, months) == helped(entries[child], profile, asked)
 
   if asked is :all_of(parts) | :any_of(parts) and plan is :all_of(plans) | :any_of(plans) {
     prove every i, part in parts {
-      meets(parent, plans[i], blocks) == satisfies(:parent(profile), part)
-        and is_reason(child, parent, plans[i], blocks) == helped(entries[child], profile, part)
+      meets(parent, plans[i], blocks, months) == satisfies(:parent(profile), part)
+        and is_reason(child, parent, plans[i], blocks, months)
+          == helped(entries[child], profile, part)
     } by {
-      a_plan_means_its_query(plans[i], part, blocks, entries, parent)
-      a_reason_is_an_entry_that_helped(plans[i], part, blocks, entries, parent, profile, child)
+      a_plan_means_its_query(plans[i], part, blocks, months, entries, parent)
+      a_reason_is_an_entry_that_helped(
+        plans[i],
+        part,
+        blocks,
+        months,
+        entries,
+        parent,
+        profile,
+        child,
+      )
     }
   }
 }
@@ -132,6 +155,7 @@ pub proof fn reasons_are_helpful(
   plan: Plan,
   asked: Query,
   blocks: Boundaries,
+  months: JobMonths,
   profiles: [Profile],
   parent: Size,
   profile: Profile,
@@ -147,7 +171,7 @@ pub proof fn reasons_are_helpful(
   }
 
   require every child in start..parent {
-    reasons.has(child) == is_reason(child, parent, plan, blocks)
+    reasons.has(child) == is_reason(child, parent, plan, blocks, months)
   }
 
   claim are_helpful(reasons, start, profile, asked)
@@ -158,7 +182,7 @@ pub proof fn reasons_are_helpful(
   prove every child in start..parent {
     reasons.has(child) == helped(entries[child], profile, asked)
   } by {
-    a_reason_is_an_entry_that_helped(plan, asked, blocks, entries, parent, profile, child)
+    a_reason_is_an_entry_that_helped(plan, asked, blocks, months, entries, parent, profile, child)
   }
 }
 
@@ -166,6 +190,7 @@ pub proof fn rows_match_as_their_profiles_do(
   plan: Plan,
   asked: Query,
   blocks: Boundaries,
+  months: JobMonths,
   profiles: [Profile],
   parent_of_row: [Size],
 ) {
@@ -177,15 +202,15 @@ pub proof fn rows_match_as_their_profiles_do(
   claim parent_of_row.size == profiles.size
   claim every row, profile in profiles {
     entries.get(parent_of_row[row]) == Entry.parent(profile)
-      and meets(parent_of_row[row], plan, blocks) == satisfies(:parent(profile), asked)
+      and meets(parent_of_row[row], plan, blocks, months) == satisfies(:parent(profile), asked)
   }
 
   blocks_are_whole(profiles)
   parents_follow_rows(profiles, parent_of_row)
   prove every parent in parent_of_row {
-    meets(parent, plan, blocks) == satisfies(entries[parent], asked)
+    meets(parent, plan, blocks, months) == satisfies(entries[parent], asked)
   } by {
-    a_plan_means_its_query(plan, asked, blocks, entries, parent)
+    a_plan_means_its_query(plan, asked, blocks, months, entries, parent)
   }
 }
 

@@ -20,6 +20,8 @@ pub type Wish =
   | expires(Sign, time.Date?)
   | one_job(Wish)
   | one_certificate(Wish)
+  | any_job
+  | experience(Wish, Sign, Int)
   | both(Wish, Wish)
   | either(Wish, Wish)
   | opposite(Wish)
@@ -53,6 +55,8 @@ pub fn Wish.text(self) -> Text {
     :expires(sign, none) => "expires{sign.text}never"
     :one_job(inner) => "job({inner.text()})"
     :one_certificate(inner) => "certificate({inner.text()})"
+    :any_job => ""
+    :experience(inner, sign, months) => "experience({inner.text()}){sign.text}{months}"
     :both(a, b) => "({a.text()} {b.text()})"
     :either(a, b) => "({a.text()} or {b.text()})"
     :opposite(inner) => "not {inner.text()}"
@@ -113,17 +117,23 @@ fn Wish.is_met(self, person: Profile, job: Job? = none, held: Certificate? = non
     :expires(sign, date) => held is some(it) and sign.holds(days(it.expires), days(date))
     :one_job(inner) => person.jobs.any(one => inner.is_met(person, job: one))
     :one_certificate(inner) => person.certificates.any(one => inner.is_met(person, held: one))
+    :any_job => true
+    :experience(inner, sign, months) => sign.holds(inner.months_served(person), months)
     :both(a, b) => a.is_met(person, job, held) and b.is_met(person, job, held)
     :either(a, b) => a.is_met(person, job, held) or b.is_met(person, job, held)
     :opposite(inner) => not inner.is_met(person, job, held)
   }
 }
 
+fn Wish.months_served(self, person: Profile) -> Int {
+  person.jobs.filter(job => @is_met(person, job: job)).sum(job => Int(job.months))
+}
+
 // Returns the groups that helped this person to match.
 fn Wish.helpful_groups(self, person: Profile) -> List<Wish> {
   if not @is_met(person) { return [] }
   match self {
-    :one_job(_) | :one_certificate(_) => [self]
+    :one_job(_) | :one_certificate(_) | :experience(_, _, _) => [self]
     :both(a, b) | :either(a, b) => a.helpful_groups(person) + b.helpful_groups(person)
     else => []
   }
@@ -137,7 +147,9 @@ fn candidate(person: Profile, wish: Wish) -> Candidate {
     home_port: person.home_port,
     languages: person.languages,
     matching_jobs: person.jobs.filter(job => {
-      groups.any(group => group is :one_job(inner) and inner.is_met(person, job: job))
+      groups.any(group => {
+        group is :one_job(inner) | :experience(inner, _, _) and inner.is_met(person, job: job)
+      })
     }),
     matching_certificates: person.certificates.filter(held => {
       groups.any(group => group is :one_certificate(inner) and inner.is_met(person, held: held))
@@ -170,17 +182,33 @@ pub fn answer(everyone: [Profile], wish: Wish, after: Str, limit: Size) -> Resul
 
 // Makes up a wish from the parts of one person's profile, so that it often nearly matches.
 pub fn wish_near(person: Profile, edit rng: Rng) -> Wish {
-  parts = List.filled_by(1 + rng.below(3), _ => match rng.below(9) {
+  parts = List.filled_by(1 + rng.below(3), _ => match rng.below(12) {
     0..=3 if not person.jobs.is_empty() => Wish.one_job(about_jobs(person.jobs, edit rng))
     4..=5 if not person.certificates.is_empty() => {
       Wish.one_certificate(about_certificates(person.certificates, edit rng))
     }
     6 => Wish.named(person.name)
     7 => Wish.based_in(person.home_port)
+    8..=10 => about_experience(person, edit rng)
     else => Wish.speaks(rng.choice(person.languages) else person.home_port)
   })
 
   combine(parts, edit rng)
+}
+
+// The number is as close to this person's own sum as a query can say, or one away.
+fn about_experience(person: Profile, edit rng: Rng) -> Wish {
+  jobs = jobs_to_add(person, edit rng)
+  months = jobs.months_served(person) + rng.below(3) - 1
+  :experience(jobs, pick(Sign.all, edit rng), months.clamp(0, 65_535))
+}
+
+fn jobs_to_add(person: Profile, edit rng: Rng) -> Wish {
+  if person.jobs.is_empty() or rng.chance(0.2) {
+    :any_job
+  } else {
+    about_jobs(person.jobs, edit rng)
+  }
 }
 
 // Each part may come from a different job.

@@ -21,6 +21,7 @@ pub fn plan_for(asked: Query, source: Segment) -> Plan {
     :any_of(parts) => :any_of(plans_for(parts, source))
     :unless(inner) => :unless(plan_for(inner, source))
     :has_child(inner) => :has_child(plan_for(inner, source))
+    :has_experience(inner, threshold) => :has_experience(plan_for(inner, source), threshold)
   }
 }
 

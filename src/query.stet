@@ -4,23 +4,40 @@
 //     any_of  = all_of {"or" all_of}
 //     all_of  = factor {["and"] factor}
 //     factor  = "not" factor | "(" any_of ")" | ("job" | "certificate") "(" [any_of] ")"
-//             | field sign value
+//             | "experience" "(" [any_of] ")" sign value | field sign value
 import scan { Scanner }
 import time
 import unicode
-import ./matching { Condition }
+import ./matching { Condition, Threshold }
 import ./profile { YachtType }
-import ./terms { Comparison, EntryKind, Field, TermRange }
+import ./terms { Comparison, EntryKind, Field, Form, TermRange }
 
 pub type Query = Condition<TermRange>
 
+pub fn asks_for_experience(query: Query) -> Bool {
+  match query {
+    :has_term(_) => false
+    :all_of(parts) | :any_of(parts) => parts.any(part => asks_for_experience(part))
+    :unless(inner) | :has_child(inner) => asks_for_experience(inner)
+    :has_experience(_, _) => true
+  }
+}
+
 const name_bytes = ascii_set_where(c => c is 'a'..='z' | 'A'..='Z' | '0'..='9' | '_')
+
+// Where a condition stands, and the kind of entry that it's about there.
+table Scope   | kind: EntryKind {
+  top         | :profile
+  job         | :job
+  certificate | :certificate
+  experience  | :job
+}
 
 // An empty query matches everyone.
 pub fn parse(text: Str) -> Query {
   var input = scan.new(text)
   if input.skip_to_token() is none { return :all_of([]) }
-  query = parse_any_of(edit input, :profile) catch TooDeep(_) {
+  query = parse_any_of(edit input, :top) catch TooDeep(_) {
     fail input.error("the query is nested too deeply")
   }
 
@@ -28,14 +45,13 @@ pub fn parse(text: Str) -> Query {
   query
 }
 
-// `scope` is the kind of entry that the conditions are about.
-fn parse_any_of(edit input: Scanner, scope: EntryKind) -> Query {
+fn parse_any_of(edit input: Scanner, scope: Scope) -> Query {
   var parts: List<Query> = [parse_all_of(edit input, scope)]
   while input.eat_keyword("or", name_bytes) { parts.push(parse_all_of(edit input, scope)) }
   if parts.size == 1 { parts.remove(0) } else { :any_of(parts) }
 }
 
-fn parse_all_of(edit input: Scanner, scope: EntryKind) -> Query {
+fn parse_all_of(edit input: Scanner, scope: Scope) -> Query {
   var parts: List<Query> = [parse_factor(edit input, scope)]
   while input.eat_keyword("and", name_bytes) or is_at_factor(input) {
     parts.push(parse_factor(edit input, scope))
@@ -49,7 +65,7 @@ fn is_at_factor(input: Scanner) -> Bool {
   ahead.skip_to_token() is some(next) and next != ')' and not ahead.eat_keyword("or", name_bytes)
 }
 
-fn parse_factor(edit input: Scanner, scope: EntryKind) -> Query {
+fn parse_factor(edit input: Scanner, scope: Scope) -> Query {
   max_depth 1000  // This keeps a query from overflowing the stack.
 
   if input.eat_token("(") {
@@ -61,12 +77,14 @@ fn parse_factor(edit input: Scanner, scope: EntryKind) -> Query {
   word = input.eat_word(name_bytes)
   start = input.offset() - word.size
   if word == "not" { return :unless(parse_factor(edit input, scope)) }
-  if EntryKind.from_name(word) is some(kind) and kind != :profile {
-    if scope != :profile {
+  if Scope.from_name(word) is some(group) and group != :top {
+    if scope != :top {
       fail input.error_at(start, "{word}(…) can't go inside {scope.name}(…)")
     }
 
-    return parse_group(edit input, kind)
+    inner = parse_group(edit input, group)
+    if group == :experience { return :has_experience(inner, parse_threshold(edit input)) }
+    return :has_child(inner)
   }
 
   field = Field.all.first_where(field => field.word == word) else fail input.error_at(
@@ -75,26 +93,36 @@ fn parse_factor(edit input: Scanner, scope: EntryKind) -> Query {
   )
 
   // A job's field is never searched by itself, so nobody gets a flat search by accident.
-  if field.owner != scope { fail input.error_at(start, misplaced(field, scope)) }
+  if field.owner != scope.kind { fail input.error_at(start, misplaced(field, scope)) }
   parse_comparison(edit input, field)
 }
 
-fn misplaced(field: Field, scope: EntryKind) -> Text {
+fn misplaced(field: Field, scope: Scope) -> Text {
   if field.owner == :profile { return "{field.word} has to go outside {scope.name}(…)" }
   "{field.word} has to go inside {field.owner.name}(…)"
 }
 
-fn parse_group(edit input: Scanner, kind: EntryKind) -> Query {
+// Returns what a job or a certificate has to meet.
+fn parse_group(edit input: Scanner, group: Scope) -> Query {
   input.expect_token("(")
-  is_of_kind: Query = :has_term(TermRange.only(kind.term()))
-  if input.eat_token(")") { return :has_child(is_of_kind) }
-  inner = parse_any_of(edit input, kind)
+  is_of_kind: Query = :has_term(TermRange.only(group.kind.term()))
+  if input.eat_token(")") { return is_of_kind }
+  inner = parse_any_of(edit input, group)
   input.expect_token(")")
-  :has_child(:all_of([inner, is_of_kind]))
+  :all_of([inner, is_of_kind])
+}
+
+fn parse_threshold(edit input: Scanner) -> Threshold {
+  comparison = parse_sign(edit input, :number, "experience(…)")
+  _ = input.skip_to_token()
+  start = input.offset()
+  months = number_for(parse_value(edit input))
+    else fail input.error_at(start, "expected {Form.number.description}")
+  Threshold { comparison, months }
 }
 
 fn parse_comparison(edit input: Scanner, field: Field) -> Query {
-  comparison = parse_sign(edit input, field)
+  comparison = parse_sign(edit input, field.form, field.word)
   _ = input.skip_to_token()
   start = input.offset()
   is_quoted = input.peek() == '"'
@@ -117,13 +145,13 @@ fn looks_mistyped(value: Str) -> Bool {
     or value.is_blank()  // It has only zero-width characters.
 }
 
-fn parse_sign(edit input: Scanner, field: Field) -> Comparison {
-  allowed = Comparison.all.filter(comparison => comparison == :equal or field.form.is_ordered)
+fn parse_sign(edit input: Scanner, form: Form, subject: Str) -> Comparison {
+  allowed = Comparison.all.filter(comparison => comparison == :equal or form.is_ordered)
   for comparison in allowed {
     if input.eat_token(comparison.sign) { return comparison }
   }
 
-  fail input.error("expected {allowed.map(each => each.sign).join(" or ")} after {field.word}")
+  fail input.error("expected {allowed.map(each => each.sign).join(" or ")} after {subject}")
 }
 
 // Inside quotes, two quotes stand for one.
@@ -147,8 +175,10 @@ fn term_for(field: Field, value: Str) -> Text? {
   match field.form {
     :words => if unicode.trim(value).is_empty() { none } else { field.words_term(value) }
     :yacht_type => field.words_term((try YachtType.from_name(value.lower_ascii())).name)
-    :number => field.number_term(try u16.of(try value.to_u64()))
+    :number => field.number_term(try number_for(value))
     :date if value == "never" => field.date_term(none)
     :date => field.date_term(try time.Date.parse(value))
   }
 }
+
+fn number_for(value: Str) -> u16? { u16.of(try value.to_u64()) }

@@ -16,6 +16,14 @@ test "a group asks for one child of its kind" {
   expect parse("certificate()") == :has_child(only("entry=certificate"))
 }
 
+test "experience takes what a job group does, and then a sign and a number" {
+  inside = each("", "role=chef", "not type=sail or (year<2020 and months>3)")
+  :has_child(jobs) = parse("job({inside})") else panic("this is a group")
+  (comparison, months, gap) = (each(Comparison.all), u16(each(0, 65_535)), each("", " "))
+  expect parse("experience({inside}){gap}{comparison.sign}{gap}{months}")
+    == :has_experience(jobs, Threshold { comparison, months })
+}
+
 test "a value may be any text" {
   expect parse(`name="Al ""Salty"" (Jr)"`) == only(`name=al "salty" (jr)`)
   expect parse("name=O'Néill") == only("name=o'neill")
@@ -73,6 +81,27 @@ test "a mistake is reported where it is" {
   expect complaint("job(year=1").starts_with("11: expected")
   expect complaint("port=a)").starts_with("7: expected")
   expect complaint("(".repeat(100_000)).ends_with("the query is nested too deeply")
+}
+
+test "experience is refused inside a group, or without its sign or number" {
+  for group in ["job", "certificate", "experience"] {
+    expect complaint("{group}(not (experience()>1))")
+      == "{group.size + 7}: experience(…) can't go inside {group}(…)"
+    expect complaint("experience({group}())>1") == "12: {group}(…) can't go inside experience(…)"
+  }
+
+  expect complaint("experience(port=palma)>1") == "12: port has to go outside experience(…)"
+  expect complaint("experience(title=Y1)>1") == "12: title has to go inside certificate(…)"
+  expect complaint("experience(role=chef,)>1") == "17: this value needs straight double quotes"
+  expect complaint("experience>1").starts_with("11: expected")
+  for rest in ["", "36", "job()", "!=3"] {
+    expect complaint("experience() {rest}")
+      == "14: expected <= or >= or < or > or = after experience(…)"
+  }
+
+  for rest in ["", "65536", "-1", "+1", "1.5", "1,000", "3y", "or job()", "=3"] {
+    expect complaint("experience()>= {rest}") == "16: expected a whole number up to 65535"
+  }
 }
 
 // What a value without quotes is made of, and where in one each piece is taken for a slip.

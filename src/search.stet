@@ -8,6 +8,7 @@ import ./boundaries { Boundaries }
 import ./contents { Contents }
 import ./counting { bit_counts_are_right, lists_each_once }
 import ./entries { Entry, are_exact, entries_of, has_term_at, is_list_of, marks_parents }
+import ./job_months { JobMonths }
 import ./manifest { Listing }
 import ./matching { Plan }
 import ./meaning {
