@@ -29,7 +29,6 @@ spec fn Candidate.is_found_in(self, contents: Contents, store: Snapshot, asked: 
   }
 }
 
-// Only the blocks of these candidates are read.
 fn Matches.first_candidates(self, after: Text?, limit: Size) -> List<Candidate> {
   claim every contents: Contents, listing: Listing, asked: Query {
     if succeeds and contents.rows_read_back() and @answer(contents, listing, asked) {
@@ -42,7 +41,11 @@ fn Matches.first_candidates(self, after: Text?, limit: Size) -> List<Candidate> 
     }
   }
 
-  rows = @first_rows(after, limit)
+  @candidates_at(@first_rows(after, limit))
+}
+
+// Only the blocks of these candidates are read.
+fn Matches.candidates_at(self, rows: [Size]) -> List<Candidate> {
   reasons = @reasons_for(rows)
   var stored = @segment.blocks(), candidates = List<Candidate>()
   for at, row in rows {

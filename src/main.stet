@@ -72,12 +72,15 @@ type Ids = List<Text> where it.size > 0
 
 data Search {
   count: List<search.Facet>,  // count all the matching candidates by this
+  rank: Text?,                // order them by a sum, as in 'experience(role=captain)'
   limit: Size = 10,           // how many candidates to show
   after: Text?,               // show the ones that come after this id
   json: Bool,                 // print the results as JSON
 }
 
-Search is cli.Cli { count as "--count", after as "--after ID" }
+Search is cli.Cli {
+  count as "--count", rank as "--rank SUM", after as "--after ID"
+}
 
 data Generate {
   seed: Int = 1,  // another seed gives other profiles for the same ids
@@ -86,6 +89,7 @@ data Generate {
 Command is cli.Cli
 
 data BadLine { number: Size, problem: Text }
+data BadRank { mistake: scan.ParseError }
 data NoSuchProfile { id: Text }
 
 fn run(command: Command) {
@@ -184,12 +188,17 @@ fn print_search(folder: io.Folder, text: Str, options: Search) {
   request = search.Request {
     query: query.parse(text),
     facets: options.count,
+    rank: parse_rank(options.rank),
     limit: options.limit,
     after: options.after,
   }
 
   results = search.run(Snapshot.open(folder), request)
   Console.print(if options.json { json.encode(results) } else { report.lines(results).join("\n") })
+}
+
+fn parse_rank(text: Text?) -> query.Query? {
+  query.parse_rank(try text) catch mistake { fail BadRank { mistake } }
 }
 
 fn print_stats(store: manifest.Manifest) {
@@ -226,6 +235,8 @@ fn main() -> u8 {
       NoSuchProfile(e) => Exit.not_found.report("there's no profile with the id {e.id}")
       BadLine(e) => Exit.bad_input.report("nothing was stored: line {e.number}: {e.problem}")
       scan.ParseError(e) => Exit.bad_input.report("column {e.column} of the query: {e.message}")
+      BadRank(e) =>
+        Exit.bad_input.report("column {e.mistake.column} of --rank: {e.mistake.message}")
       folders.NoStore(e) => Exit.bad_input.report("there's no store in {e.folder}; init makes one")
       change.FolderInUse(e) => Exit.bad_input.report("{e.folder} isn't a store, and isn't empty")
       io.Error(e) => Exit.file_failure.report(e.unquoted())

@@ -232,6 +232,48 @@ test "experience shows the jobs that it added, only if it helped" with scenarios
   })
 }
 
+const as_captain = "--rank 'experience(role=captain)'"
+
+test "ranking orders all the matches, and then the limit applies" with scenarios {
+  with_captains(() => {
+    ran = run_command("search db 'job(length>=50)' {as_captain} --limit 2 --count port")
+    expect ran.stdout.lines() == [
+      "3 candidates, showing 2",
+      "",
+      "bo: Bo Lund of Antibes (English)",
+      "  Experience: 40 months",
+      "  Captain on Marlin (60 m, motor), 40 months from 2022",
+      "",
+      "ana: Ana Ruiz of Palma (Spanish)",
+      "  Experience: 38 months",
+      "  Captain on Petrel (56 m, sail), 20 months from 2023",
+      "",
+      "By port:",
+      "  2 palma",
+      "  1 antibes",
+    ]
+  })
+}
+
+test "a sum may be larger than any number in a query" with scenarios {
+  with_captains(() => {
+    expect run_command("put db", captains[1].replace(":19", ":65535")).exit_code == 0
+    command = "search db 'not experience()<=65535' {as_captain}"
+    expect run_command(command).stdout.lines()
+      == ["1 candidate", "", "ed: Ed Price of Palma", "  Experience: 131,070 months"]
+    expect run_command("{command} --json").stdout.contains(`,"experience":131070}]`)
+  })
+}
+
+test "a mistake in a rank is reported with its column" with scenarios {
+  with_captains(() => {
+    expect run_command("search db '' --rank ''")
+      == refusal(2, "column 1 of --rank: expected experience(…)")
+    expect run_command("search db port=palma --rank 'experience(type=steam)'")
+      == refusal(2, "column 17 of --rank: expected sail or motor")
+  })
+}
+
 test "stats shows what a merge reclaims" with scenarios {
   with_tool(() => {
     expect run_command("put db update").exit_code == 0

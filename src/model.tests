@@ -139,7 +139,7 @@ fn Wish.helpful_groups(self, person: Profile) -> List<Wish> {
   }
 }
 
-fn candidate(person: Profile, wish: Wish) -> Candidate {
+fn candidate(person: Profile, wish: Wish, rank: Wish?) -> Candidate {
   groups = wish.helpful_groups(person)
   Candidate {
     id: person.id,
@@ -154,6 +154,7 @@ fn candidate(person: Profile, wish: Wish) -> Candidate {
     matching_certificates: person.certificates.filter(held => {
       groups.any(group => group is :one_certificate(inner) and inner.is_met(person, held: held))
     }),
+    experience: rank.map(jobs => Size(jobs.months_served(person))),
   }
 }
 
@@ -167,12 +168,16 @@ fn tally(lists: [List<Text>]) -> List<Count> {
   counts
 }
 
-pub fn answer(everyone: [Profile], wish: Wish, after: Str, limit: Size) -> Results {
+pub fn answer(everyone: [Profile], wish: Wish, rank: Wish?, after: Str, limit: Size) -> Results {
   found = everyone.filter(person => wish.is_met(person)).sorted_by(person => person.id[..])
-  shown = found.filter(person => person.id > after)
+  shown = match rank {
+    some(jobs) => found.sorted_by(person => -jobs.months_served(person))
+    none => found.filter(person => person.id > after)
+  }
+
   Results {
     total: found.size,
-    candidates: shown.first_items(limit).map(person => candidate(person, wish)),
+    candidates: shown.first_items(limit).map(person => candidate(person, wish, rank)),
     counts: Map.of_pairs([
       ("language", tally(found.map(person => person.languages.map(spoken => plain(spoken))))),
       ("port", tally(found.map(person => List.filled(1, plain(person.home_port))))),
@@ -203,7 +208,7 @@ fn about_experience(person: Profile, edit rng: Rng) -> Wish {
   :experience(jobs, pick(Sign.all, edit rng), months.clamp(0, 65_535))
 }
 
-fn jobs_to_add(person: Profile, edit rng: Rng) -> Wish {
+pub fn jobs_to_add(person: Profile, edit rng: Rng) -> Wish {
   if person.jobs.is_empty() or rng.chance(0.2) {
     :any_job
   } else {

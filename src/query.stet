@@ -37,7 +37,23 @@ table Scope   | kind: EntryKind {
 pub fn parse(text: Str) -> Query {
   var input = scan.new(text)
   if input.skip_to_token() is none { return :all_of([]) }
-  query = parse_any_of(edit input, :top) catch TooDeep(_) {
+  parse_to_end(edit input, (edit rest) => parse_any_of(edit rest, :top))
+}
+
+// Parses one `experience(…)` with no sign or number, and returns what a job has to meet.
+pub fn parse_rank(text: Str) -> Query {
+  var input = scan.new(text)
+  if not input.eat_keyword("experience", name_bytes) { fail input.error("expected experience(…)") }
+  group = parse_to_end(edit input, (edit rest) => parse_group(edit rest, :experience))
+  _ = parse("{text}>0")  // It's one level deeper in a query, and gets the same limit here.
+  group
+}
+
+fn parse_to_end(
+  edit input: Scanner,
+  parse_rest: fn(edit Scanner) -> Query fails scan.ParseError | TooDeep,
+) -> Query {
+  query = parse_rest(edit input) catch TooDeep(_) {
     fail input.error("the query is nested too deeply")
   }
 

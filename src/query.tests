@@ -104,6 +104,41 @@ test "experience is refused inside a group, or without its sign or number" {
   }
 }
 
+test "a rank takes what a job group does" {
+  inside = each("", "role=chef", "not type=sail or (year<2020 and months>3)")
+  expect parse("job({inside})") == :has_child(parse_rank(" experience ({inside}) "))
+}
+
+fn rank_complaint(text: Str) -> Text {
+  _ = parse_rank(text) catch e { return "{e.column}: {e.message}" }
+  "none"
+}
+
+test "a rank is exactly one sum, with no sign or number" {
+  for text in ["", "job()", "months", "(experience())", "not experience()", "experiences()"] {
+    expect rank_complaint(" {text}") == "2: expected experience(…)"
+  }
+
+  for rest in [">=36", "=", "36", "experience()", "or experience()", "port=palma", ")"] {
+    expect rank_complaint("experience() {rest}").starts_with("14: expected the end")
+  }
+
+  expect rank_complaint("experience").starts_with("11: expected")
+  expect rank_complaint("experience(year=1").starts_with("18: expected")
+}
+
+test "a rank is refused for the same mistakes as a query" {
+  inside = each("role=chef,", "port=palma", "job()", "experience()>1", "months>65536", "age=3")
+  expect rank_complaint("experience({inside})") == complaint("experience({inside})>0")
+  expect rank_complaint("experience({inside})") != "none"
+}
+
+test "a rank nests less than 1,000 deep, as a query does" {
+  depth = each(999, 1000, 100_000)
+  text = "experience" + "(".repeat(depth) + "year=1" + ")".repeat(depth)
+  expect rank_complaint(text).ends_with(if depth < 1000 { "none" } else { "nested too deeply" })
+}
+
 // What a value without quotes is made of, and where in one each piece is taken for a slip.
 type Slip = anywhere | at_start | alone | nowhere
 

@@ -8,6 +8,7 @@ pub fn lines(results: Results) -> List<Text> {
   for candidate in results.candidates {
     out.push("")
     out.push(describe_candidate(candidate))
+    if candidate.experience is some(sum) { out.push("  Experience: {describe_months(sum)}") }
     for job in candidate.matching_jobs { out.push("  {describe_job(job)}") }
     for held in candidate.matching_certificates { out.push("  {describe_certificate(held)}") }
   }
@@ -41,9 +42,11 @@ fn describe_candidate(candidate: Candidate) -> Text {
 }
 
 fn describe_job(job: Job) -> Text {
-  stay = Int(job.months).with_noun("month", "months")
+  stay = describe_months(job.months)
   "{job.role} on {job.yacht} ({job.length} m, {job.yacht_type.name}), {stay} from {job.year}"
 }
+
+fn describe_months(months: Int) -> Text { months.with_noun("month", "months") }
 
 fn describe_certificate(certificate: Certificate) -> Text {
   expiry = if certificate.expires is some(day) { "expires {day}" } else { "never expires" }

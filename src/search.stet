@@ -1,5 +1,5 @@
 // Runs a query on each segment of a snapshot, and puts the answers together.
-part matches, candidates, counts
+part matches, candidates, ranking, counts
 
 import bitset { BitSet }
 import cli
@@ -34,13 +34,14 @@ pub Facet is cli.Cli { home_port as "port" }
 pub data Request {
   query: Query,
   facets: List<Facet> = [],
+  rank: Query? = none,  // the jobs whose months the candidates are ordered by
   limit: Size,
   after: Text? = none,  // only candidates with a later id are shown, though all are counted
 }
 
 pub data Results {
   total: Size = 0,
-  candidates: List<Candidate> = [],        // in the order of their ids
+  candidates: List<Candidate> = [],        // the most experienced first, and then by id
   counts: Map<Text, List<Count>> = Map(),  // for each facet, with the commonest value first
 }
 
@@ -55,6 +56,7 @@ pub data Candidate {
   languages: List<Label>,
   matching_jobs: List<Job>,
   matching_certificates: List<Certificate>,
+  experience: Size? = none,  // in months, if the search is ranked
 }
 
 pub Candidate is Json { home_port as "port" }
@@ -108,8 +110,12 @@ pub fn run(store: Snapshot, request: Request) -> Results {
 
     matches = Matches.find(part, request.query)
     results.total += matches.total()
-    results.candidates.append(matches.first_candidates(request.after, request.limit))
-    results.candidates.sort_by(candidate => candidate.id[..])
+    results.candidates.append(match request.rank {
+      some(group) => matches.best_candidates(group, request.limit)
+      none => matches.first_candidates(request.after, request.limit)
+    })
+
+    results.candidates.sort_by(candidate => (-(candidate.experience else 0), candidate.id[..]))
     results.candidates.truncate(request.limit)
     spec earlier = tallies
     add_to_each(edit tallies, matches)

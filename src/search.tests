@@ -23,15 +23,22 @@ fn expect_same_answers(
   for near in List.filled_by(searches, _ => rng.choice(everyone) else stranger) + [stranger] {
     wish = model.wish_near(near, edit rng)
     after: Text? = if rng.chance(0.3) { near.id } else { none }
+    rank: model.Wish? = if after is none and rng.chance(0.4) {
+      model.jobs_to_add(near, edit rng)
+    } else {
+      none
+    }
+
     request = Request {
       query: query.parse(wish.text()),
       facets: Facet.all,
+      rank: rank.map(jobs => query.parse_rank("experience({jobs.text()})")),
       limit: rng.below(12),
       after,
     }
 
     expect (wish.text(), run(store, request))
-      == (wish.text(), model.answer(everyone, wish, after else "", request.limit))
+      == (wish.text(), model.answer(everyone, wish, rank, after else "", request.limit))
   }
 }
 
