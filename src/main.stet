@@ -237,6 +237,8 @@ fn main() -> u8 {
       scan.ParseError(e) => Exit.bad_input.report("column {e.column} of the query: {e.message}")
       BadRank(e) =>
         Exit.bad_input.report("column {e.mistake.column} of --rank: {e.mistake.message}")
+      search.UnknownAfter(e) =>
+        Exit.bad_input.report("--after: there's no profile with the id {e.id}")
       folders.NoStore(e) => Exit.bad_input.report("there's no store in {e.folder}; init makes one")
       change.FolderInUse(e) => Exit.bad_input.report("{e.folder} isn't a store, and isn't empty")
       io.Error(e) => Exit.file_failure.report(e.unquoted())

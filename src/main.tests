@@ -274,6 +274,47 @@ test "a mistake in a rank is reported with its column" with scenarios {
   })
 }
 
+test "a ranked page starts after someone, whether or not they match" with scenarios {
+  with_captains(() => {
+    expect run_command("search db '' {as_captain} --after ana").stdout.lines() == [
+      "5 candidates, showing 3",
+      "",
+      "ed: Ed Price of Palma",
+      "  Experience: 38 months",
+      "",
+      "cy: Cy Marsh of Palma",
+      "  Experience: 1 month",
+      "",
+      "di: Di Costa of Genoa",
+      "  Experience: 0 months",
+    ]
+
+    options = "{as_captain} --after bo --limit 1 --json"
+    expect run_command("search db 'experience(not role=captain)>0' {options}").stdout.lines() == [
+      `{"total":2,"candidates":[{"id":"ana","name":"Ana Ruiz","port":"Palma","languages":["Spanish"],"matching_jobs":[{"role":"Deckhand","yacht":"Heron","type":"sail","length":30,"year":2019,"months":12}],"matching_certificates":[],"experience":38}],"counts":{}}`,
+    ]
+  })
+}
+
+test "a ranked page goes by that person's profile as it's now stored" with scenarios {
+  with_captains(() => {
+    expect run_command("put db", captains[0].replace(":90", ":1")).exit_code == 0
+    expect run_command("search db '' {as_captain} --after bo --limit 1").stdout.lines()
+      == ["5 candidates, showing 1", "", "cy: Cy Marsh of Palma", "  Experience: 1 month"]
+  })
+}
+
+test "only a ranked page can't start after an unknown or deleted id" with scenarios {
+  with_captains(() => {
+    expect run_command("delete db cy").exit_code == 0
+    id = each("zed", "cy", "Ana")
+    command = "search db '' --after {id} {each("", "--json", "--limit 0")}"
+    expect run_command("{command} {as_captain}")
+      == refusal(2, "--after: there's no profile with the id {id}")
+    expect run_command(command).exit_code == 0
+  })
+}
+
 test "stats shows what a merge reclaims" with scenarios {
   with_tool(() => {
     expect run_command("put db update").exit_code == 0
@@ -322,13 +363,15 @@ fn with_bit_flipped(intact: [u8], at: Size) -> List<u8> {
 }
 
 const next_page = "search db 'job()' --after ana --count language"
+const ranked_page = "search db 'experience()<40' --rank 'experience(type=sail)' --after ana"
 
 test "verify notices any changed byte, and no command gives a wrong answer" with scenarios {
   set_time_limit(120s)
   with_tool(() => {
     path = each("db/manifest", "db/000001.segment")
     intact = scenarios.read_file_bytes(path) else panic("the store has this file")
-    commands = reads + ["get db ana", "get db chloe", "get db bea", "stats db", next_page]
+    commands =
+      reads + ["get db ana", "get db chloe", "get db bea", "stats db", next_page, ranked_page]
     answers = commands.map(command => run_command(command))
     for at in 0..intact.size {
       scenarios.write_file(path, with_bit_flipped(intact, at))
@@ -557,6 +600,7 @@ table Concurrent | arguments: Str {
   merge          | "merge db"
   export         | "export db"
   search         | "search db port=antibes"
+  ranked_search  | "search db '' --rank 'experience()' --after ana"
 }
 
 test "two commands at once act as if one ran after the other" (

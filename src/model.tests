@@ -168,11 +168,22 @@ fn tally(lists: [List<Text>]) -> List<Count> {
   counts
 }
 
-pub fn answer(everyone: [Profile], wish: Wish, rank: Wish?, after: Str, limit: Size) -> Results {
+// Returns none if the search has to be refused.
+pub fn answer(everyone: [Profile], wish: Wish, rank: Wish?, after: Text?, limit: Size) -> Results? {
   found = everyone.filter(person => wish.is_met(person)).sorted_by(person => person.id[..])
   shown = match rank {
-    some(jobs) => found.sorted_by(person => -jobs.months_served(person))
-    none => found.filter(person => person.id > after)
+    some(jobs) => {
+      ranked =
+        everyone.sorted_by(person => person.id[..]).sorted_by(person => -jobs.months_served(person))
+      skipped = if after is some(id) {
+        1 + try ranked.find_where(person => person.id == id)
+      } else {
+        0
+      }
+
+      ranked[skipped..].filter(person => wish.is_met(person))
+    }
+    none => found.filter(person => person.id > (after else ""))
   }
 
   Results {

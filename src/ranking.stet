@@ -1,6 +1,27 @@
 // Orders the matches by their experience.
 part of search
 
+// Where someone stands in a ranking. It names no row or segment, so a merge doesn't move it.
+data Place { experience: Size, id: Text }
+
+// A ranked page can't start after someone who isn't in the store.
+pub data UnknownAfter { id: Text }
+
+// Returns the place that a ranked page starts after.
+fn Request.start_in(self, store: Snapshot) -> Place? { place_of(store, try @after, try @rank) }
+
+fn place_of(store: Snapshot, id: Str, group: Query) -> Place {
+  for part in store.parts {
+    for row in part.segment.rows_with([Text(id)]) {
+      if part.listing.is_live(row) {
+        return Place { experience: experience_by_row(part.segment, group)[row], id }
+      }
+    }
+  }
+
+  fail UnknownAfter { id }
+}
+
 // Returns each row's months in the jobs that meet the group.
 fn experience_by_row(source: Segment, group: Query) -> List<Size> {
   blocks = source.boundaries()
@@ -10,18 +31,25 @@ fn experience_by_row(source: Segment, group: Query) -> List<Size> {
   blocks.parents.list().map(parent => months.add_up(jobs, parent, blocks))
 }
 
-fn Matches.best_candidates(self, group: Query, limit: Size) -> List<Candidate> {
+fn Matches.best_candidates(self, group: Query, after: Place?, limit: Size) -> List<Candidate> {
   sums = experience_by_row(@segment, group)
-  rows = @best_rows(sums, limit)
+  rows = @best_rows(sums, after, limit)
   var candidates = @candidates_at(rows)
   for at, row in rows { candidates[at].experience = sums[row] }
   candidates
 }
 
-fn Matches.best_rows(self, sums: [Size], limit: Size) -> List<Size> {
+fn Matches.best_rows(self, sums: [Size], after: Place?, limit: Size) -> List<Size> {
   var rows = List<Size>()
   for row, parent in @parent_of_row {
     if @hits.has(parent) { rows.push(row) }
+  }
+
+  if after is some(place) {
+    first_later_id = @segment.rows_through(place.id)
+    rows.retain(row => {
+      sums[row] < place.experience or (sums[row] == place.experience and row >= first_later_id)
+    })
   }
 
   // The sort is stable, so ties stay in the order of their ids.

@@ -36,7 +36,7 @@ pub data Request {
   facets: List<Facet> = [],
   rank: Query? = none,  // the jobs whose months the candidates are ordered by
   limit: Size,
-  after: Text? = none,  // only candidates with a later id are shown, though all are counted
+  after: Text? = none,  // only those who come after this id are shown, though all are counted
 }
 
 pub data Results {
@@ -83,6 +83,7 @@ pub fn run(store: Snapshot, request: Request) -> Results {
     }
   }
 
+  start = request.start_in(store)
   var results = Results {}
   var tallies = Set.of(request.facets).map(facet => Tally { field: facet.field })
   for at, part in store.parts {
@@ -111,7 +112,7 @@ pub fn run(store: Snapshot, request: Request) -> Results {
     matches = Matches.find(part, request.query)
     results.total += matches.total()
     results.candidates.append(match request.rank {
-      some(group) => matches.best_candidates(group, request.limit)
+      some(group) => matches.best_candidates(group, start, request.limit)
       none => matches.first_candidates(request.after, request.limit)
     })
 

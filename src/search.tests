@@ -23,12 +23,7 @@ fn expect_same_answers(
   for near in List.filled_by(searches, _ => rng.choice(everyone) else stranger) + [stranger] {
     wish = model.wish_near(near, edit rng)
     after: Text? = if rng.chance(0.3) { near.id } else { none }
-    rank: model.Wish? = if after is none and rng.chance(0.4) {
-      model.jobs_to_add(near, edit rng)
-    } else {
-      none
-    }
-
+    rank: model.Wish? = if rng.chance(0.4) { model.jobs_to_add(near, edit rng) } else { none }
     request = Request {
       query: query.parse(wish.text()),
       facets: Facet.all,
@@ -37,8 +32,10 @@ fn expect_same_answers(
       after,
     }
 
-    expect (wish.text(), run(store, request))
-      == (wish.text(), model.answer(everyone, wish, rank, after else "", request.limit))
+    match model.answer(everyone, wish, rank, after, request.limit) {
+      some(answer) => expect (wish.text(), run(store, request)) == (wish.text(), answer)
+      none => expect run(store, request) fails UnknownAfter { .. }
+    }
   }
 }
 
@@ -125,4 +122,38 @@ test "a large store agrees with the model, before a merge and after it" {
   expect_same_answers(everyone.values(), samples.make_up(0, 3000), 150, edit rng)
   change.apply(db(), (edit draft) => draft.merge_all())
   expect_same_answers(everyone.values(), samples.make_up(0, 3000), 150, edit rng)
+}
+
+test "ranked pages give every match once and in order, with merges between them" (seed: u8) {
+  set_time_limit(120s)
+  var rng = random.new(seed)
+  everyone = List.filled_by(10, who => odd_profiles.make_up(seed, who))
+    + List.filled_by(10, number => samples.make_up(seed, number))
+  change.init(db())
+  for batch in everyone.chunks(6) {
+    change.apply(db(), (edit draft) => for profile in batch { draft.put(profile) })
+  }
+
+  near = model.pick(everyone, edit rng)
+  wish = model.Wish.opposite(:based_in(near.home_port))
+  jobs = model.jobs_to_add(near, edit rng)
+  whole = try model.answer(everyone, wish, jobs, none, everyone.size)
+  var request = Request {
+    query: query.parse(wish.text()),
+    facets: Facet.all,
+    rank: query.parse_rank("experience({jobs.text()})"),
+    limit: 1 + rng.below(8),
+  }
+
+  for page in whole.candidates.chunks(request.limit) {
+    expect run(Snapshot.open(db()), request) == Results { ..whole, candidates: page }
+    request.after = page.last()?.id
+
+    // Putting someone again moves them to another segment, and leaves the profiles as they were.
+    moved = model.pick(everyone, edit rng)
+    is_merged = rng.chance(0.3)
+    change.apply(db(), (edit draft) => if is_merged { draft.merge_all() } else { draft.put(moved) })
+  }
+
+  expect run(Snapshot.open(db()), request).candidates.is_empty()
 }
