@@ -43,7 +43,7 @@ fn Matches.find(part: Part, asked: Query) -> Matches {
   blocks = part.segment.boundaries()
   parent_of_row = blocks.parents.list()
   live = live_parents(blocks, parent_of_row, part.listing)
-  plan = planner.plan_for(asked, part.segment)
+  plan = planner.plan_for(asked, part.segment, :separate)
   months = if query.asks_for_experience(asked) {
     JobMonths.load(part.segment, blocks)
   } else {

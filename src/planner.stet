@@ -7,8 +7,12 @@ import ./segment { Segment }
 import ./term_list { TermList }
 import ./terms { TermRange }
 
+// How a plan holds the lists for a range of terms. Separate ones are quicker to read, and a search
+// can skip through them. United ones take a bit for each entry, however wide the range is.
+pub type Ranges = separate | united
+
 // Reads the term lists that the query names, and no others.
-pub fn plan_for(asked: Query, source: Segment) -> Plan {
+pub fn plan_for(asked: Query, source: Segment, ranges: Ranges) -> Plan {
   claim every contents: Contents {
     if succeeds and contents.index_reads_back() {
       is_plan_for(result, asked, contents.entries(source.number))
@@ -16,22 +20,23 @@ pub fn plan_for(asked: Query, source: Segment) -> Plan {
   }
 
   match asked {
-    :has_term(range) => :has_term(lists_for(range, source))
-    :all_of(parts) => :all_of(plans_for(parts, source))
-    :any_of(parts) => :any_of(plans_for(parts, source))
-    :unless(inner) => :unless(plan_for(inner, source))
-    :has_child(inner) => :has_child(plan_for(inner, source))
-    :has_experience(inner, threshold) => :has_experience(plan_for(inner, source), threshold)
+    :has_term(range) => :has_term(lists_for(range, source, ranges))
+    :all_of(parts) => :all_of(plans_for(parts, source, ranges))
+    :any_of(parts) => :any_of(plans_for(parts, source, ranges))
+    :unless(inner) => :unless(plan_for(inner, source, ranges))
+    :has_child(inner) => :has_child(plan_for(inner, source, ranges))
+    :has_experience(inner, threshold) =>
+      :has_experience(plan_for(inner, source, :united), threshold)
   }
 }
 
-fn plans_for(parts: [Query], source: Segment) -> List<Plan> {
+fn plans_for(parts: [Query], source: Segment, ranges: Ranges) -> List<Plan> {
   claim if succeeds {
     result.size == parts.size and are_plans_for(result, parts, source)
   }
 
   var plans = List<Plan>()
-  for part in parts { plans.push(plan_for(part, source)) }
+  for part in parts { plans.push(plan_for(part, source, ranges)) }
 
   plans
 }
@@ -44,7 +49,7 @@ spec fn are_plans_for(plans: [Plan], parts: [Query], source: Segment) -> Bool {
   }
 }
 
-fn lists_for(range: TermRange, source: Segment) -> List<TermList> {
+fn lists_for(range: TermRange, source: Segment, ranges: Ranges) -> List<TermList> {
   claim every contents: Contents {
     if succeeds and contents.index_reads_back() {
       stand_for(range, result, contents.entries(source.number))
@@ -62,5 +67,5 @@ fn lists_for(range: TermRange, source: Segment) -> List<TermList> {
     lists_stand_for_their_range(range, found, lists, contents.entries(source.number))
   }
 
-  lists
+  if ranges == :united and lists.size > 1 { [:dense(term_list.union(lists))] } else { lists }
 }

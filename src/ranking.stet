@@ -26,7 +26,7 @@ fn place_of(store: Snapshot, id: Str, group: Query) -> Place {
 fn experience_by_row(source: Segment, group: Query) -> List<Size> {
   blocks = source.boundaries()
   months = JobMonths.load(source, blocks)
-  plan = planner.plan_for(group, source)
+  plan = planner.plan_for(group, source, :united)
   jobs = matching.select(plan, blocks, months, blocks.children_of(blocks.parents))
   blocks.parents.list().map(parent => months.add_up(jobs, parent, blocks))
 }

@@ -93,15 +93,26 @@ pub fn listed_among(lists: [TermList], candidates: BitSet) -> BitSet {
     targets = candidates.list()
     for list in lists { list.skip_through(targets, edit found) }
   } else {
-    for at, list in lists {
-      invariant every entry: Size {
-        found.has(entry) == any i in 0..at { lists[i].has(entry) }
-      }
+    found = union(lists)
+    found.retain_all(candidates)
+  }
 
-      list.add_to(edit found)
+  found
+}
+
+// Returns the entries that are in at least one of the lists.
+pub fn union(lists: [TermList]) -> BitSet {
+  claim every entry: Size {
+    result.has(entry) == any list in lists { list.has(entry) }
+  }
+
+  var found = BitSet()
+  for at, list in lists {
+    invariant every entry: Size {
+      found.has(entry) == any i in 0..at { lists[i].has(entry) }
     }
 
-    found.retain_all(candidates)
+    list.add_to(edit found)
   }
 
   found
