@@ -46,6 +46,14 @@ fn Matches.first_candidates(self, after: Text?, limit: Size) -> List<Candidate> 
 
 // Only the blocks of these candidates are read.
 fn Matches.candidates_at(self, rows: [Size]) -> List<Candidate> {
+  proved require every row in rows { row < @parent_of_row.size and @hits.has(@parent_of_row[row]) }
+  claim if succeeds { result.size == rows.size }
+  claim every contents: Contents, listing: Listing, asked: Query {
+    if succeeds and contents.rows_read_back() and @answer(contents, listing, asked) {
+      every i, candidate in result { candidate.is_found_at(contents, listing, rows[i], asked) }
+    }
+  }
+
   reasons = @reasons_for(rows)
   var stored = @segment.blocks(), candidates = List<Candidate>()
   for at, row in rows {

@@ -26,6 +26,7 @@ spec fn Matches.answer(self, contents: Contents, listing: Listing, asked: Query)
     and marks_parents(@blocks, entries)
     and lists_each_once(@parent_of_row, @hits)
     and is_plan_for(@plan, asked, entries)
+    and are_months_for(@months, asked, entries)
     and @parent_of_row.size == listing.row_count
     and contents.rows(listing.number).size == listing.row_count
     and every row, profile in contents.rows(listing.number) {

@@ -39,6 +39,8 @@ pub type Plan = Condition<List<TermList>>
 
 // What a condition means. `has_child` asks for one child that meets all of its condition.
 pub spec fn meets(entry: Size, plan: Plan, blocks: Boundaries, months: JobMonths) -> Bool {
+  decreases (node_count(plan), 0)
+
   match plan {
     :has_term(lists) => any list in lists { list.has(entry) }
     :all_of(parts) => every part in parts { meets(entry, part, blocks, months) }
@@ -47,10 +49,59 @@ pub spec fn meets(entry: Size, plan: Plan, blocks: Boundaries, months: JobMonths
     :has_child(inner) => any child in 0..entry {
       blocks.is_parent_of(entry, child) and meets(child, inner, blocks, months)
     }
-    :has_experience(inner, threshold) => threshold.allows(range_list(0, entry).sum(child => {
-      is_added = blocks.is_parent_of(entry, child) and meets(child, inner, blocks, months)
-      if is_added { months.at(child) } else { 0 }
-    }))
+    :has_experience(inner, threshold) =>
+      threshold.allows(months_under(entry, entry, inner, blocks, months))
+  }
+}
+
+// The months of this parent's children that meet the plan, and come before `end`.
+pub spec fn months_under(
+  parent: Size,
+  end: Size,
+  plan: Plan,
+  blocks: Boundaries,
+  months: JobMonths,
+) -> Int {
+  decreases (node_count(plan), end)
+
+  if end == 0 { return 0 }
+  child = end - 1
+  is_added = blocks.is_parent_of(parent, child) and meets(child, plan, blocks, months)
+  months_under(parent, child, plan, blocks, months) + if is_added { months.at(child) } else { 0 }
+}
+
+spec fn node_count(plan: Plan) -> Int {
+  claim result > 0
+
+  match plan {
+    :has_term(_) => 1
+    :all_of(parts) | :any_of(parts) => 1 + parts.sum(part => node_count(part))
+    :unless(inner) | :has_child(inner) | :has_experience(inner, _) => 1 + node_count(inner)
+  }
+}
+
+pub proof fn selected_jobs_add_up(
+  jobs: BitSet,
+  plan: Plan,
+  blocks: Boundaries,
+  months: JobMonths,
+  candidates: BitSet,
+) {
+  require every parent: Size, child: Size {
+    if candidates.has(parent) and blocks.is_parent_of(parent, child) {
+      jobs.has(child) == meets(child, plan, blocks, months)
+    }
+  }
+
+  claim every parent: Size {
+    if candidates.has(parent) {
+      months.sum_of(jobs, parent, blocks) == months_under(parent, parent, plan, blocks, months)
+    }
+  } by {
+    prove every end in 0..=parent {
+      range_list(0, end).sum(child => months.share_of(child, jobs, parent, blocks))
+        == months_under(parent, end, plan, blocks, months)
+    }
   }
 }
 
@@ -104,6 +155,7 @@ pub fn select(plan: Plan, blocks: Boundaries, months: JobMonths, candidates: Bit
       blocks.parents_of(select(inner, blocks, months, blocks.children_of(candidates)))
     :has_experience(inner, threshold) => {
       jobs = select(inner, blocks, months, blocks.children_of(candidates))
+      proof selected_jobs_add_up(jobs, inner, blocks, months, candidates)
       with_experience(threshold, jobs, blocks, months, candidates)
     }
   }
@@ -117,6 +169,11 @@ fn with_experience(
   months: JobMonths,
   candidates: BitSet,
 ) -> BitSet {
+  claim every entry: Size {
+    result.has(entry)
+      == (candidates.has(entry) and threshold.allows(months.sum_of(jobs, entry, blocks)))
+  }
+
   var found = BitSet()
   for parent in candidates.list() {
     if threshold.is_met_by(months.add_up(jobs, parent, blocks)) { found.add(parent) }
@@ -224,6 +281,7 @@ pub fn explain(plan: Plan, blocks: Boundaries, months: JobMonths, candidates: Bi
     }
     :has_experience(inner, threshold) => {
       var reasons = select(inner, blocks, months, blocks.children_of(candidates))
+      proof selected_jobs_add_up(reasons, inner, blocks, months, candidates)
       hits = with_experience(threshold, reasons, blocks, months, candidates)
       reasons.retain_all(blocks.children_of(hits))
       Explained { hits, reasons }
@@ -239,16 +297,13 @@ pub proof fn two_jobs_never_add_up(
   months: JobMonths,
   parent: Size,
 ) {
+  both = Plan.has_child(:all_of([:has_term([a]), :has_term([b])]))
+
   require every child in 0..parent {
     not (blocks.is_parent_of(parent, child) and a.has(child) and b.has(child))
   }
 
-  claim not select(
-    :has_child(:all_of([:has_term([a]), :has_term([b])])),
-    blocks,
-    months,
-    blocks.parents,
-  ).has(parent)
+  claim if select(both, blocks, months, blocks.parents) returns hits { not hits.has(parent) }
 }
 
 // Nobody is shown with someone else's job.

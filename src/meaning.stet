@@ -6,9 +6,9 @@ import ./entries {
   has_whole_blocks, marks_parents, parents_follow_rows,
 }
 import ./job_months { JobMonths }
-import ./matching { Plan, is_reason, meets }
+import ./matching { Plan, is_reason, meets, months_under }
 import ./profile { Profile }
-import ./query { Query }
+import ./query { Query, has_a_sum }
 import ./term_list { TermList }
 import ./terms { TermRange }
 
@@ -22,8 +22,11 @@ pub spec fn satisfies(entry: Entry, asked: Query) -> Bool {
     :has_child(inner) => entry is :parent(profile)
       and ((any job in profile.jobs { satisfies(:job(job), inner) })
         or any held in profile.certificates { satisfies(:certificate(held), inner) })
-    :has_experience(inner, threshold) =>
-      threshold.allows(if entry is :parent(profile) { experience(profile, inner) } else { 0 })
+    :has_experience(inner, threshold) => threshold.allows(match entry {
+      :parent(profile) =>
+        profile.jobs.sum(job => if satisfies(:job(job), inner) { Int(job.months) } else { 0 })
+      else => 0
+    })
   }
 }
 
@@ -74,6 +77,11 @@ pub spec fn is_plan_for(plan: Plan, asked: Query, entries: [Entry]) -> Bool {
   }
 }
 
+// The jobs' months are only read for a query that adds them up.
+pub spec fn are_months_for(months: JobMonths, asked: Query, entries: [Entry]) -> Bool {
+  not has_a_sum(asked) or months.are_of(entries)
+}
+
 pub proof fn a_plan_means_its_query(
   plan: Plan,
   asked: Query,
@@ -84,6 +92,7 @@ pub proof fn a_plan_means_its_query(
 ) {
   require has_whole_blocks(entries), marks_parents(blocks, entries)
   require is_plan_for(plan, asked, entries), number < entries.size
+  require are_months_for(months, asked, entries)
   claim meets(number, plan, blocks, months) == satisfies(entries[number], asked)
 
   if asked is :all_of(parts) | :any_of(parts) and plan is :all_of(plans) | :any_of(plans) {
@@ -94,8 +103,8 @@ pub proof fn a_plan_means_its_query(
     }
   }
 
-  if asked is :unless(inner) | :has_child(inner)
-      and plan is :unless(planned) | :has_child(planned) {
+  if asked is :unless(inner) | :has_child(inner) | :has_experience(inner, _)
+      and plan is :unless(planned) | :has_child(planned) | :has_experience(planned, _) {
     prove every other in 0..=number {
       meets(other, planned, blocks, months) == satisfies(entries[other], inner)
     } by {
@@ -103,6 +112,48 @@ pub proof fn a_plan_means_its_query(
     }
 
     children_are_the_profiles_own(blocks, entries, number)
+    if asked is :has_experience(_, _) {
+      a_sum_is_the_profiles_own(planned, inner, blocks, months, entries, number)
+    }
+  }
+}
+
+pub proof fn a_sum_is_the_profiles_own(
+  plan: Plan,
+  group: Query,
+  blocks: Boundaries,
+  months: JobMonths,
+  entries: [Entry],
+  number: Size,
+) {
+  require has_whole_blocks(entries), marks_parents(blocks, entries)
+  require months.are_of(entries), number < entries.size
+  require every child in 0..number {
+    meets(child, plan, blocks, months) == satisfies(entries[child], group)
+  }
+
+  claim months_under(number, number, plan, blocks, months)
+    == if entries[number] is :parent(profile) { experience(profile, group) } else { 0 }
+
+  children_are_the_profiles_own(blocks, entries, number)
+  if entries[number] is :parent(profile) {
+    start = number - child_count(profile)
+    prove every end in 0..=start { months_under(number, end, plan, blocks, months) == 0 }
+    prove every count in 0..=profile.jobs.size {
+      months_under(number, start + count, plan, blocks, months)
+        == profile.jobs[..count].sum(job => if satisfies(:job(job), group) {
+          Int(job.months)
+        } else {
+          0
+        })
+    }
+
+    prove every count in 0..=profile.certificates.size {
+      months_under(number, start + profile.jobs.size + count, plan, blocks, months)
+        == experience(profile, group)
+    }
+  } else {
+    prove every end in 0..=number { months_under(number, end, plan, blocks, months) == 0 }
   }
 }
 
@@ -117,7 +168,7 @@ proof fn a_reason_is_an_entry_that_helped(
   child: Size,
 ) {
   require has_whole_blocks(entries), marks_parents(blocks, entries)
-  require is_plan_for(plan, asked, entries)
+  require is_plan_for(plan, asked, entries), are_months_for(months, asked, entries)
   require entries.get(parent) == Entry.parent(profile), blocks.is_parent_of(parent, child)
   claim is_reason(child, parent, plan, blocks, months) == helped(entries[child], profile, asked)
 
@@ -139,6 +190,11 @@ proof fn a_reason_is_an_entry_that_helped(
         child,
       )
     }
+  }
+
+  if asked is :has_child(inner) | :has_experience(inner, _)
+      and plan is :has_child(planned) | :has_experience(planned, _) {
+    a_plan_means_its_query(planned, inner, blocks, months, entries, child)
   }
 }
 
@@ -165,6 +221,7 @@ pub proof fn reasons_are_helpful(
   entries = entries_of(profiles)
 
   require marks_parents(blocks, entries), is_plan_for(plan, asked, entries)
+  require are_months_for(months, asked, entries)
   require entries.get(parent) == Entry.parent(profile), start <= parent
   require every child: Size {
     blocks.is_parent_of(parent, child) == (start <= child < parent)
@@ -197,7 +254,7 @@ pub proof fn rows_match_as_their_profiles_do(
   entries = entries_of(profiles)
 
   require marks_parents(blocks, entries), blocks.has_parents(parent_of_row)
-  require is_plan_for(plan, asked, entries)
+  require is_plan_for(plan, asked, entries), are_months_for(months, asked, entries)
 
   claim parent_of_row.size == profiles.size
   claim every row, profile in profiles {

@@ -14,7 +14,18 @@ import ./terms { Comparison, EntryKind, Field, Form, TermRange }
 
 pub type Query = Condition<TermRange>
 
+pub spec fn has_a_sum(query: Query) -> Bool {
+  match query {
+    :has_term(_) => false
+    :all_of(parts) | :any_of(parts) => any part in parts { has_a_sum(part) }
+    :unless(inner) | :has_child(inner) => has_a_sum(inner)
+    :has_experience(_, _) => true
+  }
+}
+
 pub fn asks_for_experience(query: Query) -> Bool {
+  claim result == has_a_sum(query)
+
   match query {
     :has_term(_) => false
     :all_of(parts) | :any_of(parts) => parts.any(part => asks_for_experience(part))

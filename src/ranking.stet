@@ -32,14 +32,45 @@ fn experience_by_row(source: Segment, group: Query) -> List<Size> {
 }
 
 fn Matches.best_candidates(self, group: Query, after: Place?, limit: Size) -> List<Candidate> {
+  claim every contents: Contents, listing: Listing, asked: Query {
+    if succeeds and contents.rows_read_back() and @answer(contents, listing, asked) {
+      (every candidate in result {
+        any row: Size { candidate.is_found_at(contents, listing, row, asked) }
+      })
+        and if after is none {
+          result.size == min(matches_in(contents, listing, asked), limit)
+        }
+    }
+  }
+
   sums = experience_by_row(@segment, group)
   rows = @best_rows(sums, after, limit)
   var candidates = @candidates_at(rows)
-  for at, row in rows { candidates[at].experience = sums[row] }
+  for at, row in rows {
+    invariant candidates.size == rows.size
+    invariant every contents: Contents, listing: Listing, asked: Query {
+      if contents.rows_read_back() and @answer(contents, listing, asked) {
+        every i, candidate in candidates {
+          candidate.is_found_at(contents, listing, rows[i], asked)
+        }
+      }
+    }
+
+    candidates[at].experience = sums[row]
+  }
+
   candidates
 }
 
 fn Matches.best_rows(self, sums: [Size], after: Place?, limit: Size) -> List<Size> {
+  claim if succeeds {
+    every row in result { row < @parent_of_row.size and @hits.has(@parent_of_row[row]) }
+  }
+
+  claim if succeeds and after is none {
+    result.size == min(@parent_of_row.count(parent => @hits.has(parent)), limit)
+  }
+
   var rows = List<Size>()
   for row, parent in @parent_of_row {
     if @hits.has(parent) { rows.push(row) }
