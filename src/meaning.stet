@@ -118,7 +118,7 @@ pub proof fn a_plan_means_its_query(
   }
 }
 
-pub proof fn a_sum_is_the_profiles_own(
+proof fn a_sum_is_the_profiles_own(
   plan: Plan,
   group: Query,
   blocks: Boundaries,
@@ -269,6 +269,46 @@ pub proof fn rows_match_as_their_profiles_do(
   } by {
     a_plan_means_its_query(plan, asked, blocks, months, entries, parent)
   }
+}
+
+pub proof fn rows_add_up_as_their_profiles_do(
+  plan: Plan,
+  group: Query,
+  blocks: Boundaries,
+  months: JobMonths,
+  profiles: [Profile],
+  parent_of_row: [Size],
+) {
+  entries = entries_of(profiles)
+
+  require marks_parents(blocks, entries), blocks.has_parents(parent_of_row)
+  require is_plan_for(plan, group, entries), months.are_of(entries)
+
+  claim parent_of_row.size == profiles.size
+  claim every row, parent in parent_of_row {
+    months_under(parent, parent, plan, blocks, months) == experience(profiles[row], group)
+  }
+
+  blocks_are_whole(profiles)
+  parents_follow_rows(profiles, parent_of_row)
+  prove every number: Size {
+    if number < entries.size {
+      meets(number, plan, blocks, months) == satisfies(entries[number], group)
+    }
+  } by {
+    a_plan_means_its_query(plan, group, blocks, months, entries, number)
+  }
+
+  prove every row, parent in parent_of_row {
+    months_under(parent, parent, plan, blocks, months) == experience(profiles[row], group)
+  } by {
+    a_sum_is_the_profiles_own(plan, group, blocks, months, entries, parent)
+  }
+}
+
+// Nobody is credited with more time than they've served.
+pub proof fn experience_is_within_a_career(profile: Profile, group: Query) {
+  claim 0 <= experience(profile, group) <= profile.jobs.sum(job => Int(job.months))
 }
 
 pub proof fn lists_stand_for_their_range(

@@ -4,6 +4,10 @@ part of search
 // Where someone stands in a ranking. It names no row or segment, so a merge doesn't move it.
 data Place { experience: Size, id: Text }
 
+spec fn Place.is_of(self, profile: Profile, group: Query) -> Bool {
+  @id == profile.id and @experience == experience(profile, group)
+}
+
 // A ranked page can't start after someone who isn't in the store.
 pub data UnknownAfter { id: Text }
 
@@ -11,7 +15,27 @@ pub data UnknownAfter { id: Text }
 fn Request.start_in(self, store: Snapshot) -> Place? { place_of(store, try @after, try @rank) }
 
 fn place_of(store: Snapshot, id: Str, group: Query) -> Place {
-  for part in store.parts {
+  claim every contents: Contents {
+    if succeeds and contents.index_reads_back() and contents.rows_read_back() {
+      result.id == id and any profile: Profile {
+        store.holds(contents, profile) and result.is_of(profile, group)
+      }
+    }
+  }
+
+  claim every contents: Contents, profile: Profile {
+    if fails UnknownAfter and contents.rows_read_back() and store.holds(contents, profile) {
+      profile.id != id
+    }
+  }
+
+  for at, part in store.parts {
+    invariant every contents: Contents, profile: Profile {
+      if contents.rows_read_back() and profile.id == id {
+        every i in 0..at { not contents.has_live_row(store.parts[i].listing, profile) }
+      }
+    }
+
     for row in part.segment.rows_with([Text(id)]) {
       if part.listing.is_live(row) {
         return Place { experience: experience_by_row(part.segment, group)[row], id }
@@ -22,13 +46,46 @@ fn place_of(store: Snapshot, id: Str, group: Query) -> Place {
   fail UnknownAfter { id }
 }
 
+spec fn are_sums_of(sums: [Size], profiles: [Profile], group: Query) -> Bool {
+  sums.size == profiles.size
+    and every row, profile in profiles { sums[row] == experience(profile, group) }
+}
+
 // Returns each row's months in the jobs that meet the group.
 fn experience_by_row(source: Segment, group: Query) -> List<Size> {
+  claim every contents: Contents {
+    if succeeds and contents.index_reads_back() {
+      are_sums_of(result, contents.rows(source.number), group)
+    }
+  }
+
   blocks = source.boundaries()
   months = JobMonths.load(source, blocks)
   plan = planner.plan_for(group, source, :united)
   jobs = matching.select(plan, blocks, months, blocks.children_of(blocks.parents))
-  blocks.parents.list().map(parent => months.add_up(jobs, parent, blocks))
+  parents = blocks.parents.list()
+  prove every contents: Contents {
+    profiles = contents.rows(source.number)
+    if contents.index_reads_back() {
+      parents.size == profiles.size and every row, profile in profiles {
+        months.sum_of(jobs, parents[row], blocks) == experience(profile, group)
+      }
+    }
+  } by {
+    if contents.index_reads_back() {
+      matching.selected_jobs_add_up(jobs, plan, blocks, months, blocks.parents)
+      rows_add_up_as_their_profiles_do(
+        plan,
+        group,
+        blocks,
+        months,
+        contents.rows(source.number),
+        parents,
+      )
+    }
+  }
+
+  parents.map(parent => months.add_up(jobs, parent, blocks))
 }
 
 fn Matches.best_candidates(self, group: Query, after: Place?, limit: Size) -> List<Candidate> {

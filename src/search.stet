@@ -12,8 +12,8 @@ import ./job_months { JobMonths }
 import ./manifest { Listing }
 import ./matching { Plan }
 import ./meaning {
-  are_helpful, are_months_for, helped, is_plan_for, reasons_are_helpful,
-  rows_match_as_their_profiles_do, satisfies,
+  are_helpful, are_months_for, experience, helped, is_plan_for, reasons_are_helpful,
+  rows_add_up_as_their_profiles_do, rows_match_as_their_profiles_do, satisfies,
 }
 import ./planner
 import ./profile { Certificate, Job, Label, Profile }
