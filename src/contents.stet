@@ -47,6 +47,25 @@ pub spec fn Contents.index_reads_back(self) -> Bool {
     }
 }
 
+// Each segment's rows are in the order of their ids, and every id's position agreed with that.
+pub spec fn Contents.order_reads_back(self) -> Bool {
+  (every number: Size { have_ascending_ids(@rows(number)) })
+    and every Segment.rows_through(source, id) returned count {
+      every row, profile in @rows(source.number) { (row < count) == (profile.id <= id) }
+    }
+}
+
+pub spec fn have_ascending_ids(profiles: [Profile]) -> Bool {
+  opaque
+  every j in 0..profiles.size {
+    every i in 0..j { profiles[i].id < profiles[j].id }
+  }
+}
+
+pub spec fn Contents.all_reads_back(self) -> Bool {
+  @rows_read_back() and @index_reads_back() and @order_reads_back()
+}
+
 // The profile in this row, unless the row is deleted.
 pub spec fn Contents.live_at(self, listing: Listing, row: Size) -> Profile? {
   if listing.is_live(row) { @rows(listing.number).get(row) } else { none }

@@ -12,7 +12,17 @@ spec fn Place.is_of(self, profile: Profile, group: Query) -> Bool {
 pub data UnknownAfter { id: Text }
 
 // Returns the place that a ranked page starts after.
-fn Request.start_in(self, store: Snapshot) -> Place? { place_of(store, try @after, try @rank) }
+fn Request.start_in(self, store: Snapshot) -> Place? {
+  claim every contents: Contents {
+    if succeeds and contents.index_reads_back() and contents.rows_read_back() {
+      @starts_after(result, contents, store)
+    }
+  }
+
+  claim if succeeds and @after is none { result is none }
+
+  place_of(store, try @after, try @rank)
+}
 
 fn place_of(store: Snapshot, id: Str, group: Query) -> Place {
   claim every contents: Contents {
@@ -100,11 +110,18 @@ fn Matches.best_candidates(self, group: Query, after: Place?, limit: Size) -> Li
     }
   }
 
+  claim every contents: Contents, listing: Listing, asked: Query {
+    if succeeds and contents.all_reads_back() and @answer(contents, listing, asked) {
+      Ranking { contents, asked, group, after }.has_as_best(result, listing, limit)
+    }
+  }
+
   sums = experience_by_row(@segment, group)
   rows = @best_rows(sums, after, limit)
   var candidates = @candidates_at(rows)
   for at, row in rows {
     invariant candidates.size == rows.size
+    invariant every i in 0..at { candidates[i].experience == sums.get(rows[i]) }
     invariant every contents: Contents, listing: Listing, asked: Query {
       if contents.rows_read_back() and @answer(contents, listing, asked) {
         every i, candidate in candidates {
@@ -114,6 +131,22 @@ fn Matches.best_candidates(self, group: Query, after: Place?, limit: Size) -> Li
     }
 
     candidates[at].experience = sums[row]
+  }
+
+  prove every contents: Contents, listing: Listing, asked: Query {
+    if contents.all_reads_back() and @answer(contents, listing, asked) {
+      Ranking { contents, asked, group, after }.has_as_best(candidates, listing, limit)
+    }
+  } by {
+    best_rows_make_the_best_page(
+      self,
+      Ranking { contents, asked, group, after },
+      listing,
+      sums,
+      rows,
+      candidates,
+      limit,
+    )
   }
 
   candidates
@@ -128,8 +161,25 @@ fn Matches.best_rows(self, sums: [Size], after: Place?, limit: Size) -> List<Siz
     result.size == min(@parent_of_row.count(parent => @hits.has(parent)), limit)
   }
 
+  claim every contents: Contents {
+    profiles = contents.rows(@segment.number)
+    if succeeds
+        and contents.order_reads_back()
+        and profiles.size == sums.size == @parent_of_row.size {
+      @are_best_rows(result, profiles, sums, after, limit)
+    }
+  }
+
   var rows = List<Size>()
   for row, parent in @parent_of_row {
+    invariant every j in 0..rows.size {
+      rows[j] < row and every i in 0..j { rows[i] < rows[j] }
+    }
+
+    invariant every other: Size {
+      rows.has(other) == (other < row and @hits.has(@parent_of_row[other]))
+    }
+
     if @hits.has(parent) { rows.push(row) }
   }
 
@@ -140,9 +190,45 @@ fn Matches.best_rows(self, sums: [Size], after: Place?, limit: Size) -> List<Siz
     })
   }
 
+  prove every j in 0..rows.size {
+    every i in 0..j { rows[i] < rows[j] }
+  }
+
+  most_experienced(rows, sums, limit)
+}
+
+// Returns the chosen rows in ascending order, so that each page of blocks is read just once.
+fn most_experienced(take rows: List<Size>, sums: [Size], limit: Size) -> List<Size> {
+  proved require every j in 0..rows.size {
+    every i in 0..j { rows[i] < rows[j] }
+  }
+
+  claim result.size == min(rows.size, limit)
+  claim every j, row in result {
+    rows.has(row) and every i in 0..j { result[i] != row }
+  }
+
+  claim if every row in rows { row < sums.size } {
+    every row in rows { is_chosen_or_beaten(row, result, sums, limit) }
+  }
+
   // The sort is stable, so ties stay in the order of their ids.
   rows.sort_by_int(row => -sums[row])
+  prove every j in 0..rows.size {
+    every i in 0..j { rows[i] != rows[j] }
+  }
+
+  prove if every row in rows { row < sums.size } {
+    every j in 0..rows.size {
+      every i in 0..j { beats(rows[i], rows[j], sums) }
+    }
+  }
+
   rows.truncate(limit)
-  rows.sort()  // This way each page of blocks is read just once.
+  prove if every row in old rows { row < sums.size } {
+    every row in old rows { is_chosen_or_beaten(row, rows, sums, limit) }
+  }
+
+  rows.sort()
   rows
 }

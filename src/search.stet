@@ -1,11 +1,11 @@
 // Runs a query on each segment of a snapshot, and puts the answers together.
-part matches, candidates, ranking, counts
+part matches, candidates, ranking, ranked_pages, counts
 
 import bitset { BitSet }
 import cli
 import json { Json }
 import ./boundaries { Boundaries }
-import ./contents { Contents }
+import ./contents { Contents, have_ascending_ids }
 import ./counting { bit_counts_are_right, lists_each_once }
 import ./entries { Entry, are_exact, entries_of, has_term_at, is_list_of, marks_parents }
 import ./job_months { JobMonths }
@@ -84,6 +84,18 @@ pub fn run(store: Snapshot, request: Request) -> Results {
     }
   }
 
+  claim if succeeds { result.candidates.size <= request.limit }
+
+  // A ranked page has the next matches, each once and in order, with their own sums.
+  claim every contents: Contents {
+    if succeeds and contents.all_reads_back() {
+      any after: Place? {
+        request.starts_after(after, contents, store)
+          and request.has_page(result.candidates, contents, store, store.parts.size, after)
+      }
+    }
+  }
+
   start = request.start_in(store)
   var results = Results {}
   var tallies = Set.of(request.facets).map(facet => Tally { field: facet.field })
@@ -106,19 +118,41 @@ pub fn run(store: Snapshot, request: Request) -> Results {
       }
     }
 
+    invariant every contents: Contents {
+      if contents.all_reads_back() {
+        request.has_page(results.candidates, contents, store, at, start)
+      }
+    }
+
     invariant every facet in request.facets {
       any tally in tallies { tally.field == facet.field }
     }
 
     matches = Matches.find(part, request.query)
     results.total += matches.total()
-    results.candidates.append(match request.rank {
+    more = match request.rank {
       some(group) => matches.best_candidates(group, start, request.limit)
       none => matches.first_candidates(request.after, request.limit)
-    })
+    }
 
-    results.candidates.sort_by(candidate => (-(candidate.experience else 0), candidate.id[..]))
-    results.candidates.truncate(request.limit)
+    spec shown = results.candidates
+    spec added = more
+    add_to_page(edit results.candidates, more, request.limit)
+    prove every contents: Contents {
+      if contents.all_reads_back() {
+        request.has_page(results.candidates, contents, store, at + 1, start)
+      }
+    } by {
+      if contents.all_reads_back()
+          and request.rank is some(group)
+          and share_no_id(contents, store.parts) {
+        ranking = Ranking { contents, asked: request.query, group, after: start }
+        one_more_ranked_part(
+          ranking, results.candidates, shown, added, store.parts, at, request.limit,
+        )
+      }
+    }
+
     spec earlier = tallies
     add_to_each(edit tallies, matches)
     prove every contents: Contents {
@@ -138,4 +172,25 @@ pub fn run(store: Snapshot, request: Request) -> Results {
 
   results.counts = counts_by_field(tallies)
   results
+}
+
+fn add_to_page(edit page: List<Candidate>, take more: List<Candidate>, limit: Size) {
+  claim page.size == min(old page.size + more.size, limit)
+  claim every shown in page { (old page).has(shown) or more.has(shown) }
+  claim is_best_of_both(page, old page, more, limit)
+
+  spec added = more
+  page.append(more)
+  page.sort_by(candidate => (-(candidate.experience else 0), candidate.id[..]))
+  spec sorted = page
+  prove is_in_order(sorted)
+  prove if has_nobody_twice(old page + added) { has_nobody_twice(sorted) }
+  page.truncate(limit)
+  prove every place: Place {
+    if does_not_skip(old page, place, limit) or does_not_skip(added, place, limit) {
+      does_not_skip(page, place, limit)
+    }
+  } by {
+    a_cut_skips_nobody(sorted, old page, added, place, limit)
+  }
 }

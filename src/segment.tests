@@ -57,6 +57,20 @@ test "each row reads back as it was written, and is found by its id alone" {
   }
 }
 
+// The claims suppose this, as `Contents.order_reads_back`.
+test "any id falls just after the rows with that id or an earlier one" {
+  profiles = many_profiles(each(0..3))
+  segment = segment_of(profiles)
+  var ids: List<Text> = ["", "\u{10ffff}"]
+  for profile in profiles {
+    ids.append([Text(profile.id.first_bytes(1)), Text(profile.id), "{profile.id}!"])
+  }
+
+  for id in ids {
+    expect segment.rows_through(id) == profiles.count(profile => profile.id <= id)
+  }
+}
+
 // The claims suppose this, as `Contents.index_reads_back`.
 test "the bitmap and each range of terms read back as they were indexed" {
   profiles = many_profiles(each(0..3))
