@@ -49,7 +49,6 @@ fn JobMonths.of(lists: [(Text, TermList)], entry_count: Size) -> JobMonths {
 
   var by_entry = List.filled(entry_count, u16(0))
   for at, (term, list) in lists {
-    invariant by_entry.size == entry_count
     invariant every entry in 0..entry_count {
       (by_entry[entry] == 0 and every i in 0..at { not lists[i].1.has(entry) }) or any i in 0..at {
         lists[i].1.has(entry) and Field.months.number_in(lists[i].0) == by_entry[entry]
@@ -121,8 +120,6 @@ proof fn a_term_for_months_reads_back(months: u16) {
   term = Field.months.number_term(months)
   claim Field.months.all_terms().covers(term)
   claim Field.months.number_in(term) == months
-
-  int_reads_back(months, 5)
 }
 
 proof fn no_other_term_is_for_months(entry: Entry, term: Text) {
@@ -143,8 +140,5 @@ proof fn is_listed_under_its_months(lists: [(Text, TermList)], entries: [Entry],
     no_other_term_is_for_months(entries[number], pair.0)
   }
 
-  if entries[number] is :job(job) {
-    a_term_for_months_reads_back(job.months)
-    prove has_term_at(entries, number, Field.months.number_term(job.months))
-  }
+  if entries[number] is :job(job) { a_term_for_months_reads_back(job.months) }
 }

@@ -152,8 +152,6 @@ proof fn a_sum_is_the_profiles_own(
       months_under(number, start + profile.jobs.size + count, plan, blocks, months)
         == experience(profile, group)
     }
-  } else {
-    prove every end in 0..=number { months_under(number, end, plan, blocks, months) == 0 }
   }
 }
 

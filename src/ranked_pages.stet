@@ -123,6 +123,7 @@ spec fn is_best_of_both(page: [Candidate], a: [Candidate], b: [Candidate], limit
     }
 }
 
+// If a full page came before this place, then at least `limit` candidates still do.
 proof fn a_cut_skips_nobody(
   sorted: [Candidate],
   a: [Candidate],
@@ -135,16 +136,11 @@ proof fn a_cut_skips_nobody(
   claim does_not_skip(sorted[..min(limit, sorted.size)], place, limit)
 
   if not any shown in sorted { shown.place() == place } {
-    prove every shown in a + b { shown.place() != place }
-    prove every shown in a { shown.place() != place }
-    prove every shown in b { shown.place() != place }
     prove count_up_to(place, a) >= limit or count_up_to(place, b) >= limit
-    prove count_up_to(place, sorted) == count_up_to(place, a + b)
     prove count_up_to(place, sorted) >= limit
     prove every i in 0..limit { not place.is_ahead_of(sorted[i].place()) } by {
       prove count_up_to(place, sorted)
         == count_up_to(place, sorted[..i]) + count_up_to(place, sorted[i..])
-      prove if place.is_ahead_of(sorted[i].place()) { count_up_to(place, sorted[i..]) == 0 }
     }
   }
 }
@@ -168,18 +164,7 @@ proof fn one_more_ranked_part(
   require is_best_of_both(page, earlier, more, limit)
   claim ranking.starts_with(page, parts[..at + 1], limit)
 
-  prove every i in 0..at {
-    every one: Place, other: Place {
-      if ranking.has(one, parts[i].listing) and ranking.has(other, parts[at].listing) {
-        one.id != other.id
-      }
-    }
-  }
-
-  prove every one in earlier {
-    every other in more { one.id != other.id }
-  }
-
+  // The two come from different segments, which share no live id.
   prove has_nobody_twice(earlier + more)
 }
 
@@ -252,16 +237,9 @@ proof fn best_rows_make_the_best_page(
       and shown.experience == sums[rows[i]]
   }
 
-  prove has_nobody_twice(page)
-  prove every i, shown in page { ranking.has_at(shown.place(), listing, rows[i]) }
   prove every place: Place, row: Size {
     if ranking.has_at(place, listing, row) { does_not_skip(page, place, limit) }
   } by {
-    prove found.is_eligible(row, profiles, sums, ranking.after)
     prove is_chosen_or_beaten(row, rows, sums, limit)
-    prove every i, shown in page {
-      (if rows[i] == row { shown.place() == place })
-        and if beats(rows[i], row, sums) { not place.is_ahead_of(shown.place()) }
-    }
   }
 }

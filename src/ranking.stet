@@ -172,6 +172,8 @@ fn Matches.best_rows(self, sums: [Size], after: Place?, limit: Size) -> List<Siz
 
   var rows = List<Size>()
   for row, parent in @parent_of_row {
+    // Without this count, the proof takes a long search.
+    invariant rows.size == @parent_of_row[..row].count(other => @hits.has(other))
     invariant every j in 0..rows.size {
       rows[j] < row and every i in 0..j { rows[i] < rows[j] }
     }
@@ -218,17 +220,7 @@ fn most_experienced(take rows: List<Size>, sums: [Size], limit: Size) -> List<Si
     every i in 0..j { rows[i] != rows[j] }
   }
 
-  prove if every row in rows { row < sums.size } {
-    every j in 0..rows.size {
-      every i in 0..j { beats(rows[i], rows[j], sums) }
-    }
-  }
-
   rows.truncate(limit)
-  prove if every row in old rows { row < sums.size } {
-    every row in old rows { is_chosen_or_beaten(row, rows, sums, limit) }
-  }
-
   rows.sort()
   rows
 }

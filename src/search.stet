@@ -183,8 +183,6 @@ fn add_to_page(edit page: List<Candidate>, take more: List<Candidate>, limit: Si
   page.append(more)
   page.sort_by(candidate => (-(candidate.experience else 0), candidate.id[..]))
   spec sorted = page
-  prove is_in_order(sorted)
-  prove if has_nobody_twice(old page + added) { has_nobody_twice(sorted) }
   page.truncate(limit)
   prove every place: Place {
     if does_not_skip(old page, place, limit) or does_not_skip(added, place, limit) {

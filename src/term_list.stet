@@ -107,13 +107,7 @@ pub fn union(lists: [TermList]) -> BitSet {
   }
 
   var found = BitSet()
-  for at, list in lists {
-    invariant every entry: Size {
-      found.has(entry) == any i in 0..at { lists[i].has(entry) }
-    }
-
-    list.add_to(edit found)
-  }
+  for list in lists { list.add_to(edit found) }
 
   found
 }
