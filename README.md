@@ -35,7 +35,7 @@ yacht, and leaves out people who did each part of that on a different boat.
 | `put STORE [FILE]` | Adds profiles from a file or standard input. One with a known id replaces the old one whole |
 | `delete STORE ID...` | Removes profiles |
 | `get STORE ID`, `export STORE` | Print one profile or all of them, as `put` reads them |
-| `search STORE QUERY` | Takes `--count language`, `--count port`, `--limit N` (10), `--after ID` for the next page, and `--json` |
+| `search STORE QUERY` | Takes `--count language`, `--count port`, `--rank SUM`, `--limit N` (10), `--after ID` for the next page, and `--json` |
 | `merge STORE` | Rewrites the store as one segment. Smaller merges happen by themselves |
 | `stats STORE`, `verify STORE` | List the segments, or read them all to look for damage |
 | `generate COUNT [--seed N]` | Prints made-up profiles |
@@ -60,7 +60,7 @@ empty `.put-input`, which the next change removes. An ordinary file isn't copied
 | Where | Fields for `=` | Fields for `=`, `<`, `<=`, `>` and `>=` |
 |-|-|-|
 | At the top | `name`, `port`, `language` | |
-| In `job(…)` | `role`, `yacht`, `type` (sail or motor) | `length` in metres, `year` that it began, `months` |
+| In `job(…)` or `experience(…)` | `role`, `yacht`, `type` (sail or motor) | `length` in metres, `year` that it began, `months` |
 | In `certificate(…)` | `title`, `issuer` | `expires` (a date, or `never`) |
 
 One job has to meet everything in a `job(…)`, and one certificate everything in a `certificate(…)`.
@@ -81,6 +81,40 @@ Without them such a value is refused, in any field and at any depth. The search 
 gives the column where the value begins. So `port=palma,antibes` and `port='palma'` are refused,
 while `name=o'neil` and `port="Palma, Mallorca"` work.
 
+### Experience
+
+`experience(role=captain type=sail)>=36` adds up the months of a candidate's jobs that each meet
+everything in the parentheses, and compares the sum with a whole number from 0 to 65,535. It takes
+any of the five signs, and goes wherever `job(…)` can. `experience()` adds up every job. Someone with
+no such job has 0, so `experience(role=captain)<12` includes those who were never captain. When it
+helps a candidate to match, the jobs that it added are shown.
+
+Jobs that overlap or repeat are each added in full, since a profile gives only the year that a job
+began. So a sum can be more than the time that someone really worked.
+
+### A ranked shortlist
+
+`--rank` takes one `experience(…)`, with no sign or number, which needn't be in the query. It orders
+all the matches by that sum, largest first and then by id. It doesn't change who matches, the counts
+or the jobs that are shown. With `--json`, each candidate gets a last field such as `"experience":38`.
+
+    $ crew search data 'experience(role=captain)>=36' --rank 'experience(role=captain)' --limit 2
+    22 candidates, showing 2
+
+    c0000028: Hugo Ito of Genoa (English)
+      Experience: 64 months
+      Captain on Quiet Horizon (23 m, motor), 32 months from 2023
+      Captain on Wild Horizon (78 m, motor), 32 months from 2008
+
+    c0000697: Elin Lund of Barcelona (Italian, Afrikaans)
+      Experience: 62 months
+      Captain on Silver Petrel (72 m, motor), 10 months from 2023
+      Captain on Northern Comet (41 m, sail), 22 months from 2019
+      Captain on Northern Tern (19 m, motor), 30 months from 2016
+
+For the next page, add `--after` with the last id that was shown. It goes by that person's profile as
+it's now stored, whether or not they match, and exits with 2 if they aren't in the store.
+
 ## How it's stored
 
 A store is a folder of segments, which never change, and a manifest that lists them.
@@ -91,6 +125,8 @@ A store is a folder of segments, which never change, and a manifest that lists t
 - A **search** goes down from its remaining candidates to their children, narrows those by term
   lists, and comes back up through the bitmap. When few candidates are left it skips through the
   lists, so it's quickest with the rarest condition first (src/matching.stet).
+- A **sum** of experience takes each job's months from the term lists, so it reads no blocks and
+  needs nothing more to be stored (src/job_months.stet and src/ranking.stet).
 - A **change** writes new segments, marks replaced blocks as deleted, and commits by replacing the
   manifest. Writers take turns, and readers never wait (src/change.stet).
 
@@ -98,7 +134,8 @@ On one core, a million made-up profiles (340 MB stored) take about 7 s to put an
 each in 200 MB of memory. The first search above takes 50 ms, and replacing one profile under 10 ms.
 A merge keeps its term lists in memory, so it needs more as the store grows. That includes a merge
 that a put sets off: putting four million takes about 850 MB. Copying a put's input from a pipe adds
-about 2 s a million, and holds just a line and a small buffer in memory.
+about 2 s a million, and holds just a line and a small buffer in memory. The ranked search above
+takes about 0.3 s and 60 MB on a million profiles.
 
 ### Erasing someone
 
@@ -117,10 +154,15 @@ all exist restores that older state, and the next change then removes the later 
 Of a search, from a parsed query to its results (src/search.stet):
 - The total is the number of live profiles that meet the query, with each group met by one job or
   one certificate of that profile. A replaced or deleted version is never counted or shown.
+- A sum of experience, in a query or a rank, has each of that profile's matching jobs once, and
+  nothing else.
 - Each count by language or port is the number of those profiles that have that value, however many
   of their jobs match. No value with a match is left out, and no count is above the total.
 - Each candidate that's shown is one of those profiles, with exactly its own jobs and certificates
   that helped it to match. The first page is as long as the limit and the total allow.
+- A ranked page has the best matches, or the best that rank after the live profile that `--after`
+  names, up to the limit. They're in order, and none is skipped or shown twice, however the profiles
+  are divided among segments. This supposes that no id is live in two of them.
 
 Of what's stored (src/change.stet, src/snapshot.stet, src/indexer.stet and src/profile.stet):
 - After a put, that id has just the profile that was given, and after a delete it has none. Nobody
@@ -149,16 +191,18 @@ Of commits (src/change.stet, and the top of src/main.stet):
 ### Where the proofs stop
 
 They can't see inside a file. So those about searches, changes and reads suppose that a segment gives
-back what it was given: its blocks, the rows of its ids, its bitmap and its term lists
+back what it was given: its blocks, the rows and the order of its ids, its bitmap and its term lists
 (src/contents.stet). Those about searches also suppose that the library counts a bitmap's bits
 right. Each of these has its own test. The proofs take the spelling of a term as given, and say
 nothing of a command's answer if it fails or panics.
 
 ### Only tested
 
-- Parsing a query, folding case and accents, and that terms sort as their numbers and dates do.
+- Parsing a query or a rank, folding case and accents, and that terms sort as their numbers and dates do.
 - That mistyped values are refused, and that any stored text can be asked for in double quotes.
-- The order of candidates, counts and exports, that none of them is listed twice, and `--after`.
+- The order of unranked candidates, counts and exports, that none of them is listed twice, and
+  `--after` without `--rank`.
+- Paging through a whole ranked search, with merges between the pages.
 - Reading the input, passing it to the store, and printing the answers.
 - The engine as a whole, against a plain model after generated histories of changes. These have
   made-up profiles, and odd ones with other spellings, awkward ids, limits and 130 jobs.
