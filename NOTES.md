@@ -7,7 +7,8 @@ None.
 1. The conditions that I group on one job are all met by that same job, and likewise for a
    certificate. Nobody who has such a job is missed.
 2. The jobs that are shown with a candidate are that candidate's own, and are the ones that matched.
-3. A count includes each candidate once, however many of their jobs match.
+3. A count includes each candidate once, however many of their jobs match. That goes for a role too:
+   someone with two matching jobs as captain is one captain.
 4. A profile comes back with exactly the jobs and certificates that I last stored with it. No
    update or merge separates them, or mixes two versions.
 5. If a change is killed, or the power or the disk fails, all of it is stored or none is. A change
@@ -22,6 +23,9 @@ None.
     any other job, any other person or an earlier version of the profile.
 11. While the profiles stay the same, paging through a ranked search gives me every match exactly
     once and in order, even with merges between the pages.
+12. Role counts come only from jobs that matched, and never from a replaced or deleted profile.
+13. Role counts are the same whatever `--limit`, `--after` and `--rank` say, and before and after a
+    merge.
 
 ## Other rules
 - One bad line, or an unknown field, refuses a whole `put`. Blank lines are skipped.
@@ -58,7 +62,8 @@ None.
   under `not`, or in an alternative that the candidate fails, shows nothing. An `experience(…)` is
   such a group whatever its sign, and shows all the jobs that it added, even those of 0 months.
 - The total and the counts cover every match, whatever `--limit` and `--after` say. A candidate
-  counts once under each language that they speak. Counted values are in lower case, without accents.
+  counts once under each language that they speak, and once under each role among the jobs that
+  would be shown with them. Counted values are in lower case, without accents.
 - Lengths, years and months go from 0 to 65,535. So does the number after `experience(…)`, which may
   be in quotes like any other. The sum itself may be larger, and is exact.
 - A segment holds at most 2^32 entries.
