@@ -72,6 +72,21 @@ pub fn Boundaries.parents_of(self, children: BitSet) -> BitSet {
   found
 }
 
+// Returns each parent once, in order. Unlike `parents_of` it makes no bitmap, so a short list is
+// cheap even in a large segment.
+pub fn Boundaries.list_parents(self, children: [Size]) -> List<Size> {
+  proved require children.is_sorted()
+
+  var found = List<Size>()
+  for child in children {
+    if @parents.first_from(child) is some(parent) and child < parent and found.last() != parent {
+      found.push(parent)
+    }
+  }
+
+  found
+}
+
 pub fn Boundaries.children_of(self, parents: BitSet) -> BitSet {
   claim every child: Size {
     result.has(child) == any parent: Size { parents.has(parent) and @is_parent_of(parent, child) }

@@ -11,8 +11,13 @@ test "children lead to their own parent, and back" {
   expect boundaries.children_of(BitSet.of([3, 4])).list() == [0, 1, 2]
 }
 
+test "a parent is listed once, however many of its children are given" {
+  expect blocks_with([3, 0, 130, 1]).list_parents([0, 2, 5, 64, 134]) == [3, 135]
+}
+
 test "a parent isn't the child of the next one" {
   expect blocks_with([0, 0, 1]).parents_of(BitSet.of([0, 1])).is_empty()
+  expect blocks_with([0, 0, 1]).list_parents([0, 1]).is_empty()
 }
 
 type ChildCounts = List<u8> where it.size <= 20

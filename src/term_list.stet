@@ -82,6 +82,19 @@ pub fn TermList.count_among(self, candidates: BitSet) -> Size {
   }
 }
 
+// Returns the candidates that are in the list, in order.
+pub fn TermList.entries_among(self, candidates: BitSet) -> List<Size> {
+  match self {
+    :sparse(listed) =>
+      listed.entries.map(entry => Size(entry)).filter(entry => candidates.has(entry))
+    :dense(set) => {
+      var found = copy set
+      found.retain_all(candidates)
+      found.list()
+    }
+  }
+}
+
 // Returns the candidates that are in at least one of the lists.
 pub fn listed_among(lists: [TermList], candidates: BitSet) -> BitSet {
   claim every entry: Size {

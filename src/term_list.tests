@@ -21,6 +21,11 @@ test "skipping and reading find the same entries" {
     == candidates.list().filter(entry => entry % 3 == 0 or entry % 40 == 0)
 }
 
+test "either form gives the candidates that it lists, in order" {
+  list = list_of([1, 5, 70], each(80, 8000))
+  expect list.entries_among(BitSet.of([70, 2, 1, 79])) == [1, 70]
+}
+
 test "a skip lands on the first entry at or after its target" {
   entries = List.filled_by(each(0..20), i => u32(2 * i + 1))
   for target in 0..44 {
