@@ -1,4 +1,4 @@
-// Counts the candidates, in all and by language or home port.
+// Counts the candidates, in all and by language, home port or role.
 part of search
 
 // A profile is one row, so it counts once however many of its jobs match.
@@ -82,6 +82,18 @@ fn Matches.total(self) -> Size {
   }
 
   @hits.count()
+}
+
+// Returns how many candidates count under each of the field's terms.
+fn Matches.count_each(self, field: Field, lists: [(Text, TermList)]) -> List<Size> {
+  if field != :role { return lists.map(((_, list)) => @count_in(list)) }
+  reasons = matching.explain(@plan, @blocks, @months, @hits).reasons
+  lists.map(((_, list)) => @count_by_jobs(list, reasons))
+}
+
+// This counts the jobs' parents, so several jobs in one role are still one candidate.
+fn Matches.count_by_jobs(self, list: TermList, reasons: BitSet) -> Size {
+  @blocks.list_parents(list.entries_among(reasons)).size
 }
 
 fn Matches.count_in(self, list: TermList) -> Size {
@@ -224,7 +236,8 @@ fn Tally.add(edit self, matches: Matches) {
     an_unlisted_term_has_no_matches(matches, contents, listing, asked, term)
   }
 
-  for at, (term, list) in lists {
+  counts = matches.count_each(@field, lists)
+  for at, (term, _) in lists {
     invariant every contents: Contents, listing: Listing, asked: Query, other: Text {
       if bit_counts_are_right()
           and matches.answer(contents, listing, asked)
@@ -239,7 +252,7 @@ fn Tally.add(edit self, matches: Matches) {
       }
     }
 
-    @raise(term, matches.count_in(list))
+    @raise(term, counts[at])
   }
 }
 

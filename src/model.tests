@@ -158,6 +158,10 @@ fn candidate(person: Profile, wish: Wish, rank: Wish?) -> Candidate {
   }
 }
 
+fn matching_roles(person: Profile, wish: Wish) -> List<Text> {
+  candidate(person, wish, none).matching_jobs.map(job => plain(job.role))
+}
+
 // Each list has one candidate's values, and may repeat some.
 fn tally(lists: [List<Text>]) -> List<Count> {
   var counts = Set.of(lists.flat_map(list => list))
@@ -192,6 +196,7 @@ pub fn answer(everyone: [Profile], wish: Wish, rank: Wish?, after: Text?, limit:
     counts: Map.of_pairs([
       ("language", tally(found.map(person => person.languages.map(spoken => plain(spoken))))),
       ("port", tally(found.map(person => List.filled(1, plain(person.home_port))))),
+      ("role", tally(found.map(person => matching_roles(person, wish)))),
     ]),
   }
 }

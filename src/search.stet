@@ -23,11 +23,11 @@ import ./snapshot { Part, Snapshot }
 import ./term_list { TermList }
 import ./terms { Field }
 
-// What candidates can be counted by. Each is a field of the profile's own entry, and not of its
-// children, so that a candidate counts once however many of their jobs match.
+// What candidates can be counted by. A role goes by the jobs that matched.
 pub table Facet | field: Field {
   language      | :language
   home_port     | :home_port
+  role          | :role
 }
 
 pub Facet is cli.Cli { home_port as "port" }
