@@ -76,9 +76,18 @@ pub fn Boundaries.parents_of(self, children: BitSet) -> BitSet {
 // cheap even in a large segment.
 pub fn Boundaries.list_parents(self, children: [Size]) -> List<Size> {
   proved require children.is_sorted()
+  claim every i in 1..result.size { result[i - 1] < result[i] }
+  claim every parent: Size {
+    result.has(parent) == any child in children { @is_parent_of(parent, child) }
+  }
 
   var found = List<Size>()
-  for child in children {
+  for at, child in children {
+    invariant every i in 1..found.size { found[i - 1] < found[i] }
+    invariant every parent: Size {
+      found.has(parent) == any i in 0..at { @is_parent_of(parent, children[i]) }
+    }
+
     if @parents.first_from(child) is some(parent) and child < parent and found.last() != parent {
       found.push(parent)
     }

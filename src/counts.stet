@@ -6,12 +6,20 @@ spec fn matches_in(contents: Contents, listing: Listing, asked: Query) -> Int {
   range_list(0, listing.row_count).count(row => is_match(contents, listing, row, asked))
 }
 
-spec fn matches_under(term: Text, contents: Contents, listing: Listing, asked: Query) -> Int {
+spec fn matches_under(
+  field: Field,
+  term: Text,
+  contents: Contents,
+  listing: Listing,
+  asked: Query,
+) -> Int {
   opaque
-  range_list(0, listing.row_count).count(row => is_match_under(term, contents, listing, row, asked))
+  range_list(0, listing.row_count)
+    .count(row => is_match_under(field, term, contents, listing, row, asked))
 }
 
 spec fn is_match_under(
+  field: Field,
   term: Text,
   contents: Contents,
   listing: Listing,
@@ -20,15 +28,25 @@ spec fn is_match_under(
 ) -> Bool {
   is_match(contents, listing, row, asked)
     and contents.live_at(listing, row) is some(profile)
-    and Entry.parent(profile).has_term(term)
+    and if field == :role {
+      has_matching_job_with(term, profile, asked)
+    } else {
+      Entry.parent(profile).has_term(term)
+    }
 }
 
 spec fn total_of(contents: Contents, parts: [Part], asked: Query) -> Int {
   parts.sum(part => matches_in(contents, part.listing, asked))
 }
 
-spec fn total_under(term: Text, contents: Contents, parts: [Part], asked: Query) -> Int {
-  parts.sum(part => matches_under(term, contents, part.listing, asked))
+spec fn total_under(
+  field: Field,
+  term: Text,
+  contents: Contents,
+  parts: [Part],
+  asked: Query,
+) -> Int {
+  parts.sum(part => matches_under(field, term, contents, part.listing, asked))
 }
 
 // Each count is that of one of the field's terms, and no term with a match is left out.
@@ -43,11 +61,11 @@ spec fn are_counts_by(
   (every count in counts {
     any term: Text {
       field.all_terms().covers(term)
-        and count.reports(field, term, total_under(term, contents, parts, asked))
+        and count.reports(field, term, total_under(field, term, contents, parts, asked))
     }
   })
     and every term: Text {
-      candidates = total_under(term, contents, parts, asked)
+      candidates = total_under(field, term, contents, parts, asked)
       if field.all_terms().covers(term) and candidates > 0 {
         any count in counts { count.reports(field, term, candidates) }
       }
@@ -58,7 +76,7 @@ spec fn Count.reports(self, field: Field, term: Text, candidates: Int) -> Bool {
   @value == field.value_in(term) and @candidates == candidates and candidates > 0
 }
 
-// Nobody is promised more candidates in a port, or with a language, than were found in all.
+// Nobody is promised more candidates in a port, language or role than were found in all.
 pub proof fn no_count_exceeds_the_total(
   field: Field,
   counts: [Count],
@@ -70,8 +88,24 @@ pub proof fn no_count_exceeds_the_total(
   claim every count in counts { count.candidates <= total_of(contents, parts, asked) }
 
   prove every term: Text {
-    total_under(term, contents, parts, asked) <= total_of(contents, parts, asked)
+    total_under(field, term, contents, parts, asked) <= total_of(contents, parts, asked)
   }
+}
+
+// Nobody counts under a role that isn't in their profile as it's now stored.
+pub proof fn a_counted_role_was_held(
+  term: Text,
+  contents: Contents,
+  listing: Listing,
+  row: Size,
+  asked: Query,
+) {
+  require Field.role.all_terms().covers(term)
+  require is_match_under(:role, term, contents, listing, row, asked)
+  claim contents.live_at(listing, row) is some(profile)
+    and any job in profile.jobs { term == Field.role.words_term(job.role) }
+
+  prove term.size > 0 and term[0] == 'r'
 }
 
 fn Matches.total(self) -> Size {
@@ -86,6 +120,19 @@ fn Matches.total(self) -> Size {
 
 // Returns how many candidates count under each of the field's terms.
 fn Matches.count_each(self, field: Field, lists: [(Text, TermList)]) -> List<Size> {
+  claim result.size == lists.size
+  claim every contents: Contents, listing: Listing, asked: Query {
+    if bit_counts_are_right()
+        and @answer(contents, listing, asked)
+        and are_exact(lists, contents.entries(listing.number)) {
+      every i, pair in lists {
+        if field.all_terms().covers(pair.0) {
+          result[i] == matches_under(field, pair.0, contents, listing, asked)
+        }
+      }
+    }
+  }
+
   if field != :role { return lists.map(((_, list)) => @count_in(list)) }
   reasons = matching.explain(@plan, @blocks, @months, @hits).reasons
   lists.map(((_, list)) => @count_by_jobs(list, reasons))
@@ -93,18 +140,84 @@ fn Matches.count_each(self, field: Field, lists: [(Text, TermList)]) -> List<Siz
 
 // This counts the jobs' parents, so several jobs in one role are still one candidate.
 fn Matches.count_by_jobs(self, list: TermList, reasons: BitSet) -> Size {
+  proved require @has_reasons(reasons)
+  claim every contents: Contents, listing: Listing, asked: Query, term: Text {
+    if @answer(contents, listing, asked)
+        and Field.role.all_terms().covers(term)
+        and is_list_of(term, list, contents.entries(listing.number)) {
+      result == matches_under(:role, term, contents, listing, asked)
+    }
+  } by {
+    parents = @blocks.list_parents(list.entries_among(reasons))
+    listed_parents_are_matching_rows(self, contents, listing, asked, term, parents)
+  }
+
   @blocks.list_parents(list.entries_among(reasons)).size
 }
 
+spec fn Matches.is_reason_for(self, parent: Size, child: Size) -> Bool {
+  @hits.has(parent) and matching.is_reason(child, parent, @plan, @blocks, @months)
+}
+
+spec fn Matches.has_reasons(self, reasons: BitSet) -> Bool {
+  every parent: Size, child: Size {
+    if @blocks.is_parent_of(parent, child) { reasons.has(child) == @is_reason_for(parent, child) }
+  }
+}
+
+proof fn listed_parents_are_matching_rows(
+  found: Matches,
+  contents: Contents,
+  listing: Listing,
+  asked: Query,
+  term: Text,
+  parents: [Size],
+) {
+  entries = contents.entries(listing.number)
+
+  require found.answer(contents, listing, asked), Field.role.all_terms().covers(term)
+  require every i in 1..parents.size { parents[i - 1] < parents[i] }
+  require every parent: Size {
+    parents.has(parent) == any child: Size {
+      found.blocks.is_parent_of(parent, child)
+        and found.is_reason_for(parent, child)
+        and has_term_at(entries, child, term)
+    }
+  }
+
+  claim parents.size == matches_under(:role, term, contents, listing, asked)
+
+  prove parents.size == found.parent_of_row.count(entry => parents.has(entry)) by {
+    same_members_same_count(parents, found.parent_of_row, _ => true, entry => parents.has(entry))
+  }
+
+  prove every row, parent in found.parent_of_row {
+    parents.has(parent) == is_match_under(:role, term, contents, listing, row, asked)
+  } by {
+    profiles = contents.rows(listing.number)
+    a_reason_with_a_role_is_a_job_that_helped(
+      found.plan,
+      asked,
+      found.blocks,
+      found.months,
+      profiles,
+      parent,
+      profiles[row],
+      term,
+    )
+  }
+}
+
 fn Matches.count_in(self, list: TermList) -> Size {
-  claim every contents: Contents, listing: Listing, asked: Query, term: Text {
+  claim every contents: Contents, listing: Listing, asked: Query, field: Field, term: Text {
     if bit_counts_are_right()
+        and field != :role
         and @answer(contents, listing, asked)
         and is_list_of(term, list, contents.entries(listing.number)) {
-      result == matches_under(term, contents, listing, asked)
+      result == matches_under(field, term, contents, listing, asked)
     }
   } by {
-    listed_hits_are_matching_rows(self, contents, listing, asked, term, list)
+    listed_hits_are_matching_rows(self, contents, listing, asked, field, term, list)
   }
 
   list.count_among(@hits)
@@ -115,17 +228,18 @@ proof fn listed_hits_are_matching_rows(
   contents: Contents,
   listing: Listing,
   asked: Query,
+  field: Field,
   term: Text,
   list: TermList,
 ) {
-  require found.answer(contents, listing, asked)
+  require found.answer(contents, listing, asked), field != :role
   require is_list_of(term, list, contents.entries(listing.number))
   claim found.parent_of_row.count(entry => found.hits.has(entry) and list.has(entry))
-    == matches_under(term, contents, listing, asked)
+    == matches_under(field, term, contents, listing, asked)
 
   prove every row, parent in found.parent_of_row {
     (found.hits.has(parent) and list.has(parent))
-      == is_match_under(term, contents, listing, row, asked)
+      == is_match_under(field, term, contents, listing, row, asked)
   }
 }
 
@@ -134,15 +248,29 @@ proof fn an_unlisted_term_has_no_matches(
   contents: Contents,
   listing: Listing,
   asked: Query,
+  field: Field,
   term: Text,
 ) {
   require found.answer(contents, listing, asked)
-  claim matches_under(term, contents, listing, asked) == 0
+  claim matches_under(field, term, contents, listing, asked) == 0
     or any number: Size { has_term_at(contents.entries(listing.number), number, term) }
 
-  prove every row in 0..listing.row_count {
-    if is_match_under(term, contents, listing, row, asked) {
-      has_term_at(contents.entries(listing.number), found.parent_of_row[row], term)
+  if matches_under(field, term, contents, listing, asked) != 0 {
+    prove any row in 0..listing.row_count {
+      is_match_under(field, term, contents, listing, row, asked)
+    }
+
+    prove every row in 0..listing.row_count {
+      if is_match_under(field, term, contents, listing, row, asked) {
+        any number: Size { has_term_at(contents.entries(listing.number), number, term) }
+      }
+    } by {
+      blocks_are_whole(contents.rows(listing.number))
+      children_are_the_profiles_own(
+        found.blocks,
+        contents.entries(listing.number),
+        found.parent_of_row[row],
+      )
     }
   }
 }
@@ -157,7 +285,11 @@ spec fn Tally.sums_up(self, contents: Contents, parts: [Part], asked: Query) -> 
   opaque
   every term: Text {
     @under(term)
-      == if @field.all_terms().covers(term) { total_under(term, contents, parts, asked) } else { 0 }
+      == if @field.all_terms().covers(term) {
+        total_under(@field, term, contents, parts, asked)
+      } else {
+        0
+      }
   }
 }
 
@@ -173,7 +305,7 @@ spec fn Tally.has_gained(
   @field == earlier.field and every term: Text {
     @under(term) - earlier.under(term)
       == if @field.all_terms().covers(term) {
-        matches_under(term, contents, listing, asked)
+        matches_under(@field, term, contents, listing, asked)
       } else {
         0
       }
@@ -229,11 +361,12 @@ fn Tally.add(edit self, matches: Matches) {
         and if any pair in lists { pair.0 == term } {
           @field.all_terms().covers(term)
         } else {
-          not @field.all_terms().covers(term) or matches_under(term, contents, listing, asked) == 0
+          not @field.all_terms().covers(term)
+            or matches_under(@field, term, contents, listing, asked) == 0
         }
     }
   } by {
-    an_unlisted_term_has_no_matches(matches, contents, listing, asked, term)
+    an_unlisted_term_has_no_matches(matches, contents, listing, asked, @field, term)
   }
 
   counts = matches.count_each(@field, lists)
@@ -241,11 +374,12 @@ fn Tally.add(edit self, matches: Matches) {
     invariant every contents: Contents, listing: Listing, asked: Query, other: Text {
       if bit_counts_are_right()
           and matches.answer(contents, listing, asked)
-          and are_exact(lists, contents.entries(listing.number)) {
+          and are_exact(lists, contents.entries(listing.number))
+          and every pair in lists { @field.all_terms().covers(pair.0) } {
         @under(other)
           == (old self).under(other)
             + if any i in 0..at { lists[i].0 == other } {
-              matches_under(other, contents, listing, asked)
+              matches_under(@field, other, contents, listing, asked)
             } else {
               0
             }

@@ -3,14 +3,14 @@ import bitset { BitSet }
 import ./boundaries { Boundaries }
 import ./entries {
   Entry, are_lists_in, blocks_are_whole, child_count, children_are_the_profiles_own, entries_of,
-  has_whole_blocks, marks_parents, parents_follow_rows,
+  has_term_at, has_whole_blocks, marks_parents, parents_follow_rows,
 }
 import ./job_months { JobMonths }
 import ./matching { Plan, is_reason, meets, months_under }
 import ./profile { Profile }
 import ./query { Query, has_a_sum }
 import ./term_list { TermList }
-import ./terms { TermRange }
+import ./terms { Field, TermRange }
 
 // One job or one certificate has to meet all of a group.
 pub spec fn satisfies(entry: Entry, asked: Query) -> Bool {
@@ -43,6 +43,13 @@ pub spec fn helped(child: Entry, profile: Profile, asked: Query) -> Bool {
       satisfies(:parent(profile), part) and helped(child, profile, part)
     }
     :has_child(inner) | :has_experience(inner, _) => satisfies(child, inner)
+  }
+}
+
+// Whether one of the jobs that helped the profile to match has this term.
+pub spec fn has_matching_job_with(term: Text, profile: Profile, asked: Query) -> Bool {
+  any job in profile.jobs {
+    helped(:job(job), profile, asked) and Entry.job(job).has_term(term)
   }
 }
 
@@ -238,6 +245,49 @@ pub proof fn reasons_are_helpful(
     reasons.has(child) == helped(entries[child], profile, asked)
   } by {
     a_reason_is_an_entry_that_helped(plan, asked, blocks, months, entries, parent, profile, child)
+  }
+}
+
+proof fn no_other_term_is_for_a_role(entry: Entry, term: Text) {
+  require Field.role.all_terms().covers(term)
+  claim entry.has_term(term) == (entry is :job(job) and term == Field.role.words_term(job.role))
+
+  prove term.size > 0 and term[0] == 'r'
+}
+
+pub proof fn a_reason_with_a_role_is_a_job_that_helped(
+  plan: Plan,
+  asked: Query,
+  blocks: Boundaries,
+  months: JobMonths,
+  profiles: [Profile],
+  parent: Size,
+  profile: Profile,
+  term: Text,
+) {
+  entries = entries_of(profiles)
+
+  require marks_parents(blocks, entries), is_plan_for(plan, asked, entries)
+  require are_months_for(months, asked, entries)
+  require entries.get(parent) == Entry.parent(profile), Field.role.all_terms().covers(term)
+
+  claim has_matching_job_with(term, profile, asked) == any child: Size {
+    blocks.is_parent_of(parent, child)
+      and is_reason(child, parent, plan, blocks, months)
+      and has_term_at(entries, child, term)
+  }
+
+  blocks_are_whole(profiles)
+  children_are_the_profiles_own(blocks, entries, parent)
+  start = parent - child_count(profile)
+  prove every child in start..parent {
+    (is_reason(child, parent, plan, blocks, months) and has_term_at(entries, child, term))
+      == (profile.jobs.get(child - start) is some(job)
+        and helped(:job(job), profile, asked)
+        and Entry.job(job).has_term(term))
+  } by {
+    a_reason_is_an_entry_that_helped(plan, asked, blocks, months, entries, parent, profile, child)
+    no_other_term_is_for_a_role(entries[child], term)
   }
 }
 

@@ -6,14 +6,18 @@ import cli
 import json { Json }
 import ./boundaries { Boundaries }
 import ./contents { Contents, have_ascending_ids }
-import ./counting { bit_counts_are_right, lists_each_once }
-import ./entries { Entry, are_exact, entries_of, has_term_at, is_list_of, marks_parents }
+import ./counting { bit_counts_are_right, lists_each_once, same_members_same_count }
+import ./entries {
+  Entry, are_exact, blocks_are_whole, children_are_the_profiles_own, entries_of, has_term_at,
+  is_list_of, marks_parents,
+}
 import ./job_months { JobMonths }
 import ./manifest { Listing }
 import ./matching { Plan }
 import ./meaning {
-  are_helpful, are_months_for, experience, helped, is_plan_for, reasons_are_helpful,
-  rows_add_up_as_their_profiles_do, rows_match_as_their_profiles_do, satisfies,
+  a_reason_with_a_role_is_a_job_that_helped, are_helpful, are_months_for, experience,
+  has_matching_job_with, helped, is_plan_for, reasons_are_helpful, rows_add_up_as_their_profiles_do,
+  rows_match_as_their_profiles_do, satisfies,
 }
 import ./planner
 import ./profile { Certificate, Job, Label, Profile }

@@ -84,6 +84,9 @@ pub fn TermList.count_among(self, candidates: BitSet) -> Size {
 
 // Returns the candidates that are in the list, in order.
 pub fn TermList.entries_among(self, candidates: BitSet) -> List<Size> {
+  claim result.is_sorted()
+  claim every entry: Size { result.has(entry) == (candidates.has(entry) and @has(entry)) }
+
   match self {
     :sparse(listed) =>
       listed.entries.map(entry => Size(entry)).filter(entry => candidates.has(entry))
