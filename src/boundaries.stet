@@ -83,7 +83,6 @@ pub fn Boundaries.list_parents(self, children: [Size]) -> List<Size> {
 
   var found = List<Size>()
   for at, child in children {
-    invariant every i in 1..found.size { found[i - 1] < found[i] }
     invariant every parent: Size {
       found.has(parent) == any i in 0..at { @is_parent_of(parent, children[i]) }
     }

@@ -104,8 +104,6 @@ pub proof fn a_counted_role_was_held(
   require is_match_under(:role, term, contents, listing, row, asked)
   claim contents.live_at(listing, row) is some(profile)
     and any job in profile.jobs { term == Field.role.words_term(job.role) }
-
-  prove term.size > 0 and term[0] == 'r'
 }
 
 fn Matches.total(self) -> Size {
@@ -256,10 +254,6 @@ proof fn an_unlisted_term_has_no_matches(
     or any number: Size { has_term_at(contents.entries(listing.number), number, term) }
 
   if matches_under(field, term, contents, listing, asked) != 0 {
-    prove any row in 0..listing.row_count {
-      is_match_under(field, term, contents, listing, row, asked)
-    }
-
     prove every row in 0..listing.row_count {
       if is_match_under(field, term, contents, listing, row, asked) {
         any number: Size { has_term_at(contents.entries(listing.number), number, term) }

@@ -248,13 +248,6 @@ pub proof fn reasons_are_helpful(
   }
 }
 
-proof fn no_other_term_is_for_a_role(entry: Entry, term: Text) {
-  require Field.role.all_terms().covers(term)
-  claim entry.has_term(term) == (entry is :job(job) and term == Field.role.words_term(job.role))
-
-  prove term.size > 0 and term[0] == 'r'
-}
-
 pub proof fn a_reason_with_a_role_is_a_job_that_helped(
   plan: Plan,
   asked: Query,
@@ -287,7 +280,6 @@ pub proof fn a_reason_with_a_role_is_a_job_that_helped(
         and Entry.job(job).has_term(term))
   } by {
     a_reason_is_an_entry_that_helped(plan, asked, blocks, months, entries, parent, profile, child)
-    no_other_term_is_for_a_role(entries[child], term)
   }
 }
 
