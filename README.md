@@ -35,7 +35,7 @@ yacht, and leaves out people who did each part of that on a different boat.
 | `put STORE [FILE]` | Adds profiles from a file or standard input. One with a known id replaces the old one whole |
 | `delete STORE ID...` | Removes profiles |
 | `get STORE ID`, `export STORE` | Print one profile or all of them, as `put` reads them |
-| `search STORE QUERY` | Takes `--count language`, `--count port`, `--rank SUM`, `--limit N` (10), `--after ID` for the next page, and `--json` |
+| `search STORE QUERY` | Takes `--count language`, `--count port`, `--count role`, `--rank SUM`, `--limit N` (10), `--after ID` for the next page, and `--json` |
 | `merge STORE` | Rewrites the store as one segment. Smaller merges happen by themselves |
 | `stats STORE`, `verify STORE` | List the segments, or read them all to look for damage |
 | `generate COUNT [--seed N]` | Prints made-up profiles |
@@ -115,6 +115,29 @@ or the jobs that are shown. With `--json`, each candidate gets a last field such
 For the next page, add `--after` with the last id that was shown. It goes by that person's profile as
 it's now stored, whether or not they match, and exits with 2 if they aren't in the store.
 
+### Counting by role
+
+`--count role` goes by the jobs that matched, which are those that a search shows under a candidate,
+whether through `job(…)` or `experience(…)`. A candidate counts once under each role among those
+jobs, so someone who was captain twice is one captain, and the counts may add up to more than the
+total. Like the other counts, it covers all the matches and not just the page.
+
+If no job matched, as with `port=palma` alone, there's no `By role:` section, and the JSON list is
+empty. Adding `job()` to such a query makes every job a match, and leaves out people who have none.
+
+    $ crew search data 'name="Ben Kaya"' --count role --limit 0
+    2 candidates, showing 0
+    $ crew search data 'name="Ben Kaya" job()' --count role --limit 0
+    2 candidates, showing 0
+
+    By role:
+      2 chef
+      1 bosun
+      1 chief engineer
+      1 deckhand
+      1 second engineer
+      1 steward
+
 ## How it's stored
 
 A store is a folder of segments, which never change, and a manifest that lists them.
@@ -127,6 +150,8 @@ A store is a folder of segments, which never change, and a manifest that lists t
   lists, so it's quickest with the rarest condition first (src/matching.stet).
 - A **sum** of experience takes each job's months from the term lists, so it reads no blocks and
   needs nothing more to be stored (src/job_months.stet and src/ranking.stet).
+- A **count** by role goes from each role's term list, through the jobs that matched, up to their
+  profiles. It reads no blocks either (src/counts.stet).
 - A **change** writes new segments, marks replaced blocks as deleted, and commits by replacing the
   manifest. Writers take turns, and readers never wait (src/change.stet).
 
@@ -135,7 +160,7 @@ each in 200 MB of memory. The first search above takes 50 ms, and replacing one 
 A merge keeps its term lists in memory, so it needs more as the store grows. That includes a merge
 that a put sets off: putting four million takes about 850 MB. Copying a put's input from a pipe adds
 about 2 s a million, and holds just a line and a small buffer in memory. The ranked search above
-takes about 0.3 s and 60 MB on a million profiles.
+takes about 0.3 s and 60 MB on a million profiles, and `job()` with `--count role` 0.2 s and 40 MB.
 
 ### Erasing someone
 
@@ -157,7 +182,9 @@ Of a search, from a parsed query to its results (src/search.stet):
 - A sum of experience, in a query or a rank, has each of that profile's matching jobs once, and
   nothing else.
 - Each count by language or port is the number of those profiles that have that value, however many
-  of their jobs match. No value with a match is left out, and no count is above the total.
+  of their jobs match. Each count by role is the number that have that role in a job that helped
+  them to match, whatever the limit, `--after` and the rank are. No value with a match is left out,
+  and no count is above the total.
 - Each candidate that's shown is one of those profiles, with exactly its own jobs and certificates
   that helped it to match. The first page is as long as the limit and the total allow.
 - A ranked page has the best matches, or the best that rank after the live profile that `--after`
@@ -203,6 +230,7 @@ nothing of a command's answer if it fails or panics.
 - The order of unranked candidates, counts and exports, that none of them is listed twice, and
   `--after` without `--rank`.
 - Paging through a whole ranked search, with merges between the pages.
+- That a merge leaves the counts as they were.
 - Reading the input, passing it to the store, and printing the answers.
 - The engine as a whole, against a plain model after generated histories of changes. These have
   made-up profiles, and odd ones with other spellings, awkward ids, limits and 130 jobs.
