@@ -176,6 +176,8 @@ all exist restores that older state, and the next change then removes the later 
 
 ### Proved
 
+A profile is *live* until it's replaced or deleted.
+
 Of a search, from a parsed query to its results (src/search.stet):
 - The total is the number of live profiles that meet the query, with each group met by one job or
   one certificate of that profile. A replaced or deleted version is never counted or shown.
@@ -189,11 +191,13 @@ Of a search, from a parsed query to its results (src/search.stet):
   that helped it to match. The first page is as long as the limit and the total allow.
 - A ranked page has the best matches, or the best that rank after the live profile that `--after`
   names, up to the limit. They're in order, and none is skipped or shown twice, however the profiles
-  are divided among segments. This supposes that no id is live in two of them.
+  are divided among segments. This supposes that no id has two live versions (see below).
 
 Of what's stored (src/change.stet, src/snapshot.stet, src/indexer.stet and src/profile.stet):
 - After a put, that id has just the profile that was given, and after a delete it has none. Nobody
-  else is affected. A merge keeps exactly the live profiles.
+  else is affected. A merge keeps exactly the live profiles. This is proved of the draft that a
+  change prepares. That the draft starts from the store as it was, and is saved with all of that
+  work in it, is only tested.
 - No command commits two live versions of an id, unless the store already had them.
 - `get` finds a profile exactly when it's live. The scan behind `export` gives all the live profiles,
   and no others.
@@ -203,35 +207,38 @@ Of what's stored (src/change.stet, src/snapshot.stet, src/indexer.stet and src/p
 
 Of commits (src/change.stet, and the top of src/main.stet):
 - A change saves the manifest at most once, and never after a put, a delete or a merge has failed.
-  It takes the lock before it reads the manifest. A reader gets the segments of a single manifest.
+  It waits for its turn before it reads the manifest. A reader never mixes two commits.
 - Finishing a segment syncs it after its last write, and a commit syncs the folder before it saves
   the manifest.
 - A change never removes a segment that the store's manifest lists, whether it's clearing up after a
-  killed change or after its own commit. It removes nothing unless it could open every listed
-  segment. `init` saves a manifest that it finds unchanged.
-- If `merge` succeeds, each segment that it set out to remove was removed, and the folder was synced
-  afterward. That this leaves nothing of a deleted person is only tested.
-- A `put` that isn't reading an ordinary file takes the lock only after it has read to the end.
-- A folder with no manifest is only called "no store" if its listing has no segment's name
+  killed change or after its own commit. It removes no segment unless it could open all the listed
+  ones. `init` leaves an existing store's manifest as it was.
+- If `merge` succeeds, each removal that it tried worked, and was synced. That it tries to remove
+  every old segment, and so leaves nothing of a deleted person, is only tested.
+- A `put` from a pipe or a terminal takes its turn only after it has read all of its input.
+- A folder with no manifest is only called "no store" if no file in it has a segment's name
   (src/manifest.stet). Which names those are, and each command's answer, are only tested.
 
 ### Where the proofs stop
 
-They can't see inside a file. So those about searches, changes and reads suppose that a segment gives
-back what it was given: its blocks, the rows and the order of its ids, its bitmap and its term lists
-(src/contents.stet). Those about searches also suppose that the library counts a bitmap's bits
-right. Each of these has its own test. The proofs take the spelling of a term as given, and say
-nothing of a command's answer if it fails or panics.
+- They can't see inside a file. So they suppose that a segment gives back what it was given: its
+  blocks, its ids in order, its bitmap and its term lists (src/contents.stet). That's only tested,
+  and so is that the manifest, which records who was deleted or replaced, reads back as it was saved.
+- They show how conditions combine, and not which values meet a single one. That `length>=50` takes
+  just the lengths from 50 up, or that `port=gocek` finds Göcek, is only tested.
+- Those about searches suppose that the library counts a bitmap's bits right, which is only tested.
+- They say nothing of a command's answer if it fails or panics.
 
 ### Only tested
 
-- Parsing a query or a rank, folding case and accents, and that terms sort as their numbers and dates do.
+- Parsing a query or a rank, ignoring case and accents, and comparing a field's numbers or dates.
 - That mistyped values are refused, and that any stored text can be asked for in double quotes.
 - The order of unranked candidates, counts and exports, that none of them is listed twice, and
   `--after` without `--rank`.
 - Paging through a whole ranked search, with merges between the pages.
 - That a merge leaves the counts as they were.
-- Reading the input, passing it to the store, and printing the answers.
+- Reading the input, passing it to the store, and printing the answers. A `put` may not notice if
+  its file is overwritten meanwhile, and then stores a mix or a part (REVIEWS.md).
 - The engine as a whole, against a plain model after generated histories of changes. These have
   made-up profiles, and odd ones with other spellings, awkward ids, limits and 130 jobs.
 - That a change is stored whole or not at all, with simulated kills, power cuts and disk failures,
@@ -250,4 +257,4 @@ nothing of a command's answer if it fails or panics.
 - That a manifest's segments have ascending numbers, all below the next one to be used.
 - That a segment is given its ids in ascending order. The proof that an id has one live version
   relies on this check within each segment.
-- That a segment that's searched has as many rows as the manifest says.
+- That a segment that's searched has as many blocks as the manifest says.
