@@ -69,3 +69,57 @@ ranges take 4 s and 2.3 GB on a merged million.
   size, links, permissions, a store inside a store, and files that were cut short or changed.
 - A million profiles before and after a merge, which met README.md's figures, and one profile with
   a million jobs.
+
+## 2027-01-08, second review, at 0c57ecc
+
+One small bug. The code hasn't changed since the review above, so its bug and questions still stand.
+
+### Bug: paging from the id that was shown can skip everyone else, without warning
+
+It takes an id that has a direction mark, as a pasted phone number or email address can.
+
+    crew init db
+    printf '{"id":"\\u202a+3460000000%s\\u202c","name":"N","port":"Palma"}\n' 1 2 3 | crew put db
+    shown=$(crew search db '' --limit 1 | sed -n 's/: N of.*//p')
+    crew search db '' --after "$shown"
+
+- The right answer: the other two candidates, or else a refusal, from this search or from the `put`.
+  README.md says "For the next page, add `--after` with the last id that was shown", and offers
+  `--after ID` for unranked searches too.
+- What it did: the first page showed the id as `�+34600000001�`. The second printed
+  `3 candidates, showing 0` and exited with 0, as if the list had ended.
+- With the shown id, `delete` printed `deleted 0 profiles` and exited with 0, `get` found nobody,
+  and a ranked search exited with 2. Paging by the id from `--json` worked.
+
+### For the owner to decide
+
+- **Korean and Japanese names that look the same may not match.** Some sources, such as a Mac's file
+  names, write a letter in parts. `name=김` misses a name stored as `"\u1100\u1175\u11b7"`, and
+  `name=ケンジ` misses `"\u30b1\u30f3\u30b7\u3099"`. Some letters of Indian scripts and Hebrew are
+  the same. `Chloé` and `Андрей` are found in either form. Should all scripts be?
+- **A query that isn't UTF-8 is answered.** `port=Göcek` in Latin-1, or `$'port=G\xf6cek'` in bash,
+  prints `0 candidates` and exits with 0, though `put` refuses those bytes. Should it be refused,
+  like the other mistyped searches?
+
+A correction to the review above: a direction mark (U+200E) alone didn't hide a port of `Palma`. It
+did with a space between it and the word. A zero-width space does hide it, and so does U+FEFF.
+
+### What else was tried, with nothing wrong
+
+- About 9,500 runs of the built program under `strace`, with an error, a kill or a Ctrl-C at each
+  file system call in turn, for every command that reads profiles or changes a store. No change was
+  stored in part, no failed sync was ignored, and a `merge` then left no stray file. It panicked
+  only when `fcntl` was made to fail from the start, which isn't a fault that a disk gives.
+- About 270 random searches against a new model, on stores of 170,000 profiles in one to five
+  segments. They had thousands of distinct roles and ports, and values larger than a page.
+- Stores written by four earlier commits, back to 4257f6a. They gave the same ranks and counts as
+  fresh ones, and the earlier builds could verify them after a merge by this one.
+- Input from a terminal that hangs up, a socket that's reset, a non-blocking pipe and a pipe that
+  stalls for two minutes. Signals to a whole pipeline. An `export` left unread during a merge.
+- A `delete` behind a loop of large puts, which waited for about one of them. A change by root kept
+  the files' owner. Empty and odd paths, ids that look like options, and dates outside four digits.
+- Four million profiles in shuffled order, which took about 80 s to put, and as long to replace.
+  On them, 5,000 alternatives in one query, a ranked page of 100,000 and a `delete` of 100,000 ids
+  each took about 2 s or less.
+- The case and accents of about 78,000 characters. Only rare letters, such as Cherokee, Coptic and
+  Old Georgian capitals, keep their case.
