@@ -874,6 +874,31 @@ test "a put that's killed at any point leaves no copy of its input" with scenari
   })
 }
 
+const feed_line = `{"id":"pNUMBER","name":"VERSION","port":"Palma","languages":[],"jobs":[{"role":"Chef","yacht":"VERSION","type":"sail","length":50,"year":2020,"months":6}],"certificates":[]}`
+
+// The lines are all of one length, and are as `export` prints them.
+fn feed_of(count: Size, version: Str, first: Size = 0) -> Text {
+  line = feed_line.replace("VERSION", version) + "\n"
+  List.filled_by(count, number => line.replace("NUMBER", (first + number).zero_pad(3))).join("")
+}
+
+const feed_changed = "nothing was stored: feed: the file changed after the put began"
+
+test "a put whose file is overwritten while it waits for its turn stores nothing" with scenarios {
+  with_tool(() => {
+    scenarios.write_file("feed", feed_of(10, "Old"))
+    before = (names_in_store(), store_files())
+    var turn: io.Lock? = scenarios.main_host().run_function(() => io.lock("db/"))
+    waiting = start_command("put db feed")
+    expect waiting.wait_for_exit(1s) is none
+
+    scenarios.write_file("feed", feed_of(100, "New", first: 10))
+    scenarios.main_host().run_function(() => { _ = turn.take() })
+    expect result_of(waiting) == refusal(3, feed_changed)
+    expect (names_in_store(), store_files()) == before
+  })
+}
+
 // Makes `db` and `other` afresh. Their segments have the same numbers, but not the same profiles.
 fn make_two_stores() {
   for (store, lines) in [("db", [ana, chloe]), ("other", [ben, ana_ashore])] {
