@@ -1,4 +1,5 @@
 // These tests run the real main on a simulated machine.
+import file_details
 import shlex
 import sim
 import server/scenarios {
@@ -896,6 +897,76 @@ test "a put whose file is overwritten while it waits for its turn stores nothing
     scenarios.main_host().run_function(() => { _ = turn.take() })
     expect result_of(waiting) == refusal(3, feed_changed)
     expect (names_in_store(), store_files()) == before
+  })
+}
+
+// What another program may leave in a file that had `feed_of(100, "Old")`, which takes several
+// reads.
+fn later_feeds() -> List<Text> {
+  [
+    feed_of(100, "New"),
+    feed_of(100, "Old").replace("p099", "p100"),
+    feed_of(100, "Old").replace("p000", "o000").replace("p099", "p100"),
+    feed_of(150, "Old"),
+    feed_of(150, "New"),
+    feed_of(100, "Newer"),
+    feed_of(50, "N") + feed_of(50, "Newer", first: 50),
+    feed_of(50, "Old"),
+    "",
+  ]
+}
+
+// A file's time doesn't always show a write, as after `cp -p` or within a tick of the disk's clock.
+type Rewrite = in_place | keeping_its_time | by_rename
+
+fn rewrite_feed(how: Rewrite, contents: Str) {
+  scenarios.main_host().run_function(() => {
+    if how == :by_rename { return io.save("feed", contents) }
+    file = io.open_to_write("feed")
+    earlier = file.stat().modified
+    file.resize(0)
+    file.write_at(0, contents)
+    time = if how == :in_place {
+      system.FileTime.from_seconds(earlier.seconds + 1)
+    } else {
+      earlier
+    }
+
+    file_details.set_times("feed", time, time)
+  })
+}
+
+test "a put stores one whole version of its file, or says that it changed" with scenarios {
+  set_time_limit(120s)
+  scenarios.run(main, autostart: false, () => {
+    (earlier, later, how) = (feed_of(100, "Old"), each(later_feeds()), each(Rewrite.all))
+    var operation = 1
+    loop {
+      scenarios.main_host().run_function(() => io.remove_tree("db"))
+      expect run_command("init db") == CommandResult {}
+      scenarios.write_file("feed", earlier)
+      (ran, rewritten) = sim.pause_at_file_operation(
+        operation,
+        1m,
+        () => run_command("put db feed"),
+        _ => rewrite_feed(how, later),
+      )
+
+      stored = run_command("export db").stdout
+      if ran.exit_code == 0 {
+        expect stored == earlier or (rewritten is not none and stored == later)
+        expect ran == CommandResult { stdout: "stored {stored.lines().size} profiles\n" }
+      } else {
+        expect rewritten is not none and how != :by_rename
+        expect (ran, stored) == (refusal(3, feed_changed), "")
+        expect names_in_store() == ["manifest"]
+      }
+
+      if rewritten is none { break }
+      operation += 1
+    }
+
+    expect operation > 1
   })
 }
 
