@@ -26,11 +26,16 @@ None.
 12. Role counts come only from jobs that matched, and never from a replaced or deleted profile.
 13. Role counts are the same whatever `--limit`, `--after` and `--rank` say, and before and after a
     merge.
+14. A `put` that reports success stored one whole version of its input.
 
 ## Other rules
 - One bad line, or an unknown field, refuses a whole `put`. Blank lines are skipped.
 - A `put` reports a missing store, a missing segment or a bad line without waiting for more input.
 - Standard input that's a file is copied like a pipe if it's partly read, or open for writing too.
+  It's then watched for changes through /dev/stdin, and the `put` exits with 3 if it may not open
+  that. On a system with no /dev/stdin, it passes for a pipe.
+- A file whose time of last change moves counts as changed, even by `touch`. A change to the file is
+  reported ahead of a bad line, so the rest of a file is read before a bad line is reported.
 - If a `put` has an id twice, the later line wins. The number that it prints counts both lines.
 - Ids are compared exactly, and results come in the order of their bytes. With `--rank`, the largest
   sum comes first, and that order settles ties.

@@ -41,9 +41,9 @@ yacht, and leaves out people who did each part of that on a different boat.
 | `generate COUNT [--seed N]` | Prints made-up profiles |
 
 The exit code is 1 if `get` finds nothing, 2 for a mistake in the command, query or input, 3 if a
-file can't be read or written, and 4 if the store is damaged. A folder that has a file with a
-segment's name, such as `000001.segment`, and no manifest is a damaged store. Every command on it,
-even `init`, says that the manifest is missing and changes nothing.
+file can't be read or written or a `put`'s file changes, and 4 if the store is damaged. A folder
+that has a file with a segment's name, such as `000001.segment`, and no manifest is a damaged store.
+Every command on it, even `init`, says that the manifest is missing and changes nothing.
 
 A profile is one line of JSON. The three lists and `expires` may be left out.
 
@@ -54,6 +54,22 @@ other command, and comes after every change that finished before its input ended
 the store's disk for a copy of the input, or else it exits with 3 and stores nothing. The copy has
 the manifest's permissions and no name, so it's gone however the `put` ends. A kill may leave an
 empty `.put-input`, which the next change removes. An ordinary file isn't copied.
+
+A `put` stores one whole version of its file, even if that's its standard input. If the file is
+overwritten, cut short or added to between the `put`'s start and the end of its reading, it may
+instead exit with 3, say that the file changed, and store nothing. Replacing the file by `mv` is
+safe: the `put` stores the version that it opened.
+
+### What a put can't know
+
+A `put` takes whatever it's given for the whole input. So if that ends at the end of a line, it
+stores just a part, and reports success, when:
+- **its file was left half written,** by a program that has failed or paused. Write a feed under
+  another name, and `mv` it into place when it's complete.
+- **the program that feeds its pipe fails.** `crew export old | crew put new` exits with 0 even if
+  `export` stopped at damage. To copy a store safely, go on only once `export` has succeeded:
+
+      crew export old > profiles.jsonl && crew init new && crew put new profiles.jsonl
 
 ## Queries
 
@@ -237,8 +253,8 @@ Of commits (src/change.stet, and the top of src/main.stet):
   `--after` without `--rank`.
 - Paging through a whole ranked search, with merges between the pages.
 - That a merge leaves the counts as they were.
-- Reading the input, passing it to the store, and printing the answers. A `put` may not notice if
-  its file is overwritten meanwhile, and then stores a mix or a part (REVIEWS.md).
+- Reading the input, passing it to the store, and printing the answers.
+- That a `put` stores one whole version of a file that's changed at any point, or stores nothing.
 - The engine as a whole, against a plain model after generated histories of changes. These have
   made-up profiles, and odd ones with other spellings, awkward ids, limits and 130 jobs.
 - That a change is stored whole or not at all, with simulated kills, power cuts and disk failures,
@@ -254,6 +270,8 @@ Of commits (src/change.stet, and the top of src/main.stet):
 ### Checked as it runs
 
 - The checksum of everything that's read from the store.
+- That a `put`'s file kept its size and its time, and gives the same lines when it's read again, going
+  by a 64-bit checksum (src/feed.stet).
 - That a manifest's segments have ascending numbers, all below the next one to be used.
 - That a segment is given its ids in ascending order. The proof that an id has one live version
   relies on this check within each segment.

@@ -7,6 +7,7 @@ import system
 import ./change
 import ./contents { Contents }
 import ./extents
+import ./feed { Feed }
 import ./folders
 import ./manifest
 import ./profile { Profile }
@@ -95,7 +96,7 @@ data NoSuchProfile { id: Text }
 fn run(command: Command) {
   match command {
     :init(store) => change.init(io.Folder.open_or_create(store.path()))
-    :put(store, file) => put(folders.to_edit(store), io.reader_or_stdin(file?.path()))
+    :put(store, file) => put(folders.to_edit(store), Feed.open(file?.path()))
     :delete(store, ids) => delete(folders.to_edit(store), ids)
     :get(store, id) =>
       print_profile(Snapshot.open(folders.to_read(store)).get(id) else fail NoSuchProfile { id })
@@ -111,13 +112,18 @@ fn run(command: Command) {
   }
 }
 
-fn put(folder: io.Folder, take input: io.Reader) {
-  // Only an ordinary file has a size. Any other input has ended before the put takes its turn.
+fn put(folder: io.Folder, take input: Feed) {
+  // Any input but an ordinary file has ended before the put takes its turn.
   claim before io.Folder.lock(_) {
-    input.size() is not none or last io.Reader.read_line returned none
+    not input.may_wait() or last io.Reader.read_line returned none
   }
 
-  if input.size() is none { input = copy_lines(folder, input) }
+  // Nothing is stored until the feed has reached its end, where it looks for a change.
+  claim before manifest.save(_, _) {
+    Feed.read_line never failed and last Feed.read_line returned none
+  }
+
+  if input.may_wait() { input = copy_lines(folder, input) }
   var stored = 0
   change.apply(folder, (edit draft) => stored = put_lines(edit draft, edit input))
   Console.print("stored {profiles(stored)}")
@@ -127,13 +133,13 @@ const copy_buffer_bytes = 1 << 16
 
 // Reads the input to its end, and returns a copy that never has to be waited for. A missing or
 // damaged store, or a bad line, is reported without waiting for the rest.
-fn copy_lines(folder: io.Folder, take input: io.Reader) -> io.Reader {
+fn copy_lines(folder: io.Folder, take input: Feed) -> Feed {
   _ = Snapshot.open(folder)
   file = scratch.create(folder)
   var buffer = List<u8>(), line_number = 0
   while input.read_line() is some(line) {
     line_number += 1
-    _ = parse_line(line, line_number)
+    _ = parse_line(line, line_number, edit input)
     buffer.extend(line)
     buffer.push('\n')
     if buffer.size >= copy_buffer_bytes {
@@ -143,11 +149,11 @@ fn copy_lines(folder: io.Folder, take input: io.Reader) -> io.Reader {
   }
 
   file.add(buffer)
-  file.into_reader()
+  Feed.unwatched(file)
 }
 
 // Returns how many profiles it has put.
-fn put_lines(edit draft: change.Change, edit input: io.Reader) -> Size {
+fn put_lines(edit draft: change.Change, edit input: Feed) -> Size {
   claim if succeeds { draft.keeps_ids_unique(old draft) }
 
   var line_number = 0, stored = 0
@@ -155,7 +161,7 @@ fn put_lines(edit draft: change.Change, edit input: io.Reader) -> Size {
     invariant draft.keeps_ids_unique(old draft)
 
     line_number += 1
-    draft.put(parse_line(line, line_number) else continue)
+    draft.put(parse_line(line, line_number, edit input) else continue)
     stored += 1
   }
 
@@ -163,9 +169,12 @@ fn put_lines(edit draft: change.Change, edit input: io.Reader) -> Size {
 }
 
 // Returns none for a blank line.
-fn parse_line(line: [u8], number: Size) -> Profile? {
+fn parse_line(line: [u8], number: Size, edit input: Feed) -> Profile? {
   if line.trim().is_empty() { return none }
-  json.decode_strict<Profile>(line) catch e { fail BadLine { number, problem: "{e}" } }
+  json.decode_strict<Profile>(line) catch e {
+    input.fail_if_changed()  // The line may be made of two versions, and be in neither.
+    fail BadLine { number, problem: "{e}" }
+  }
 }
 
 fn delete(folder: io.Folder, ids: [Text]) {
@@ -242,6 +251,9 @@ fn main() -> u8 {
       folders.NoStore(e) => Exit.bad_input.report("there's no store in {e.folder}; init makes one")
       change.FolderInUse(e) => Exit.bad_input.report("{e.folder} isn't a store, and isn't empty")
       io.Error(e) => Exit.file_failure.report(e.unquoted())
+      feed.Changed(e) => Exit.file_failure.report(
+        "nothing was stored: {e.name}: the file changed after the put began"
+      )
       extents.Damaged(e) => Exit.damaged.report("{e.path} is damaged: {e.problem}")
     }
   }

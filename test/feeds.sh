@@ -53,3 +53,7 @@ for way in by_name redirected open_to_write partly_read; do
     esac || { echo "$way, $step: exit $code with $(wc -l < stored) stored: $(cat err)"; exit 1; }
   done
 done
+
+# A byte-order mark may come just after the part that was read.
+{ echo heading; printf '\357\273\277'; head -n 2 old; } > feed
+[ "$(partly_read)" = "stored 2 profiles" ]
