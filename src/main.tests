@@ -120,6 +120,79 @@ test "a text that's only a zero-width space is found in quotes" with scenarios {
   })
 }
 
+const pasted: List<Text> = [
+  `{"id": "ana", "name": "Ana Ruiz", "port": "Palma\u200b", "languages": ["English", "Eng\u2060lish"], "jobs": [{"role": "Chief  Engineer", "yacht": "Petrel", "type": "sail", "length": 56, "year": 2021, "months": 30}, {"role": "\ufeffChief Engineer", "yacht": "Tern", "type": "sail", "length": 52, "year": 2018, "months": 10}]}`,
+  `{"id": "bo", "name": "\u1100\u1175\u11b7", "port": "Palma \u200e", "languages": ["English"], "jobs": [{"role": "Chief Engineer", "yacht": "Marlin", "type": "sail", "length": 60, "year": 2022, "months": 12}]}`,
+  `{"id": "cy", "name": "\u30b1\u30f3\u30b7\u3099", "port": "Fort  Lauderdale", "jobs": [{"role": "Chef", "yacht": "Comet", "type": "motor", "length": 45, "year": 2020, "months": 24}]}`,
+  `{"id": "di", "name": "\u30b1\u30f3\u30b7", "port": "Fort \u200b\u2009Lauderdale", "jobs": [{"role": "Chief\u00a0 Engineer", "yacht": "Heron", "type": "motor", "length": 40, "year": 2019, "months": 6}]}`,
+  `{"id": "ed", "name": "Ed Price", "port": "\ubd80\uc0b0"}`,
+  `{"id": "flo", "name": "Flo Marsh", "port": "\u1107\u116e\u1109\u1161\u11ab"}`,
+]
+
+fn with_pasted(scene: fn()) {
+  scenarios.run(main, autostart: false, () => {
+    expect run_command("init db") == CommandResult {}
+    expect run_command("put db", pasted.join("\n")).stdout == "stored 6 profiles\n"
+    scene()
+  })
+}
+
+test "pasted text is counted with what it looks like" with scenarios {
+  with_pasted(() => {
+    expect run_command("search db '' --count port --count language --limit 0").stdout.lines() == [
+      "6 candidates, showing 0",
+      "",
+      "By port:",
+      "  2 fort lauderdale",
+      "  2 palma",
+      "  2 부산",
+      "",
+      "By language:",
+      "  2 english",
+    ]
+  })
+}
+
+test "pasted text is found and ranked, and comes back as it was stored" with scenarios {
+  with_pasted(() => {
+    text = `port=palma job(role="chief engineer" type=sail length>=50)`
+    rank = "experience(role=\" chief   engi\u{200b}neer\")"
+    expect run_command("search db '{text}' --rank '{rank}' --count role --limit 1").stdout.lines()
+      == [
+        "2 candidates, showing 1",
+        "",
+        "ana: Ana Ruiz of Palma\u{200b} (English, Eng\u{2060}lish)",
+        "  Experience: 40 months",
+        "  Chief  Engineer on Petrel (56 m, sail), 30 months from 2021",
+        "  \u{feff}Chief Engineer on Tern (52 m, sail), 10 months from 2018",
+        "",
+        "By role:",
+        "  2 chief engineer",
+      ]
+
+    expect run_command("get db bo").stdout.lines() == [
+      `{"id":"bo","name":"`
+        + "\u{1100}\u{1175}\u{11b7}\",\"port\":\"Palma \u{200e}"
+        + `","languages":["English"],"jobs":[{"role":"Chief Engineer","yacht":"Marlin","type":"sail","length":60,"year":2022,"months":12}],"certificates":[]}`,
+    ]
+  })
+}
+
+test "a pasted name in parts is found by its whole letters" with scenarios {
+  with_pasted(() => {
+    expect run_command("search db 'name=김 or name=ケンジ' --after bo --count port").stdout.lines()
+      == [
+        "2 candidates, showing 1",
+        "",
+        "cy: ケン\u{30b7}\u{3099} of Fort  Lauderdale",
+        "",
+        "By port:",
+        "  1 fort lauderdale",
+        "  1 palma",
+      ]
+  })
+}
+
 test "a replaced profile isn't found by its old jobs" with scenarios {
   with_tool(() => {
     expect run_command("put db update").exit_code == 0
