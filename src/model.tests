@@ -84,16 +84,22 @@ const plain_spellings: List<(Text, Text)> = [
   ("’", "'"),
   ("\u{308}", ""),
   ("\u{a0}", " "),
+  ("\u{2009}", " "),
+  ("\u{200b}", ""),
+  ("\u{200e}", ""),
+  ("\u{feff}", ""),
+  ("\u{1100}\u{1175}\u{11b7}", "김"),
 ]
 
-// Returns the text in lower case, without accents or spaces at the ends.
+// Returns the text in lower case, with whole letters and single spaces between its words, and
+// without accents or invisible characters.
 fn plain(text: Str) -> Text {
   var spelled = text.lower_ascii()
   if not spelled.is_ascii() {
     for (marked, bare) in plain_spellings { spelled = spelled.replace(marked, bare) }
   }
 
-  spelled.trim()
+  spelled.words().list().join(" ")
 }
 
 fn days(date: time.Date?) -> Int {

@@ -14,10 +14,14 @@ const words: List<Text> = [
   "GOCEK",
   " gocek\u{a0}",
   "Go\u{308}cek",
+  "\u{feff}Gö\u{200b}cek \u{200e}",
   "Göcek Marina",
+  "Göcek \u{200b}\u{2009}Marina",
   "Français",
   "FRANÇAIS",
   "日本語",
+  "김",
+  "\u{1100}\u{1175}\u{11b7}",
   `Al "Salty" (Jr)`,
   "port=or",
   "never",
