@@ -27,6 +27,8 @@ None.
 13. Role counts are the same whatever `--limit`, `--after` and `--rank` say, and before and after a
     merge.
 14. A `put` that reports success stored one whole version of its input.
+15. Values that differ only in invisible characters, the amount of white space or letters written in
+    parts find the same candidates, and are counted together.
 
 ## Other rules
 - One bad line, or an unknown field, refuses a whole `put`. Blank lines are skipped.
@@ -68,7 +70,9 @@ None.
   such a group whatever its sign, and shows all the jobs that it added, even those of 0 months.
 - The total and the counts cover every match, whatever `--limit` and `--after` say. A candidate
   counts once under each language that they speak, and once under each role among the jobs that
-  would be shown with them. Counted values are in lower case, without accents.
+  would be shown with them.
+- A few whole letters, such as Hindi's U+095B, are never used in Unicode's composed form. They equal
+  their parts, and a count shows the parts, which look the same.
 - Lengths, years and months go from 0 to 65,535. So does the number after `experience(…)`, which may
   be in quotes like any other. The sum itself may be larger, and is exact.
 - A segment holds at most 2^32 entries.

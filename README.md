@@ -81,7 +81,7 @@ stores just a part, and reports success, when:
 
 One job has to meet everything in a `job(…)`, and one certificate everything in a `certificate(…)`.
 Conditions side by side must all hold, and `and`, `or`, `not` and parentheses work at both levels.
-Text matches a whole value, whatever its case and accents.
+Text matches a whole value, as "How text is matched" says below.
 
     crew search data 'job(role=captain) job(type=sail months>=24)'    # these may be two jobs
     crew search data 'job() not job(type=motor)'                      # has only worked under sail
@@ -96,6 +96,27 @@ mistyped search isn't answered, it also needs them if it:
 Without them such a value is refused, in any field and at any depth. The search exits with 2, and
 gives the column where the value begins. So `port=palma,antibes` and `port='palma'` are refused,
 while `name=o'neil` and `port="Palma, Mallorca"` work.
+
+### How text is matched
+
+In every text field, the stored value and the one that's asked for are compared whole, after these
+steps. Counts show what's left. A profile itself always comes back exactly as it was stored.
+
+1. **Invisible characters don't count,** anywhere. Those are Unicode's default-ignorable ones, such
+   as a zero-width space, a soft hyphen or a direction mark.
+2. **A letter written in parts equals the whole letter,** in any script, so `김` finds
+   `"\u1100\u1175\u11b7"`. Counts show it in Unicode's composed form, NFC.
+3. **Case doesn't count** in the Latin, Greek, Cyrillic, Armenian, Georgian and Adlam alphabets,
+   except in a few rare letters.
+4. **Accents don't count.** That covers the marks from U+0300 to U+036F, the vowel marks of Hebrew
+   and Arabic, and Arabic's stretching stroke. Other marks are part of the spelling, so `ケンジ`
+   differs from `ケンシ`, `й` from `и`, and the vowel signs of Hindi or Thai have to match.
+5. **Some characters match plainer ones.** Curly quotes and primes match straight quotes, so
+   `name=o'neil` finds O’Neil. Dashes and the minus sign match `-`. Special Latin letters and
+   ligatures match plain ones, as `ø` does `o`, `ß` does `ss` and `æ` does `ae`. Full-width letters,
+   digits and signs match ordinary ones, and so do the digits of Arabic, Persian, Devanagari, Bengali,
+   Thai and Burmese. So do a few variants of a letter, such as `ς` and `σ`, or `ی` and `ي`.
+6. **Any run of white space is one space,** and there's none at the ends.
 
 ### Experience
 
@@ -247,7 +268,7 @@ Of commits (src/change.stet, and the top of src/main.stet):
 
 ### Only tested
 
-- Parsing a query or a rank, ignoring case and accents, and comparing a field's numbers or dates.
+- Parsing a query or a rank, how text is matched, and comparing a field's numbers or dates.
 - That mistyped values are refused, and that any stored text can be asked for in double quotes.
 - The order of unranked candidates, counts and exports, that none of them is listed twice, and
   `--after` without `--rank`.

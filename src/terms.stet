@@ -30,10 +30,43 @@ pub table Field | word: Str  | owner: EntryKind | form: Form {
   expires       | "expires"  | :certificate     | :date
 }
 
-// Case, accents and spaces at the ends don't count. If a later library folds more characters,
-// `verify` reports the older terms, and `merge` builds them again.
-pub fn Field.words_term(self, words: Str) -> Text {
-  "{@word}={text_search.fold(unicode.trim(words))}"
+pub fn Field.words_term(self, words: Str) -> Text { "{@word}={plain_spelling(words)}" }
+
+// How a text is matched and counted: in lower case, with whole letters and one space between words,
+// and without accents or invisible characters. If this changes, or a later library folds more
+// characters, `verify` reports the older terms, and `merge` builds them again.
+fn plain_spelling(text: Str) -> Text {
+  // Nearly every text takes one of these two quicker ways.
+  if is_tidy(text) {
+    if text.is_ascii() { return text.lower_ascii() }
+    return text_search.fold(unicode.nfc(text))
+  }
+
+  var visible = ""
+  for c in text.chars {
+    if not unicode.is_default_ignorable(c) { visible.push_char(c) }
+  }
+
+  // Dropping an accent can bring together two parts of a letter, or two spaces.
+  unicode.words(unicode.nfc(text_search.fold(unicode.nfc(visible)))).join(" ")
+}
+
+// Whether the text has only letters and visible ASCII, with one space between its words.
+fn is_tidy(text: Str) -> Bool {
+  var previous: Char = ' '
+  for c in text.chars {
+    is_usual = match c {
+      '!'..='~' => true
+      ' ' => previous != ' '
+      else => unicode.category(c) is :uppercase_letter | :lowercase_letter | :other_letter
+        and not unicode.is_default_ignorable(c)
+    }
+
+    if not is_usual { return false }
+    previous = c
+  }
+
+  previous != ' '
 }
 
 pub fn Field.number_term(self, number: u16) -> Text { "{@word}={Int(number).zero_pad(5)}" }

@@ -113,8 +113,9 @@ test "every invisible character, space and letter in parts reads as it looks" {
       expect counted_as("{c} a{c}b {c} \u{1107}{c}\u{116e} {c}") == "ab 부"
     } else if c.is_space() {
       expect counted_as("{c}a{c}b{c}{c}c{c}") == "a b c"
-    } else {
+    } else if unicode.category(c) is not :unassigned | :private_use {
       expect counted_as(unicode.nfd("{c}")) == counted_as("{c}")
+      expect counted_as("{c} \u{1100}{c}\u{1175}") == counted_as("{c}  \u{1100}{c}\u{1175}")
     }
   }
 }
@@ -127,15 +128,29 @@ test "an accent by itself leaves no extra space" {
   expect counted_as("\u{301} a \u{301} b \u{301}") == "a b"
 }
 
+// So an older store finds every value whose matching hasn't changed, without a merge.
+test "a whole and visible character has the term that the first stores gave it" {
+  set_time_limit(120s)
+  for code in 0..=0x10ffff {
+    c = Char.of(u32(code)) else continue
+    words = "Ö{c} {c}b"
+    if not unicode.is_default_ignorable(c) and not c.is_space() and unicode.nfc(words) == words {
+      expect counted_as(words) == text_search.fold(words)
+    }
+  }
+}
+
 // Stored terms were folded by an earlier build. If a new library fails this, searches will miss
 // profiles in existing stores until they're merged, so see to that before changing the checksum.
 test "the library folds every character as it did when stores were written" {
   set_time_limit(120s)
-  var checksum: u32 = 0
+  var checksum: u32 = 0, first_checksum: u32 = 0
   for code in 0..=0x10ffff {
     character = Char.of(u32(code)) else continue
     checksum = crc.crc32c(checksum, Field.role.words_term("{character}"))
+    first_term = "role={text_search.fold(unicode.trim("{character}"))}"
+    first_checksum = crc.crc32c(first_checksum, first_term)
   }
 
-  expect checksum == 2030255807
+  expect (first_checksum, checksum) == (2030255807, 484138784)
 }
