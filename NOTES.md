@@ -28,7 +28,8 @@ None.
     merge.
 14. A `put` that reports success stored one whole version of its input.
 15. Values that differ only in invisible characters, the amount of white space or letters written in
-    parts find the same candidates, and are counted together.
+    parts find the same candidates, and are counted together. An earlier build's store may need one
+    merge first, and `verify` then says so.
 
 ## Other rules
 - One bad line, or an unknown field, refuses a whole `put`. Blank lines are skipped.
@@ -58,6 +59,8 @@ None.
   even a lost manifest.
 - Only `verify` reads everything. Another command reports just the damage that it reads, and `export`
   may have printed some profiles by then.
+- `verify` reports any damage ahead of the need to merge. It asks for a merge whenever a segment's
+  terms aren't what this build would write, even if only for a deleted profile.
 - If an old segment can't be removed after a commit, `merge` exits with 3. A `put` or `delete` warns.
 - A `put` or `delete` also merges any eight segments of about one size, and rewrites any that's
   mostly deleted. That's part of the same change, so it needs disk space too.

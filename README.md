@@ -41,9 +41,10 @@ yacht, and leaves out people who did each part of that on a different boat.
 | `generate COUNT [--seed N]` | Prints made-up profiles |
 
 The exit code is 1 if `get` finds nothing, 2 for a mistake in the command, query or input, 3 if a
-file can't be read or written or a `put`'s file changes, and 4 if the store is damaged. A folder
-that has a file with a segment's name, such as `000001.segment`, and no manifest is a damaged store.
-Every command on it, even `init`, says that the manifest is missing and changes nothing.
+file can't be read or written or a `put`'s file changes, and 4 if the store is damaged or
+`verify` says to merge it. A folder that has a file with a segment's name, such as `000001.segment`,
+and no manifest is a damaged store. Every command on it, even `init`, says that the manifest is
+missing and changes nothing.
 
 A profile is one line of JSON. The three lists and `expires` may be left out.
 
@@ -204,6 +205,13 @@ takes about 0.3 s and 60 MB on a million profiles, and `job()` with `--count rol
 A deleted or replaced profile stays on the disk until its segment is merged. So erasing someone
 takes `delete` and then `merge`, with nothing else running. If the merge fails, run it again.
 
+### Stores from earlier builds
+
+They open as they are. But earlier builds indexed a value with an invisible character, extra white
+space or a letter in parts just as it was written. Searches may miss such a value, and counts may
+list it apart, until the store has had one `merge`. Every other value is found without one. Run
+`verify` to find out: if the store is intact but needs the merge, it says so and exits with 4.
+
 ### Backups
 
 Back up and restore the whole folder, while no change is running. An older manifest whose segments
@@ -273,7 +281,8 @@ Of commits (src/change.stet, and the top of src/main.stet):
 - The order of unranked candidates, counts and exports, that none of them is listed twice, and
   `--after` without `--rank`.
 - Paging through a whole ranked search, with merges between the pages.
-- That a merge leaves the counts as they were.
+- That a merge leaves the counts as they were, or brings an earlier build's store up to date, and
+  that `verify` says when that's needed.
 - Reading the input, passing it to the store, and printing the answers.
 - That a `put` stores one whole version of a file that's changed at any point, or stores nothing.
 - The engine as a whole, against a plain model after generated histories of changes. These have

@@ -254,6 +254,8 @@ fn main() -> u8 {
       feed.Changed(e) => Exit.file_failure.report(
         "nothing was stored: {e.name}: the file changed after the put began"
       )
+      snapshot.NeedsMerge(e) =>
+        Exit.damaged.report("{e.folder} was indexed by older rules for matching text; merge it")
       extents.Damaged(e) => Exit.damaged.report("{e.path} is damaged: {e.problem}")
     }
   }

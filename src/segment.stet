@@ -134,8 +134,11 @@ pub fn Segment.terms_in(self, range: TermRange) -> List<(Text, TermList)> {
   found
 }
 
+// Terms that are intact but `outdated` come from a build that had other rules for matching text.
+pub type Terms = current | outdated
+
 // Reads every byte, and compares the stored index with one that's built again from the blocks.
-pub fn Segment.verify(self) {
+pub fn Segment.verify(self) -> Terms {
   if @file.size() > @written_size { fail extents.damaged(@file, "it has bytes after its end") }
 
   var ids = @ids(), blocks = @blocks(), rebuilt = Indexer()
@@ -148,11 +151,15 @@ pub fn Segment.verify(self) {
   if @boundaries() != rebuilt.blocks { fail @mismatch("boundaries") }
 
   expected = rebuilt.into_term_lists()
-  if @footer.terms.row_count != expected.size { fail @mismatch("terms") }
-  var terms = paged.Reader(@file, @footer.terms)
-  for number, (term, list) in expected {
-    if terms.row(number) != term_row(term, list) { fail @mismatch("terms") }
+  var terms = paged.Reader(@file, @footer.terms), same_count = 0
+  for number in 0..@footer.terms.row_count {
+    row = terms.row(number)
+    if expected.get(number) is some((term, list)) and row == term_row(term, list) {
+      same_count += 1
+    }
   }
+
+  if same_count == expected.size == @footer.terms.row_count { :current } else { :outdated }
 }
 
 fn Segment.mismatch(self, what: Str) -> extents.Damaged {

@@ -107,12 +107,21 @@ test "a range of terms is read with its lists" {
   expect seen == ["length=00056 [0]", "length=00058 [5]", "length=00062 [4]"]
 }
 
-test "verify notices an index that was built from other profiles" {
-  var writer = Writer.create(db(), 1), other = Indexer()
+fn ana_indexed_as(number: Size, line: Str) -> Segment {
+  var writer = Writer.create(db(), number), other = Indexer()
   writer.add(parsed(ana))
-  other.add(parsed(each(ana.replace("Palma", "Genoa"), Text(chloe))))
+  other.add(parsed(line))
   writer.index = other
-  expect Segment.open(db(), 1, writer.finish()).verify() fails extents.Damaged { .. }
+  Segment.open(db(), number, writer.finish())
+}
+
+test "verify notices an index that was built from other profiles" {
+  expect ana_indexed_as(1, ana).verify() == :current
+  expect ana_indexed_as(2, chloe).verify() fails extents.Damaged { .. }
+
+  // These have another term, one more, and one fewer.
+  (from, to) = each(("Palma", "Genoa"), (`"English"`, `"English","Zulu"`), (`,"English"`, ""))
+  expect ana_indexed_as(3, ana.replace(from, to)).verify() == :outdated
 }
 
 test "another segment of the same shape isn't mistaken for this one" {

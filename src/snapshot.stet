@@ -152,10 +152,13 @@ fn LiveProfiles.add(edit self, take scan: Scan) {
   if scan.next() is some(profile) { @heads.push(Head { profile, rest: scan }) }
 }
 
+pub data NeedsMerge { folder: Text }
+
 // Verifies each segment, and that no profile has two live versions. Returns how many are live.
+// It only asks for a merge if it has found no damage.
 pub fn verify(folder: io.Folder) -> Size {
   store = Snapshot.open(folder)
-  for part in store.parts { part.segment.verify() }
+  terms = store.parts.map(part => part.segment.verify())
 
   var previous_id = "", count = 0
   store.each_profile(profile => {
@@ -167,6 +170,7 @@ pub fn verify(folder: io.Folder) -> Size {
     count += 1
   })
 
+  if terms.has(:outdated) { fail NeedsMerge { folder: folder.name } }
   count
 }
 
