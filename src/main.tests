@@ -90,6 +90,24 @@ test "a mistyped search is refused, and not answered" with scenarios {
   })
 }
 
+// Runs the command with exactly these bytes in place of `%`.
+fn run_with_bytes(command: Str, bytes: [u8]) -> CommandResult {
+  run_command(command.replace("%", shlex.join([system.decode_file_name(bytes)])))
+}
+
+fn expect_not_utf8(ran: CommandResult) {
+  expect (ran.exit_code, ran.stdout) == (2, "")
+  expect ran.stderr.contains("UTF-8")
+}
+
+test "a query in Latin-1 is refused, and not answered" with scenarios {
+  with_tool(() => {
+    expect run_command("put db", ana.replace("Palma", "Göcek")).exit_code == 0
+    text = concat([each("", "not "), "port=G", [0xf6], "cek"])
+    expect_not_utf8(run_with_bytes("search db %", text))
+  })
+}
+
 const punctuated: List<Text> = [
   `{"id":"ana","name":"Ana Ruiz","port":"Palma, Mallorca","languages":["Spanish"],"jobs":[{"role":"Chef","yacht":"Salt & Light","type":"sail","length":56,"year":2021,"months":30}]}`,
   `{"id":"bo","name":"O'Neil","port":"Palma","languages":["English"],"jobs":[{"role":"Chef","yacht":"Or","type":"motor","length":40,"year":2019,"months":12},{"role":"Deckhand","yacht":"Petrel","type":"sail","length":30,"year":2017,"months":6}]}`,
