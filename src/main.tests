@@ -108,6 +108,67 @@ test "a query in Latin-1 is refused, and not answered" with scenarios {
   })
 }
 
+const commands_with_text: List<Text> = [
+  `search db 'not port="'%'"'`,
+  `search db '' --json --rank 'experience(role="'%'")'`,
+  "search db '' --after=%",
+  "search db '' --after=% --rank 'experience()'",
+  "get db %",
+  "delete db ana % ben",
+]
+
+// The last is valid, and is what the library puts in place of the byte 0xf6.
+const byte_pieces: List<List<u8>> = [
+  [0xf6],
+  [0xc3],
+  [0xb6],
+  [0xc0, 0xaf],
+  [0xed, 0xa0, 0x80],
+  [0xf4, 0x90, 0x80, 0x80],
+  [0xef, 0xbf, 0xbd],
+  [0xf4, 0x8f, 0xbb, 0xb6],
+]
+
+test "text on the command line is refused exactly if it isn't UTF-8" with scenarios {
+  with_tool(() => {
+    command = each(commands_with_text)
+    before = store_files()
+    for first in byte_pieces {
+      for second in byte_pieces + [[]] {
+        bytes = concat(["a", first, second])
+        ran = run_with_bytes(command, bytes)
+        if bytes.utf8() is none {
+          expect_not_utf8(ran)
+          expect store_files() == before
+        } else {
+          expect not ran.stderr.contains("UTF-8")
+          restore(before)
+        }
+      }
+    }
+  })
+}
+
+test "text on the command line means what it does in a profile" with scenarios {
+  with_tool(() => {
+    text = each("Göcek", "\u{fffd}", "\u{10fef6}")
+    line = profile_line(text, "Zed", text)
+    expect run_command("put db", line).exit_code == 0
+    expect run_with_bytes("search db port=% --limit 0", text).stdout == "1 candidate, showing 0\n"
+    expect run_with_bytes("get db %", text).stdout == line
+  })
+}
+
+test "a path may be any bytes" with scenarios {
+  with_tool(() => {
+    path = concat(["G", [0xf6], "cek"])
+    scenarios.write_file(system.decode_file_name(concat([path, ".feed"])), ana)
+    expect run_with_bytes("init %", path) == CommandResult {}
+    expect run_with_bytes("put % %.feed", path).stdout == "stored 1 profile\n"
+    expect run_with_bytes("get % ana", path).stdout == "{ana}\n"
+  })
+}
+
 const punctuated: List<Text> = [
   `{"id":"ana","name":"Ana Ruiz","port":"Palma, Mallorca","languages":["Spanish"],"jobs":[{"role":"Chef","yacht":"Salt & Light","type":"sail","length":56,"year":2021,"months":30}]}`,
   `{"id":"bo","name":"O'Neil","port":"Palma","languages":["English"],"jobs":[{"role":"Chef","yacht":"Or","type":"motor","length":40,"year":2019,"months":12},{"role":"Deckhand","yacht":"Petrel","type":"sail","length":30,"year":2017,"months":6}]}`,

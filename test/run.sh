@@ -36,6 +36,13 @@ expect_exit 0 "$PROGRAM" delete db c0000002
 expect_exit 1 "$PROGRAM" get db c0000002
 expect_exit 3 "$PROGRAM" put db missing
 
+# Only a path may be bytes that aren't UTF-8.
+latin1=$(printf 'G\366cek')
+expect_exit 0 "$PROGRAM" init "$latin1"
+expect_exit 2 "$PROGRAM" search "$latin1" "not port=$latin1"
+expect_text err UTF-8
+expect_exit 1 "$PROGRAM" get "$latin1" "$(printf '\364\217\273\266')"
+
 # Output that's lost, as on a full disk, is a file that can't be written.
 for arguments in "export db" "get db c0000001" "search db job()" "stats db" "verify db" \
     "put db /dev/null" "delete db nobody" "generate 1000"; do
