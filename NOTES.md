@@ -44,8 +44,8 @@ None.
   sum comes first, and that order settles ties.
 - With `--rank`, `--after` goes by that person's profile as it's now stored, whether or not they
   match. An unknown or deleted id exits with 2, even with `--limit 0`.
-- A mistake in the query is reported ahead of one in `--rank`. If `--rank` is given twice, the last
-  one counts.
+- Text that isn't UTF-8 is reported first, and then a mistake in the query ahead of one in `--rank`.
+  If `--rank` is given twice, the last one counts.
 - A profile's texts can't be blank, or have a character below a space, such as a line break.
 - Deleting an unknown id, or running `init` on a store, succeeds and changes nothing, so that either
   can be run again after a kill.

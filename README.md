@@ -46,6 +46,8 @@ file can't be read or written or a `put`'s file changes, and 4 if the store is d
 and no manifest is a damaged store. Every command on it, even `init`, says that the manifest is
 missing and changes nothing.
 
+A query, a `--rank` or an id that isn't UTF-8 is refused with exit code 2. A path may be any bytes.
+
 A profile is one line of JSON. The three lists and `expires` may be left out.
 
     {"id":"ana","name":"Ana Ruiz","port":"Palma","languages":["Spanish"],"jobs":[{"role":"Chief Engineer","yacht":"Petrel","type":"sail","length":56,"year":2021,"months":30}],"certificates":[{"title":"ENG1","issuer":"MCA","expires":"2028-03-01"}]}

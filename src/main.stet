@@ -60,22 +60,35 @@ type Command =
   | init(store: cli.File)  // create an empty store in a folder
   | put(store: cli.File, file: cli.FileOrDash?)  // add or replace profiles, given as lines of JSON
   | delete(store: cli.File, ids: Ids)  // remove profiles, with their jobs and certificates
-  | get(store: cli.File, id: Text)  // print one profile
+  | get(store: cli.File, id: Utf8)  // print one profile
   // find candidates, as in 'job(role=chef length>=50) port=palma'
-  | search(store: cli.File, query: Text, Search)
+  | search(store: cli.File, query: Utf8, Search)
   | export(store: cli.File)          // print every profile, as put reads them
   | merge(store: cli.File)           // rewrite the store as one segment, without old versions
   | stats(store: cli.File)           // list the segments
   | verify(store: cli.File)          // read everything, and report any damage
   | generate(count: Size, Generate)  // print made-up profiles, as put reads them
 
-type Ids = List<Text> where it.size > 0
+type Ids = List<Utf8> where it.size > 0
+
+// An argument that's text. A plain Text would take any bytes, with stand-ins for the invalid ones.
+data Utf8 { typed: Text }
+
+Utf8 is Shown, FromText {
+  misfit = "has to be valid UTF-8"
+
+  fn text(self) -> Text { @typed }
+
+  fn read(argument: Str) -> Utf8? {
+    Utf8 { typed: try system.raw_name_bytes(argument).into_text() }
+  }
+}
 
 data Search {
   count: List<search.Facet>,  // count all the matching candidates by this
-  rank: Text?,                // order them by a sum, as in 'experience(role=captain)'
+  rank: Utf8?,                // order them by a sum, as in 'experience(role=captain)'
   limit: Size = 10,           // how many candidates to show
-  after: Text?,               // show the ones that come after this id
+  after: Utf8?,               // show the ones that come after this id
   json: Bool,                 // print the results as JSON
 }
 
@@ -97,10 +110,10 @@ fn run(command: Command) {
   match command {
     :init(store) => change.init(io.Folder.open_or_create(store.path()))
     :put(store, file) => put(folders.to_edit(store), Feed.open(file?.path()))
-    :delete(store, ids) => delete(folders.to_edit(store), ids)
-    :get(store, id) =>
+    :delete(store, ids) => delete(folders.to_edit(store), ids.map(id => id.typed))
+    :get(store, Utf8 { typed: id }) =>
       print_profile(Snapshot.open(folders.to_read(store)).get(id) else fail NoSuchProfile { id })
-    :search(store, text, options) => print_search(folders.to_read(store), text, options)
+    :search(store, text, options) => print_search(folders.to_read(store), text.typed, options)
     :export(store) =>
       Snapshot.open(folders.to_read(store)).each_profile(profile => print_profile(profile))
     :merge(store) => merge(folders.to_edit(store))
@@ -197,9 +210,9 @@ fn print_search(folder: io.Folder, text: Str, options: Search) {
   request = search.Request {
     query: query.parse(text),
     facets: options.count,
-    rank: parse_rank(options.rank),
+    rank: parse_rank(options.rank?.typed),
     limit: options.limit,
-    after: options.after,
+    after: options.after?.typed,
   }
 
   results = search.run(Snapshot.open(folder), request)
