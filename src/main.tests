@@ -272,6 +272,20 @@ test "a pasted name in parts is found by its whole letters" with scenarios {
   })
 }
 
+const gus = `{"id": "gus", "name": "Gus Lund", "port": "Palma"}`
+
+test "an id with direction marks is refused" with scenarios {
+  with_pasted(() => {
+    before = store_files()
+    marked = `{"id": "\u202a+34600000001\u202c", "name": "N", "port": "Palma"}`
+    expect run_command("put db", "{gus}\n{marked}\n")
+      == refusal(2, "nothing was stored: line 2: {bad_id}")
+    expect store_files() == before
+  })
+}
+
+const bad_id = `"id": can't have an invisible or control character, or a line break`
+
 // The build of commit 3a8c535 wrote this store, by its own rules for ids and for text. It has the
 // first two of `old_profiles` in one segment, and the rest in another.
 const old_store = embed "../test/old_store/"
