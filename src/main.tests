@@ -2,6 +2,7 @@
 import file_details
 import shlex
 import sim
+import unicode
 import server/scenarios {
   CommandResult, HostProcess, check_all_or_nothing, check_concurrent, run_command, start_command,
 }
@@ -285,6 +286,48 @@ test "an id with direction marks is refused" with scenarios {
 }
 
 const bad_id = `"id": can't have an invisible or control character, or a line break`
+
+fn is_barred_from_ids(c: Char) -> Bool {
+  unicode.is_default_ignorable(c) or Int(c) is 0..=0x1f | 0x7f..=0x9f | 0x2028 | 0x2029
+}
+
+// The characters on both sides of each edge of those that are barred, spaces or unsafe to print.
+fn edge_characters() -> List<Char> {
+  var found: List<Char> = ['\u{301}', '\u{fffd}'], previous: Char = '\0'
+  for code in 1..=0x10ffff {
+    c = Char.of(u32(code)) else continue
+    if is_barred_from_ids(c) != is_barred_from_ids(previous)
+        or c.is_space() != previous.is_space()
+        or c.is_unsafe_to_print() != previous.is_unsafe_to_print() {
+      found.append([previous, c])
+    }
+
+    previous = c
+  }
+
+  found
+}
+
+test "an id is refused, or is shown so that it can be paged from and deleted by" with scenarios {
+  set_time_limit(120s)
+  scenarios.run(main, autostart: false, () => {
+    expect run_command("init db") == CommandResult {}
+    rank = each("", "--rank 'experience()'")
+    for c in edge_characters() {
+      (first, second) = ("{c}a{c}", "{c}b{c}")
+      ran = run_command("put db", profile_line(first, "N", "P") + profile_line(second, "N", "P"))
+      expect (c, ran.exit_code) == (c, if is_barred_from_ids(c) { 2 } else { 0 })
+      if ran.exit_code != 0 { continue }
+
+      expect run_command("search db '' {rank} --limit 1").stdout.lines()[2] == "{first}: N of P"
+      expect run_with_bytes("search db '' {rank} --after %", first).stdout.lines()[..3]
+        == ["2 candidates, showing 1", "", "{second}: N of P"]
+      for id in [first, second] {
+        expect run_with_bytes("delete db %", id).stdout == "deleted 1 profile\n"
+      }
+    }
+  })
+}
 
 // The build of commit 3a8c535 wrote this store, by its own rules for ids and for text. It has the
 // first two of `old_profiles` in one segment, and the rest in another.
