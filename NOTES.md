@@ -30,6 +30,7 @@ None.
 15. Values that differ only in invisible characters, the amount of white space or letters written in
     parts find the same candidates, and are counted together. An earlier build's store may need one
     merge first, and `verify` then says so.
+16. Any id that `put` accepts is shown exactly as it is, so I can page from it and delete by it.
 
 ## Other rules
 - One bad line, or an unknown field, refuses a whole `put`. Blank lines are skipped.

@@ -52,6 +52,10 @@ A profile is one line of JSON. The three lists and `expires` may be left out.
 
     {"id":"ana","name":"Ana Ruiz","port":"Palma","languages":["Spanish"],"jobs":[{"role":"Chief Engineer","yacht":"Petrel","type":"sail","length":56,"year":2021,"months":30}],"certificates":[{"title":"ENG1","issuer":"MCA","expires":"2028-03-01"}]}
 
+An id can't have an invisible character, a control character, U+2028 or U+2029. So a search shows it
+exactly as it is, and that can be given to `--after`, `get` and `delete`. If it begins with a dash,
+write `--after=ID`, or `delete STORE -- ID`.
+
 A `put` from a pipe or a terminal reads all of its input before it takes its turn. So it holds up no
 other command, and comes after every change that finished before its input ended. It needs room on
 the store's disk for a copy of the input, or else it exits with 3 and stores nothing. The copy has
@@ -214,6 +218,10 @@ space or a letter in parts just as it was written. Searches may miss such a valu
 list it apart, until the store has had one `merge`. Every other value is found without one. Run
 `verify` to find out: if the store is intact but needs the merge, it says so and exits with 4.
 
+Such a store may also have profiles that `put` now refuses. They can still be searched for, read,
+exported, merged and deleted, but have to be corrected before an export is put into another store.
+Take their ids from `--json`, since a search's text shows some characters as `�`.
+
 ### Backups
 
 Back up and restore the whole folder, while no change is running. An older manifest whose segments
@@ -279,6 +287,7 @@ Of commits (src/change.stet, and the top of src/main.stet):
 ### Only tested
 
 - Parsing a query or a rank, how text is matched, and comparing a field's numbers or dates.
+- That an id that's accepted is shown as it is, and that text that isn't UTF-8 is refused.
 - That mistyped values are refused, and that any stored text can be asked for in double quotes.
 - The order of unranked candidates, counts and exports, that none of them is listed twice, and
   `--after` without `--rank`.

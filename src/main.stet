@@ -184,9 +184,13 @@ fn put_lines(edit draft: change.Change, edit input: Feed) -> Size {
 // Returns none for a blank line.
 fn parse_line(line: [u8], number: Size, edit input: Feed) -> Profile? {
   if line.trim().is_empty() { return none }
-  json.decode_strict<Profile>(line) catch e {
+  {
+    parsed = json.decode_strict<Profile>(line) catch e { fail BadLine { number, problem: "{e}" } }
+    if parsed.objection() is some(problem) { fail BadLine { number, problem } }
+    parsed
+  } catch bad_line {
     input.fail_if_changed()  // The line may be made of two versions, and be in neither.
-    fail BadLine { number, problem: "{e}" }
+    fail bad_line
   }
 }
 

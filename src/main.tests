@@ -384,6 +384,20 @@ test "an old store with no such value needs no merge" with scenarios {
   })
 }
 
+test "an old id that a put would refuse still works, as --json gives it" with scenarios {
+  with_old_store(() => {
+    if each(false, true) { expect run_command("merge db") == CommandResult {} }
+    printed = run_command(`search db 'name="bo lund"' --json`).stdout
+    id = json.decode<search.Results>(printed).candidates[0].id
+    expect run_with_bytes("get db %", id).stdout == profile_line(id, "Bo Lund", "Gocek\u{200e}")
+    expect run_with_bytes("search db '' --rank 'experience()' --after %", id).stdout
+      == "5 candidates, showing 0\n"
+    expect run_command(`search db 'name="bo lund"'`).stdout.lines()[2]
+      == "\u{fffd}+34600000001\u{fffd}: Bo Lund of Gocek\u{fffd}"
+    expect run_with_bytes("delete db %", id).stdout == "deleted 1 profile\n"
+  })
+}
+
 test "damage to an old store isn't taken for the need to merge" with scenarios {
   with_old_store(() => {
     path = each("db/000001.segment", "db/000002.segment")

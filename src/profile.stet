@@ -39,6 +39,21 @@ pub data Profile {
 
 pub Profile is Json { home_port as "port" }
 
+// Says why a put can't take this profile. These rules aren't in its types, since older stores may
+// have profiles that break them, and those still have to be read and merged.
+pub fn Profile.objection(self) -> Text? {
+  if @id.chars.any(c => cannot_be_shown(c)) {
+    return `"id": can't have an invisible or control character, or a line break`
+  }
+
+  none
+}
+
+fn cannot_be_shown(c: Char) -> Bool {
+  unicode.is_default_ignorable(c)
+    or unicode.category(c) is :control | :line_separator | :paragraph_separator
+}
+
 // The profile's own entry, which ends its block.
 data Person is Bytes { id: Label, name: Label, home_port: Label, languages: List<Label> }
 

@@ -1,5 +1,5 @@
 // Search results as text for people.
-import printf
+import unicode
 import ./profile { Certificate, Job }
 import ./search { Candidate, Results }
 
@@ -23,7 +23,19 @@ pub fn lines(results: Results) -> List<Text> {
     }
   }
 
-  out.map(line => printf.replace_control_chars(line))
+  out.map(line => safe_to_print(line))
+}
+
+// The library also calls some private characters unsafe, since they may stand for a file name's
+// bytes. Here they're only ever themselves, and an id that has one has to be shown as it is.
+fn safe_to_print(line: Str) -> Text {
+  var safe = ""
+  for c in line.chars {
+    is_unsafe = c.is_unsafe_to_print() and unicode.category(c) != :private_use
+    safe.push_char(if is_unsafe { '\u{fffd}' } else { c })
+  }
+
+  safe
 }
 
 fn heading(results: Results) -> Text {
