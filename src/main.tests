@@ -329,6 +329,16 @@ test "an id is refused, or is shown so that it can be paged from and deleted by"
   })
 }
 
+test "a port of just an accent is refused as blank" with scenarios {
+  with_pasted(() => {
+    before = store_files()
+    hal = `{"id": "hal", "name": "Hal Ito", "port": "\u0301"}`
+    expect run_command("put db", "{gus}\n{hal}\n")
+      == refusal(2, `nothing was stored: line 2: "port": can't be blank`)
+    expect store_files() == before
+  })
+}
+
 // The build of commit 3a8c535 wrote this store, by its own rules for ids and for text. It has the
 // first two of `old_profiles` in one segment, and the rest in another.
 const old_store = embed "../test/old_store/"
