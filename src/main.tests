@@ -339,6 +339,48 @@ test "a port of just an accent is refused as blank" with scenarios {
   })
 }
 
+// The path of each kind of text in a profile's JSON, with the text that `ana` has there.
+const texts_of_ana: List<(Text, Text)> = [
+  ("id", "ana"),
+  ("name", "Ana Ruiz"),
+  ("port", "Palma"),
+  ("languages[1]", "English"),
+  ("jobs[1].role", "Second Engineer"),
+  ("jobs[0].yacht", "Petrel"),
+  ("certificates[0].title", "ENG1"),
+  ("certificates[0].issuer", "MCA"),
+]
+
+const nothings: List<Text> = [
+  " ",
+  "\u{a0}",
+  "\u{2028}",
+  "\u{ad}",
+  "\u{200b}",
+  "\u{3164}",
+  "\u{e0001}",
+  "\u{301}",
+  "\u{64e}",
+]
+
+test "any text with only accents, invisible characters and spaces is refused" with scenarios {
+  scenarios.run(main, autostart: false, () => {
+    expect run_command("init db") == CommandResult {}
+    blank = each(nothings) + each(nothings + [""])
+    for (path, text) in texts_of_ana {
+      ran = run_command("put db", ana.replace(json.quote(text), json.quote(blank)))
+      expect (ran.exit_code, ran.stdout) == (2, "")
+      expect ran.stderr.starts_with("crew: nothing was stored: line 1: \"{path}\": can't be blank")
+
+      // One letter anywhere in it is enough.
+      if path != "id" {
+        lettered = json.quote("{blank}é{blank}")
+        expect run_command("put db", ana.replace(json.quote(text), lettered)).exit_code == 0
+      }
+    }
+  })
+}
+
 // The build of commit 3a8c535 wrote this store, by its own rules for ids and for text. It has the
 // first two of `old_profiles` in one segment, and the rest in another.
 const old_store = embed "../test/old_store/"
