@@ -47,7 +47,8 @@ None.
   match. An unknown or deleted id exits with 2, even with `--limit 0`.
 - Text that isn't UTF-8 is reported first, and then a mistake in the query ahead of one in `--rank`.
   If `--rank` is given twice, the last one counts.
-- A profile's texts can't be blank, or have a character below a space, such as a line break.
+- A profile's texts can't have a character below a space, such as a line break. An id that's only
+  invisible characters is refused as blank.
 - Deleting an unknown id, or running `init` on a store, succeeds and changes nothing, so that either
   can be run again after a kill.
 - A change that exits with 3 or is killed may have been stored, whole. It's safe to run it again.
@@ -67,7 +68,8 @@ None.
   mostly deleted. That's part of the same change, so it needs disk space too.
 - An empty query matches everyone. A job's field outside `job(…)` is refused. Keywords and fields
   are in lower case, `""` in a quoted value is one quote, and a query nests less than 1,000 deep.
-- A value that's only zero-width characters needs double quotes too.
+- A value that's only zero-width characters needs double quotes too. Like one that's only accents, it
+  finds the blank texts that an earlier build stored, which are counted under an empty value.
 - A certificate with no expiry date counts as expiring later than any date.
 - A job or certificate is shown if it meets a group that helped its candidate to match. A group
   under `not`, or in an alternative that the candidate fails, shows nothing. An `experience(…)` is

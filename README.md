@@ -52,6 +52,9 @@ A profile is one line of JSON. The three lists and `expires` may be left out.
 
     {"id":"ana","name":"Ana Ruiz","port":"Palma","languages":["Spanish"],"jobs":[{"role":"Chief Engineer","yacht":"Petrel","type":"sail","length":56,"year":2021,"months":30}],"certificates":[{"title":"ENG1","issuer":"MCA","expires":"2028-03-01"}]}
 
+`put` refuses a text as blank if nothing is left of it without its accents, invisible characters and
+white space (see "How text is matched").
+
 An id can't have an invisible character, a control character, U+2028 or U+2029. So a search shows it
 exactly as it is, and that can be given to `--after`, `get` and `delete`. If it begins with a dash,
 write `--after=ID`, or `delete STORE -- ID`.
@@ -287,7 +290,8 @@ Of commits (src/change.stet, and the top of src/main.stet):
 ### Only tested
 
 - Parsing a query or a rank, how text is matched, and comparing a field's numbers or dates.
-- That an id that's accepted is shown as it is, and that text that isn't UTF-8 is refused.
+- That an id that's accepted is shown as it is, and that blank texts, barred ids and arguments that
+  aren't UTF-8 are refused.
 - That mistyped values are refused, and that any stored text can be asked for in double quotes.
 - The order of unranked candidates, counts and exports, that none of them is listed twice, and
   `--after` without `--rank`.

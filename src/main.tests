@@ -192,14 +192,6 @@ test "punctuation and keywords are found in quotes, and an apostrophe without" w
   })
 }
 
-test "a text that's only a zero-width space is found in quotes" with scenarios {
-  with_tool(() => {
-    expect run_command("put db", ana.replace("Palma", "\u{200b}")).exit_code == 0
-    expect search_for("port=\"\u{200b}\"")
-      == CommandResult { stdout: "1 candidate\n\nana: Ana Ruiz of \u{200b} (Spanish, English)\n" }
-  })
-}
-
 const pasted: List<Text> = [
   `{"id": "ana", "name": "Ana Ruiz", "port": "Palma\u200b", "languages": ["English", "Eng\u2060lish"], "jobs": [{"role": "Chief  Engineer", "yacht": "Petrel", "type": "sail", "length": 56, "year": 2021, "months": 30}, {"role": "\ufeffChief Engineer", "yacht": "Tern", "type": "sail", "length": 52, "year": 2018, "months": 10}]}`,
   `{"id": "bo", "name": "\u1100\u1175\u11b7", "port": "Palma \u200e", "languages": ["English"], "jobs": [{"role": "Chief Engineer", "yacht": "Marlin", "type": "sail", "length": 60, "year": 2022, "months": 12}]}`,
@@ -447,6 +439,15 @@ test "an old id that a put would refuse still works, as --json gives it" with sc
     expect run_command(`search db 'name="bo lund"'`).stdout.lines()[2]
       == "\u{fffd}+34600000001\u{fffd}: Bo Lund of Gocek\u{fffd}"
     expect run_with_bytes("delete db %", id).stdout == "deleted 1 profile\n"
+  })
+}
+
+test "an old text that's only a zero-width space or an accent is found in quotes" with scenarios {
+  with_old_store(() => {
+    expect names_found("port=\"\u{301}\"") == ["Di Costa"]
+    expect run_command("merge db") == CommandResult {}
+    expect search_for("port=\"{each("\u{200b}", "\u{301}")}\"").stdout
+      == "2 candidates\n\ndi: Di Costa of \u{301}\n\ned: Ed Price of \u{200b}\n"
   })
 }
 

@@ -3,6 +3,7 @@ import bytes { Bytes }
 import json { Json }
 import time
 import unicode
+import ./terms { is_blank }
 
 pub type Label = Text where is_label(it), "can't be blank or have a control character"
 
@@ -42,8 +43,31 @@ pub Profile is Json { home_port as "port" }
 // Says why a put can't take this profile. These rules aren't in its types, since older stores may
 // have profiles that break them, and those still have to be read and merged.
 pub fn Profile.objection(self) -> Text? {
+  if @blank_field() is some(path) { return "\"{path}\": can't be blank" }
   if @id.chars.any(c => cannot_be_shown(c)) {
     return `"id": can't have an invisible or control character, or a line break`
+  }
+
+  none
+}
+
+// Returns where the first blank text is in the profile's JSON.
+fn Profile.blank_field(self) -> Text? {
+  if is_blank(@id) { return "id" }
+  if is_blank(@name) { return "name" }
+  if is_blank(@home_port) { return "port" }
+  for i, language in @languages {
+    if is_blank(language) { return "languages[{i}]" }
+  }
+
+  for i, job in @jobs {
+    if is_blank(job.role) { return "jobs[{i}].role" }
+    if is_blank(job.yacht) { return "jobs[{i}].yacht" }
+  }
+
+  for i, held in @certificates {
+    if is_blank(held.title) { return "certificates[{i}].title" }
+    if is_blank(held.issuer) { return "certificates[{i}].issuer" }
   }
 
   none

@@ -51,22 +51,27 @@ fn plain_spelling(text: Str) -> Text {
   unicode.words(unicode.nfc(text_search.fold(unicode.nfc(visible)))).join(" ")
 }
 
-// Whether the text has only letters and visible ASCII, with one space between its words.
+// Whether nothing is left to match or count. Most texts are settled by their first character.
+pub fn is_blank(text: Str) -> Bool {
+  not text.chars.any(c => is_ordinary(c)) and plain_spelling(text).is_empty()
+}
+
+// Whether the text is words of ordinary characters, with one space between them.
 fn is_tidy(text: Str) -> Bool {
   var previous: Char = ' '
   for c in text.chars {
-    is_usual = match c {
-      '!'..='~' => true
-      ' ' => previous != ' '
-      else => unicode.category(c) is :uppercase_letter | :lowercase_letter | :other_letter
-        and not unicode.is_default_ignorable(c)
-    }
-
-    if not is_usual { return false }
+    if not (if c == ' ' { previous != ' ' } else { is_ordinary(c) }) { return false }
     previous = c
   }
 
   previous != ' '
+}
+
+// Visible ASCII and visible letters are never dropped.
+fn is_ordinary(c: Char) -> Bool {
+  c is '!'..='~'
+    or (unicode.category(c) is :uppercase_letter | :lowercase_letter | :other_letter
+      and not unicode.is_default_ignorable(c))
 }
 
 pub fn Field.number_term(self, number: u16) -> Text { "{@word}={Int(number).zero_pad(5)}" }

@@ -124,6 +124,14 @@ test "a counted value finds what was counted under it" (words: Text) {
   expect counted_as(counted_as(words)) == counted_as(words)
 }
 
+test "a character is blank exactly if it would be counted under an empty value" {
+  set_time_limit(120s)
+  for code in 0..=0x10ffff {
+    c = Char.of(u32(code)) else continue
+    expect is_blank("{c}") == counted_as("{c}").is_empty()
+  }
+}
+
 test "an accent by itself leaves no extra space" {
   expect counted_as("\u{301} a \u{301} b \u{301}") == "a b"
 }
