@@ -8,7 +8,7 @@ import io
 pub data Changed { name: Text }
 
 pub type Feed {
-  reader: io.Reader,
+  pub readonly reader: io.Reader,
   origin: Origin?,    // none for a pipe, a terminal or a put's own copy
   checksum: u64 = 0,  // of the lines that have been read
 }
@@ -36,9 +36,6 @@ fn origin_of_stdin() -> Origin? {
 pub fn Feed.unwatched(take file: io.File) -> Feed {
   Feed { reader: file.into_reader(), origin: none }
 }
-
-// Only an ordinary file has a size.
-pub fn Feed.may_wait(self) -> Bool { @reader.size() is none }
 
 // Returns none at the end, but only once the file is known not to have changed.
 pub fn Feed.read_line(edit self) -> List<u8>? {

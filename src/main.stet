@@ -126,9 +126,9 @@ fn run(command: Command) {
 }
 
 fn put(folder: io.Folder, take input: Feed) {
-  // Any input but an ordinary file has ended before the put takes its turn.
+  // Only an ordinary file has a size. Any other input has ended before the put takes its turn.
   claim before io.Folder.lock(_) {
-    not input.may_wait() or last io.Reader.read_line returned none
+    input.reader.size() is not none or last io.Reader.read_line returned none
   }
 
   // Nothing is stored until the feed has reached its end, where it looks for a change.
@@ -136,7 +136,7 @@ fn put(folder: io.Folder, take input: Feed) {
     Feed.read_line never failed and last Feed.read_line returned none
   }
 
-  if input.may_wait() { input = copy_lines(folder, input) }
+  if input.reader.size() is none { input = copy_lines(folder, input) }
   var stored = 0
   change.apply(folder, (edit draft) => stored = put_lines(edit draft, edit input))
   Console.print("stored {profiles(stored)}")

@@ -29,6 +29,7 @@ pub fn lines(results: Results) -> List<Text> {
 // The library also calls some private characters unsafe, since they may stand for a file name's
 // bytes. Here they're only ever themselves, and an id that has one has to be shown as it is.
 fn safe_to_print(line: Str) -> Text {
+  if not line.chars.any(c => c.is_unsafe_to_print()) { return line }
   var safe = ""
   for c in line.chars {
     is_unsafe = c.is_unsafe_to_print() and unicode.category(c) != :private_use
