@@ -25,7 +25,7 @@ None.
     once and in order, even with merges between the pages.
 12. Role counts come only from jobs that matched, and never from a replaced or deleted profile.
 13. Role counts are the same whatever `--limit`, `--after` and `--rank` say, and before and after a
-    merge.
+    merge, apart from the one that rule 15 allows for.
 14. A `put` that reports success stored one whole version of its input.
 15. Values that differ only in invisible characters, the amount of white space or letters written in
     parts find the same candidates, and are counted together. An earlier build's store may need one

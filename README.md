@@ -274,6 +274,8 @@ Of commits (src/change.stet, and the top of src/main.stet):
 - If `merge` succeeds, each removal that it tried worked, and was synced. That it tries to remove
   every old segment, and so leaves nothing of a deleted person, is only tested.
 - A `put` from a pipe or a terminal takes its turn only after it has read all of its input.
+- A `put` saves nothing unless it has read to the end without a failure. That the reading fails if
+  the file has changed is checked as it runs, and tested.
 - A folder with no manifest is only called "no store" if no file in it has a segment's name
   (src/manifest.stet). Which names those are, and each command's answer, are only tested.
 

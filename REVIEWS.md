@@ -1,5 +1,8 @@
 # Reviews
 
+The bugs in both reviews below have been fixed, and the owner has settled their questions. README.md
+and NOTES.md say what holds now.
+
 ## 2027-01-08, at e01233d
 
 One bug, seen in two ways. It takes an input file that's overwritten while `put` has it open.
