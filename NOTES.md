@@ -68,8 +68,8 @@ None.
   mostly deleted. That's part of the same change, so it needs disk space too.
 - An empty query matches everyone. A job's field outside `job(…)` is refused. Keywords and fields
   are in lower case, `""` in a quoted value is one quote, and a query nests less than 1,000 deep.
-- A value that's only zero-width characters needs double quotes too. Like one that's only accents, it
-  finds the blank texts that an earlier build stored, which are counted under an empty value.
+- A value that's only zero-width characters needs double quotes too. Like one that's only accents,
+  it finds the blank texts that an earlier build stored, which are counted under an empty value.
 - A certificate with no expiry date counts as expiring later than any date.
 - A job or certificate is shown if it meets a group that helped its candidate to match. A group
   under `not`, or in an alternative that the candidate fails, shows nothing. An `experience(…)` is

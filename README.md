@@ -124,8 +124,8 @@ steps. Counts show what's left. A profile itself always comes back exactly as it
 5. **Some characters match plainer ones.** Curly quotes and primes match straight quotes, so
    `name=o'neil` finds O’Neil. Dashes and the minus sign match `-`. Special Latin letters and
    ligatures match plain ones, as `ø` does `o`, `ß` does `ss` and `æ` does `ae`. Full-width letters,
-   digits and signs match ordinary ones, and so do the digits of Arabic, Persian, Devanagari, Bengali,
-   Thai and Burmese. So do a few variants of a letter, such as `ς` and `σ`, or `ی` and `ي`.
+   digits and signs match ordinary ones, and so do the digits of Arabic, Persian, Devanagari,
+   Bengali, Thai and Burmese. So do a few variants of a letter, such as `ς` and `σ`, or `ی` and `ي`.
 6. **Any run of white space is one space,** and there's none at the ends.
 
 ### Experience
@@ -317,8 +317,8 @@ Of commits (src/change.stet, and the top of src/main.stet):
 ### Checked as it runs
 
 - The checksum of everything that's read from the store.
-- That a `put`'s file kept its size and its time, and gives the same lines when it's read again, going
-  by a 64-bit checksum (src/feed.stet).
+- That a `put`'s file kept its size and its time, and gives the same lines when it's read again,
+  going by a 64-bit checksum (src/feed.stet).
 - That a manifest's segments have ascending numbers, all below the next one to be used.
 - That a segment is given its ids in ascending order. The proof that an id has one live version
   relies on this check within each segment.
