@@ -1,5 +1,5 @@
-import file_details
 import system { FakeDisk }
+import ./fixtures { rewrite_feed }
 
 with Fs, Disk, FileInfo, FileControl = FakeDisk.new()
 
@@ -17,22 +17,14 @@ test "a file that's left alone gives its lines, however they start and end" {
   expect rest_of(edit input) == expected
 }
 
-fn overwrite_keeping_time(contents: Str) {
-  file = io.open_to_write("feed")
-  earlier = file.stat().modified
-  file.resize(0)
-  file.write_at(0, contents)
-  file_details.set_times("feed", earlier, earlier)
-}
-
 test "a change is noticed even if it's undone, time and all, before the end" {
   original = "old\n".repeat(100_000)
   io.save("feed", original)
   var input = Feed.open("feed")
   expect input.read_line() == "old".bytes
 
-  overwrite_keeping_time("new\n".repeat(100_000))
+  rewrite_feed(:keeping_its_time, "new\n".repeat(100_000))
   for _ in 0..50_000 { _ = input.read_line() }
-  overwrite_keeping_time(original)
+  rewrite_feed(:keeping_its_time, original)
   expect rest_of(edit input) fails Changed { name: "feed" }
 }

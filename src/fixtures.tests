@@ -1,6 +1,8 @@
-// The profiles and the folder that several modules' tests share.
+// The profiles and the files that several modules' tests share.
+import file_details
 import io
 import json
+import system
 import ./profile { Profile }
 
 // Ana was chief engineer on a large sailing yacht.
@@ -21,3 +23,16 @@ pub fn parsed(line: Str) -> Profile {
 }
 
 pub fn db() -> io.Folder { io.Folder.open_or_create("db") }
+
+// A file's time doesn't always show a write, as after `cp -p` or within a tick of the disk's clock.
+pub type Rewrite = in_place | keeping_its_time | by_rename
+
+pub fn rewrite_feed(how: Rewrite, contents: Str) {
+  if how == :by_rename { return io.save("feed", contents) }
+  file = io.open_to_write("feed")
+  earlier = file.stat().modified
+  file.resize(0)
+  file.write_at(0, contents)
+  time = if how == :in_place { system.FileTime.from_seconds(earlier.seconds + 1) } else { earlier }
+  file_details.set_times("feed", time, time)
+}

@@ -1,19 +1,33 @@
 // These tests run the real main on a simulated machine.
-import file_details
 import shlex
 import sim
 import unicode
 import server/scenarios {
   CommandResult, HostProcess, check_all_or_nothing, check_concurrent, run_command, start_command,
 }
-import ./fixtures { ana, ana_ashore, ben, chloe }
+import ./fixtures { Rewrite, ana, ana_ashore, ben, chloe, rewrite_feed }
 
-// The store `db` starts with Ana and Ben in one segment, and Chloé in another. `update` replaces a
-// part of the first and all of the second.
-fn with_tool(scene: fn()) {
-  update = "{ana_ashore}\n{chloe.replace("Antibes", "Split")}\n"
-  scenarios.run(main, autostart: false, files: [("update", update)], () => {
+fn with_no_store(scene: fn()) { scenarios.run(main, autostart: false, scene) }
+
+fn with_empty_store(scene: fn()) {
+  with_no_store(() => {
     expect run_command("init db") == CommandResult {}
+    scene()
+  })
+}
+
+fn with_store_of(lines: [Text], scene: fn()) {
+  with_empty_store(() => {
+    expect run_command("put db", lines.join("\n")).stdout == "stored {lines.size} profiles\n"
+    scene()
+  })
+}
+
+// The store `db` starts with Ana and Ben in one segment, and Chloé in another. The file `update`
+// replaces a part of the first and all of the second.
+fn with_two_segments(scene: fn()) {
+  with_empty_store(() => {
+    scenarios.write_file("update", "{ana_ashore}\n{chloe.replace("Antibes", "Split")}\n")
     expect run_command("put db", "{ben}\r\n\n{ana}")
       == CommandResult { stdout: "stored 2 profiles\n" }
     expect run_command("put db -", chloe) == CommandResult { stdout: "stored 1 profile\n" }
@@ -25,8 +39,35 @@ fn refusal(exit_code: Int, message: Str) -> CommandResult {
   CommandResult { exit_code, stderr: "crew: {message}\n" }
 }
 
+fn bytes_of(path: Str) -> List<u8> {
+  scenarios.read_file_bytes(path) else panic("the store has this file")
+}
+
+// Pauses a run just before its first file operation, calls `interrupt` there and checks the result.
+// It then does the same for each later operation, and returns the result of a run that's left
+// alone.
+fn interrupt_each_file_operation<R>(
+  prepare: fn(),
+  run: concurrent fn() -> R,
+  interrupt: concurrent fn(Int),
+  check: fn(R),
+) -> R {
+  var operation = 1
+  loop {
+    prepare()
+    (ran, interrupted) = sim.pause_at_file_operation(operation, 1m, run, interrupt)
+    if interrupted is none {
+      expect operation > 1
+      return ran
+    }
+
+    check(ran)
+    operation += 1
+  }
+}
+
 test "profiles are stored, replaced and deleted" with scenarios {
-  with_tool(() => {
+  with_two_segments(() => {
     expect run_command("init db") == CommandResult {}
     expect run_command("export db").stdout.lines() == [ana, ben, chloe]
     expect run_command("put db update").stdout == "stored 2 profiles\n"
@@ -37,7 +78,7 @@ test "profiles are stored, replaced and deleted" with scenarios {
 }
 
 test "one bad line refuses the whole batch" with scenarios {
-  with_tool(() => {
+  with_two_segments(() => {
     expect run_command("put db", "{ana_ashore}\n{ben.replace("62", "-1")}")
       == refusal(2, `nothing was stored: line 2: "jobs[0].length": must be 0 to 65535`)
     expect run_command("put db", ben.replace("jobs", "job")).exit_code == 2
@@ -46,7 +87,7 @@ test "one bad line refuses the whole batch" with scenarios {
 }
 
 test "a missing store or file is reported" with scenarios {
-  with_tool(() => {
+  with_two_segments(() => {
     expect run_command("export x") == refusal(2, "there's no store in x; init makes one")
     expect run_command("put x update") == refusal(2, "there's no store in x; init makes one")
     expect run_command("init .") == refusal(2, ". isn't a store, and isn't empty")
@@ -57,7 +98,7 @@ test "a missing store or file is reported" with scenarios {
 const engineer_search = `search db 'job(role="chief engineer" type=sail length>=50)'`
 
 test "someone who did each part on a different boat isn't found" with scenarios {
-  with_tool(() => {
+  with_two_segments(() => {
     expect run_command(engineer_search).stdout.lines() == [
       "1 candidate",
       "",
@@ -75,7 +116,7 @@ test "someone who did each part on a different boat isn't found" with scenarios 
 fn search_for(query: Str) -> CommandResult { run_command(shlex.join(["search", "db", query])) }
 
 test "a mistyped search is refused, and not answered" with scenarios {
-  with_tool(() => {
+  with_two_segments(() => {
     (text, column) = each(
       ("job(role=chef, type=sail)", 10),
       ("not port='palma'", 10),
@@ -102,7 +143,7 @@ fn expect_not_utf8(ran: CommandResult) {
 }
 
 test "a query in Latin-1 is refused, and not answered" with scenarios {
-  with_tool(() => {
+  with_two_segments(() => {
     expect run_command("put db", ana.replace("Palma", "Göcek")).exit_code == 0
     text = concat([each("", "not "), "port=G", [0xf6], "cek"])
     expect_not_utf8(run_with_bytes("search db %", text))
@@ -131,7 +172,7 @@ const byte_pieces: List<List<u8>> = [
 ]
 
 test "text on the command line is refused exactly if it isn't UTF-8" with scenarios {
-  with_tool(() => {
+  with_two_segments(() => {
     command = each(commands_with_text)
     before = store_files()
     for first in byte_pieces {
@@ -151,7 +192,7 @@ test "text on the command line is refused exactly if it isn't UTF-8" with scenar
 }
 
 test "text on the command line means what it does in a profile" with scenarios {
-  with_tool(() => {
+  with_two_segments(() => {
     text = each("Göcek", "\u{fffd}", "\u{10fef6}")
     line = profile_line(text, "Zed", text)
     expect run_command("put db", line).exit_code == 0
@@ -161,7 +202,7 @@ test "text on the command line means what it does in a profile" with scenarios {
 }
 
 test "a path may be any bytes" with scenarios {
-  with_tool(() => {
+  with_two_segments(() => {
     path = concat(["G", [0xf6], "cek"])
     scenarios.write_file(system.decode_file_name(concat([path, ".feed"])), ana)
     expect run_with_bytes("init %", path) == CommandResult {}
@@ -177,7 +218,7 @@ const punctuated: List<Text> = [
 ]
 
 test "punctuation and keywords are found in quotes, and an apostrophe without" with scenarios {
-  with_tool(() => {
+  with_two_segments(() => {
     expect run_command("put db", punctuated.join("\n")).stdout == "stored 3 profiles\n"
     text = `(name=o'neil or port="Palma, Mallorca") job(yacht="or" or yacht="salt & light")`
     expect search_for(text).stdout.lines() == [
@@ -201,16 +242,8 @@ const pasted: List<Text> = [
   `{"id": "flo", "name": "Flo Marsh", "port": "\u1107\u116e\u1109\u1161\u11ab"}`,
 ]
 
-fn with_pasted(scene: fn()) {
-  scenarios.run(main, autostart: false, () => {
-    expect run_command("init db") == CommandResult {}
-    expect run_command("put db", pasted.join("\n")).stdout == "stored 6 profiles\n"
-    scene()
-  })
-}
-
 test "pasted text is counted with what it looks like" with scenarios {
-  with_pasted(() => {
+  with_store_of(pasted, () => {
     expect run_command("search db '' --count port --count language --limit 0").stdout.lines() == [
       "6 candidates, showing 0",
       "",
@@ -226,7 +259,7 @@ test "pasted text is counted with what it looks like" with scenarios {
 }
 
 test "pasted text is found and ranked, and comes back as it was stored" with scenarios {
-  with_pasted(() => {
+  with_store_of(pasted, () => {
     text = `port=palma job(role="chief engineer" type=sail length>=50)`
     rank = "experience(role=\" chief   engi\u{200b}neer\")"
     expect run_command("search db '{text}' --rank '{rank}' --count role --limit 1").stdout.lines()
@@ -251,7 +284,7 @@ test "pasted text is found and ranked, and comes back as it was stored" with sce
 }
 
 test "a pasted name in parts is found by its whole letters" with scenarios {
-  with_pasted(() => {
+  with_store_of(pasted, () => {
     expect run_command("search db 'name=김 or name=ケンジ' --after bo --count port").stdout.lines()
       == [
         "2 candidates, showing 1",
@@ -268,7 +301,7 @@ test "a pasted name in parts is found by its whole letters" with scenarios {
 const gus = `{"id": "gus", "name": "Gus Lund", "port": "Palma"}`
 
 test "an id with direction marks is refused" with scenarios {
-  with_pasted(() => {
+  with_store_of(pasted, () => {
     before = store_files()
     marked = `{"id": "\u202a+34600000001\u202c", "name": "N", "port": "Palma"}`
     expect run_command("put db", "{gus}\n{marked}\n")
@@ -302,8 +335,7 @@ fn edge_characters() -> List<Char> {
 
 test "an id is refused, or is shown so that it can be paged from and deleted by" with scenarios {
   set_time_limit(120s)
-  scenarios.run(main, autostart: false, () => {
-    expect run_command("init db") == CommandResult {}
+  with_empty_store(() => {
     rank = each("", "--rank 'experience()'")
     for c in edge_characters() {
       (first, second) = ("{c}a{c}", "{c}b{c}")
@@ -322,7 +354,7 @@ test "an id is refused, or is shown so that it can be paged from and deleted by"
 }
 
 test "a port of just an accent is refused as blank" with scenarios {
-  with_pasted(() => {
+  with_store_of(pasted, () => {
     before = store_files()
     hal = `{"id": "hal", "name": "Hal Ito", "port": "\u0301"}`
     expect run_command("put db", "{gus}\n{hal}\n")
@@ -356,8 +388,7 @@ const nothings: List<Text> = [
 ]
 
 test "any text with only accents, invisible characters and spaces is refused" with scenarios {
-  scenarios.run(main, autostart: false, () => {
-    expect run_command("init db") == CommandResult {}
+  with_empty_store(() => {
     blank = each(nothings) + each(nothings + [""])
     for (path, text) in texts_of_ana {
       ran = run_command("put db", ana.replace(json.quote(text), json.quote(blank)))
@@ -391,7 +422,7 @@ fn profile_line(id: Str, name: Str, home_port: Str) -> Text {
 }
 
 fn with_old_store(scene: fn()) {
-  scenarios.run(main, autostart: false, () => {
+  with_no_store(() => {
     for (name, contents) in old_store { scenarios.write_file("db/{name}", contents) }
     scene()
   })
@@ -454,7 +485,7 @@ test "an old text that's only a zero-width space or an accent is found in quotes
 test "damage to an old store isn't taken for the need to merge" with scenarios {
   with_old_store(() => {
     path = each("db/000001.segment", "db/000002.segment")
-    intact = scenarios.read_file_bytes(path) else panic("the store has this file")
+    intact = bytes_of(path)
     for at in 0..intact.size {
       scenarios.write_file(path, with_bit_flipped(intact, at))
       expect run_command("verify db") == refusal(4, "{path} is damaged: a checksum doesn't match")
@@ -463,14 +494,14 @@ test "damage to an old store isn't taken for the need to merge" with scenarios {
 }
 
 test "a replaced profile isn't found by its old jobs" with scenarios {
-  with_tool(() => {
+  with_two_segments(() => {
     expect run_command("put db update").exit_code == 0
     expect run_command(engineer_search) == CommandResult { stdout: "0 candidates\n" }
   })
 }
 
 test "results come a page at a time, as text or as JSON" with scenarios {
-  with_tool(() => {
+  with_two_segments(() => {
     certified = "search db 'certificate(expires>=2028-03-01)' --limit 1"
     expect run_command(certified).stdout.lines() == [
       "2 candidates, showing 1",
@@ -489,7 +520,7 @@ test "results come a page at a time, as text or as JSON" with scenarios {
 
 // Ben has two matching jobs, and lists English twice.
 test "counts have each candidate once, whether or not they're shown" with scenarios {
-  with_tool(() => {
+  with_two_segments(() => {
     options = "--limit 0 --count language --count port --count language"
     expect run_command(`search db 'job(role="chief engineer")' ` + options).stdout.lines() == [
       "2 candidates, showing 0",
@@ -515,16 +546,8 @@ const captains: List<Text> = [
   `{"id":"bo","name":"Bo Lund","port":"Antibes","languages":["English"],"jobs":[{"role":"Captain","yacht":"Marlin","type":"motor","length":60,"year":2022,"months":40}]}`,
 ]
 
-fn with_captains(scene: fn()) {
-  scenarios.run(main, autostart: false, () => {
-    expect run_command("init db") == CommandResult {}
-    expect run_command("put db", captains.join("\n")).stdout == "stored 6 profiles\n"
-    scene()
-  })
-}
-
 test "experience adds up the jobs on several boats" with scenarios {
-  with_captains(() => {
+  with_store_of(captains, () => {
     expect run_command("search db 'experience(role=captain)>=38' --count port").stdout.lines() == [
       "3 candidates",
       "",
@@ -547,7 +570,7 @@ test "experience adds up the jobs on several boats" with scenarios {
 }
 
 test "someone with no such job has no experience" with scenarios {
-  with_captains(() => {
+  with_store_of(captains, () => {
     text = "experience(role=captain type=sail) < 12 not experience()=40"
     expect search_for(text).stdout.lines() == [
       "2 candidates",
@@ -561,7 +584,7 @@ test "someone with no such job has no experience" with scenarios {
 }
 
 test "experience shows the jobs that it added, only if it helped" with scenarios {
-  with_tool(() => {
+  with_two_segments(() => {
     expect run_command("put db", ana.replace(`"months":30`, `"months":0`)).exit_code == 0
     found = "1 candidate\n\nana: Ana Ruiz of Palma (Spanish, English)\n"
     for text in ["experience(type=sail)<1", "experience(type=sail)=0 job(length=56)"] {
@@ -578,7 +601,7 @@ test "experience shows the jobs that it added, only if it helped" with scenarios
 const as_captain = "--rank 'experience(role=captain)'"
 
 test "ranking orders all the matches, and then the limit applies" with scenarios {
-  with_captains(() => {
+  with_store_of(captains, () => {
     ran = run_command("search db 'job(length>=50)' {as_captain} --limit 2 --count port")
     expect ran.stdout.lines() == [
       "3 candidates, showing 2",
@@ -599,7 +622,7 @@ test "ranking orders all the matches, and then the limit applies" with scenarios
 }
 
 test "a sum may be larger than any number in a query" with scenarios {
-  with_captains(() => {
+  with_store_of(captains, () => {
     expect run_command("put db", captains[1].replace(":19", ":65535")).exit_code == 0
     command = "search db 'not experience()<=65535' {as_captain}"
     expect run_command(command).stdout.lines()
@@ -609,7 +632,7 @@ test "a sum may be larger than any number in a query" with scenarios {
 }
 
 test "a mistake in a rank is reported with its column" with scenarios {
-  with_captains(() => {
+  with_store_of(captains, () => {
     expect run_command("search db '' --rank ''")
       == refusal(2, "column 1 of --rank: expected experience(…)")
     expect run_command("search db port=palma --rank 'experience(type=steam)'")
@@ -618,7 +641,7 @@ test "a mistake in a rank is reported with its column" with scenarios {
 }
 
 test "a ranked page starts after someone, whether or not they match" with scenarios {
-  with_captains(() => {
+  with_store_of(captains, () => {
     expect run_command("search db '' {as_captain} --after ana").stdout.lines() == [
       "5 candidates, showing 3",
       "",
@@ -640,7 +663,7 @@ test "a ranked page starts after someone, whether or not they match" with scenar
 }
 
 test "a ranked page goes by that person's profile as it's now stored" with scenarios {
-  with_captains(() => {
+  with_store_of(captains, () => {
     expect run_command("put db", captains[0].replace(":90", ":1")).exit_code == 0
     expect run_command("search db '' {as_captain} --after bo --limit 1").stdout.lines()
       == ["5 candidates, showing 1", "", "cy: Cy Marsh of Palma", "  Experience: 1 month"]
@@ -648,7 +671,7 @@ test "a ranked page goes by that person's profile as it's now stored" with scena
 }
 
 test "only a ranked page can't start after an unknown or deleted id" with scenarios {
-  with_captains(() => {
+  with_store_of(captains, () => {
     expect run_command("delete db cy").exit_code == 0
     id = each("zed", "cy", "Ana")
     command = "search db '' --after {id} {each("", "--json", "--limit 0")}"
@@ -668,16 +691,8 @@ const mixed_crew: List<Text> = [
   `{"id":"bo","name":"Bo Lund","port":"Antibes","jobs":[{"role":"CAPTAIN","yacht":"Marlin","type":"sail","length":60,"year":2022,"months":40},{"role":"Chef","yacht":"Comet","type":"motor","length":45,"year":2018,"months":24}]}`,
 ]
 
-fn with_mixed_crew(scene: fn()) {
-  scenarios.run(main, autostart: false, () => {
-    expect run_command("init db") == CommandResult {}
-    expect run_command("put db", mixed_crew.join("\n")).stdout == "stored 6 profiles\n"
-    scene()
-  })
-}
-
 test "roles are counted by the jobs that are shown" with scenarios {
-  with_mixed_crew(() => {
+  with_store_of(mixed_crew, () => {
     expect run_command("search db 'job(type=sail length>=50)' --count role").stdout.lines() == [
       "3 candidates",
       "",
@@ -700,7 +715,7 @@ test "roles are counted by the jobs that are shown" with scenarios {
 }
 
 test "counts come in the order that they're asked for" with scenarios {
-  with_mixed_crew(() => {
+  with_store_of(mixed_crew, () => {
     expect run_command("search db 'job()' --count role --count port --limit 0").stdout.lines() == [
       "4 candidates, showing 0",
       "",
@@ -718,7 +733,7 @@ test "counts come in the order that they're asked for" with scenarios {
 }
 
 test "role counts cover every page, and a rank brings in no jobs" with scenarios {
-  with_mixed_crew(() => {
+  with_store_of(mixed_crew, () => {
     page = "--rank 'experience(role=captain)' --after bo --limit 1"
     ran = run_command("search db 'experience(type=motor)>=6' {page} --count role")
     expect ran.stdout.lines() == [
@@ -736,7 +751,7 @@ test "role counts cover every page, and a rank brings in no jobs" with scenarios
 }
 
 test "a job under not, or in an alternative that fails, isn't counted" with scenarios {
-  with_mixed_crew(() => {
+  with_store_of(mixed_crew, () => {
     text = "(job(role=captain) port=antibes) or not job(role=chef)"
     ran = run_command("search db '{text}' --count port --count role --limit 0 --json")
     expect ran.stdout.lines() == [
@@ -746,7 +761,7 @@ test "a job under not, or in an alternative that fails, isn't counted" with scen
 }
 
 test "if no job matched, there are no roles" with scenarios {
-  with_mixed_crew(() => {
+  with_store_of(mixed_crew, () => {
     expect run_command("search db port=palma --count role --limit 0").stdout
       == "3 candidates, showing 0\n"
     ran = run_command("search db 'certificate(title=eng1)' --count role --limit 0 --json")
@@ -756,7 +771,7 @@ test "if no job matched, there are no roles" with scenarios {
 
 // Ana and Ed were each captain twice, and Bo and Cy once.
 test "a candidate counts once under a role, and not at all once they're gone" with scenarios {
-  with_captains(() => {
+  with_store_of(captains, () => {
     by_role = "search db 'job() experience()>0' --count role --limit 0"
     expect run_command(by_role).stdout
       == "4 candidates, showing 0\n\nBy role:\n  4 captain\n  1 bosun\n  1 deckhand\n"
@@ -771,7 +786,7 @@ test "a candidate counts once under a role, and not at all once they're gone" wi
 }
 
 test "the help and a refusal list what can be counted" with scenarios {
-  with_tool(() => {
+  with_two_segments(() => {
     expect run_command("search --help").stdout.contains("(one of language, port, role)")
     expect run_command("search db '' --count yacht")
       == refusal(2, "--count has to be one of language, port, role (see --help)")
@@ -779,7 +794,7 @@ test "the help and a refusal list what can be counted" with scenarios {
 }
 
 test "stats shows what a merge reclaims" with scenarios {
-  with_tool(() => {
+  with_two_segments(() => {
     expect run_command("put db update").exit_code == 0
     expect run_command("stats db").stdout.lines() == [
       "3 profiles in 2 segments",
@@ -794,7 +809,7 @@ test "stats shows what a merge reclaims" with scenarios {
 }
 
 test "a delete and a merge erase someone, even if the power then fails" with scenarios {
-  with_tool(() => {
+  with_two_segments(() => {
     details = ["Ana Ruiz", "ana ruiz", "Petrel", "petrel", "ENG1"]
     expect details.all(detail => scenarios.count_files_containing(detail) > 0)
     scenarios.main_host().run_function(() => io.remove("update"))
@@ -808,7 +823,7 @@ test "a delete and a merge erase someone, even if the power then fails" with sce
 }
 
 test "a merge that succeeds has erased them, whichever change to the disk fails" with scenarios {
-  with_tool(() => {
+  with_two_segments(() => {
     expect run_command("delete db ana").exit_code == 0
     failing = each(0..20)
     scenarios.main_host().edit_disk((edit disk) => disk.failing_changes = [failing])
@@ -830,9 +845,9 @@ const ranked_page = "search db 'experience()<40' --rank 'experience(type=sail)' 
 
 test "verify notices any changed byte, and no command gives a wrong answer" with scenarios {
   set_time_limit(120s)
-  with_tool(() => {
+  with_two_segments(() => {
     path = each("db/manifest", "db/000001.segment")
-    intact = scenarios.read_file_bytes(path) else panic("the store has this file")
+    intact = bytes_of(path)
     commands =
       reads + ["get db ana", "get db chloe", "get db bea", "stats db", next_page, ranked_page]
     answers = commands.map(command => run_command(command))
@@ -848,9 +863,9 @@ test "verify notices any changed byte, and no command gives a wrong answer" with
 }
 
 test "verify notices a file that has been cut short, or has grown" with scenarios {
-  with_tool(() => {
+  with_two_segments(() => {
     path = each("db/manifest", "db/000002.segment")
-    intact = scenarios.read_file_bytes(path) else panic("the store has this file")
+    intact = bytes_of(path)
     longer = concat([intact, "\n"])
     for size in 0..=longer.size {
       scenarios.write_file(path, longer[..size])
@@ -859,7 +874,7 @@ test "verify notices a file that has been cut short, or has grown" with scenario
   })
 }
 
-// These are all that `with_tool`'s store can have after one more change.
+// These are all that `with_two_segments`'s store can have after one more change.
 const store_paths: List<Text> = [
   "db/manifest", "db/000001.segment", "db/000002.segment", "db/000003.segment",
 ]
@@ -879,15 +894,15 @@ fn restore(files: [List<u8>?]) {
 // So damage is never copied into a new file, where a fresh checksum would hide it.
 test "a change to a damaged store is refused, or writes what it would have anyway" with scenarios {
   set_time_limit(120s)
-  with_tool(() => {
+  with_two_segments(() => {
     command = each("put db update", "delete db ben", "delete db ana ben", "merge db", "init db")
     file = each(0..3)
     before = store_files()
+    intact = bytes_of(store_paths[file])
     answer = run_command(command)
     expect answer.exit_code == 0
     after = store_files()
 
-    intact = before[file] else panic("the store has this file")
     for at in 0..intact.size {
       var damaged = copy before
       damaged[file] = with_bit_flipped(intact, at)
@@ -907,11 +922,11 @@ test "a change to a damaged store is refused, or writes what it would have anywa
 }
 
 test "damage in a later page stops an export or a merge partway" with scenarios {
-  with_tool(() => {
+  with_two_segments(() => {
     expect run_command("put db", run_command("generate 400").stdout).exit_code == 0
     everyone = run_command("export db").stdout.lines()
     path = "db/000003.segment"
-    intact = scenarios.read_file_bytes(path) else panic("the store has this file")
+    intact = bytes_of(path)
     at = intact.find_bytes("c0000150") else panic("the segment has this profile")
     scenarios.write_file(path, with_bit_flipped(intact, at))
 
@@ -929,7 +944,7 @@ test "damage in a later page stops an export or a merge partway" with scenarios 
 }
 
 test "a missing segment is reported, and a merge doesn't hide it" with scenarios {
-  with_tool(() => {
+  with_two_segments(() => {
     scenarios.remove_file("db/000001.segment")
     for command in ["merge db", "export db"] {
       expect run_command(command) == refusal(4, "db/000001.segment is damaged: it's missing")
@@ -938,7 +953,7 @@ test "a missing segment is reported, and a merge doesn't hide it" with scenarios
 }
 
 test "a store that has lost its manifest is reported as damaged" with scenarios {
-  with_tool(() => {
+  with_two_segments(() => {
     scenarios.write_file("lost/000001.segment", "the only copy\n")
     for command in ["verify lost", "init lost"] {
       expect run_command(command) == refusal(4, "lost is damaged: the manifest is missing")
@@ -947,7 +962,7 @@ test "a store that has lost its manifest is reported as damaged" with scenarios 
 }
 
 test "a folder with no manifest is left alone, and is damaged if it has a segment" with scenarios {
-  with_tool(() => {
+  with_two_segments(() => {
     (name, is_segment) = each(
       ("000000.segment", true),
       ("000002.segment", true),
@@ -979,31 +994,23 @@ test "a folder with no manifest is left alone, and is damaged if it has a segmen
 }
 
 test "a store that's made and filled during a read isn't taken for a damaged one" with scenarios {
-  with_tool(() => {
+  with_two_segments(() => {
     files = store_files()
     answer = run_command("export db")
-    var operation = 1
-    loop {
-      restore([none, none, none, none])
-      (ran, filled) = sim.pause_at_file_operation(
-        operation,
-        1m,
-        () => run_command("export db"),
-        _ => restore(files),
-      )
-      if filled is none { break }
-      expect ran == answer or ran == refusal(2, "there's no store in db; init makes one")
-      operation += 1
-    }
-
-    expect operation > 1
+    no_store = refusal(2, "there's no store in db; init makes one")
+    _ = interrupt_each_file_operation(
+      prepare: () => restore([none, none, none, none]),
+      run: () => run_command("export db"),
+      interrupt: _ => restore(files),
+      check: ran => { expect ran == answer or ran == no_store },
+    )
   })
 }
 
 // A copy that was made during a change, or a restore of the manifest alone, looks like this.
 test "a manifest that's out of date doesn't cost the store its newer segments" with scenarios {
-  with_tool(() => {
-    older = scenarios.read_file_bytes("db/manifest") else panic("the store has this file")
+  with_two_segments(() => {
+    older = bytes_of("db/manifest")
     expect run_command("put db update").exit_code == 0
     scenarios.write_file("db/manifest", older)
 
@@ -1024,26 +1031,26 @@ const reads: List<Text> = [
 const piped_update = "{ana_ashore}\n{ben.replace("Antibes", "Genoa")}\n"
 
 test "a put survives a kill or a failing disk whole, or not at all" with scenarios {
-  with_tool(() => check_all_or_nothing("put db update", reads: reads))
+  with_two_segments(() => check_all_or_nothing("put db update", reads: reads))
 }
 
 test "so does a put from a pipe" with scenarios {
-  with_tool(() => check_all_or_nothing("put db", piped_update, reads: reads))
+  with_two_segments(() => check_all_or_nothing("put db", piped_update, reads: reads))
 }
 
 test "a delete survives whole, or not at all" with scenarios {
-  with_tool(() => check_all_or_nothing("delete db ana chloe", reads: reads))
+  with_two_segments(() => check_all_or_nothing("delete db ana chloe", reads: reads))
 }
 
 test "a merge that's killed changes no answer" with scenarios {
-  with_tool(() => {
+  with_two_segments(() => {
     expect run_command("put db update").exit_code == 0
     check_all_or_nothing("merge db", reads: reads)
   })
 }
 
 test "a put that sets off a merge survives whole, or not at all" with scenarios {
-  with_tool(() => {
+  with_two_segments(() => {
     for number in 0..6 {
       expect run_command("put db", ben.replace(`"ben"`, "\"b{number}\"")).exit_code == 0
     }
@@ -1053,7 +1060,7 @@ test "a put that sets off a merge survives whole, or not at all" with scenarios 
 }
 
 test "an init survives whole, or not at all" with scenarios {
-  with_tool(() => check_all_or_nothing("init new", reads: ["export new"]))
+  with_two_segments(() => check_all_or_nothing("init new", reads: ["export new"]))
 }
 
 table Concurrent | arguments: Str {
@@ -1070,12 +1077,12 @@ test "two commands at once act as if one ran after the other" (
   first: Concurrent,
   second: Concurrent,
 ) with scenarios {
-  with_tool(() => check_concurrent(first.arguments, second.arguments, reads: reads))
+  with_two_segments(() => check_concurrent(first.arguments, second.arguments, reads: reads))
 }
 
 test "so do a put from a pipe and any other command" with scenarios {
   set_time_limit(120s)
-  with_tool(() => {
+  with_two_segments(() => {
     other = each(Concurrent.all).arguments
     (first, second) = each(("put db", other), (other, "put db"))
     check_concurrent(first, second, reads, first_input: piped_update, second_input: piped_update)
@@ -1083,13 +1090,13 @@ test "so do a put from a pipe and any other command" with scenarios {
 }
 
 test "so do two puts from pipes" with scenarios {
-  with_tool(() => {
+  with_two_segments(() => {
     check_concurrent("put db", "put db", reads, first_input: piped_update, second_input: ben)
   })
 }
 
 test "a script can delete someone while it feeds a put" with scenarios {
-  with_tool(() => {
+  with_two_segments(() => {
     waiting = start_command("put db")
     scenarios.wait(1s)
     deleting = start_command("delete db ana ben")
@@ -1121,7 +1128,7 @@ fn finish_put(waiting: HostProcess, rest: Str) {
 }
 
 test "a put that waits for input holds up no command, and comes after it" with scenarios {
-  with_tool(() => {
+  with_two_segments(() => {
     command = each(Concurrent.all).arguments
     input = "{ben}\n{chloe}\n"
     before = store_files()
@@ -1140,7 +1147,7 @@ test "a put that waits for input holds up no command, and comes after it" with s
 }
 
 test "puts that wait at once are stored in the order that their inputs end" with scenarios {
-  with_tool(() => {
+  with_two_segments(() => {
     versions = ["Split", "Genoa", "Göcek"].map(place => "{ana.replace("Palma", place)}\n")
     waiting = versions.map(version => start_waiting_put(version))
     for which in each([0, 1, 2], [2, 1, 0], [1, 2, 0]) {
@@ -1151,7 +1158,7 @@ test "puts that wait at once are stored in the order that their inputs end" with
 }
 
 test "a put doesn't wait for input to report a missing or damaged store" with scenarios {
-  with_tool(() => {
+  with_two_segments(() => {
     for store in ["x", "."] {
       expect result_of(start_command("put {store}"))
         == refusal(2, "there's no store in {store}; init makes one")
@@ -1168,7 +1175,7 @@ fn names_in_store() -> List<Text> {
 }
 
 test "a put doesn't wait for more input to report a bad line" with scenarios {
-  with_tool(() => {
+  with_two_segments(() => {
     before = (names_in_store(), store_files())
     waiting = start_waiting_put("{ana_ashore}\r\n\n")
     waiting.type_text("{ben.replace("62", "-1")}\n")
@@ -1179,7 +1186,7 @@ test "a put doesn't wait for more input to report a bad line" with scenarios {
 }
 
 test "a put with no room for a copy of its input stores nothing" with scenarios {
-  with_tool(() => {
+  with_two_segments(() => {
     before = (names_in_store(), store_files())
     scenarios.main_host().edit_disk((edit disk) => disk.free_bytes = 10_000)
     ran = run_command("put db", "{ana_ashore}\n".repeat(each(200, 2000)))
@@ -1192,28 +1199,21 @@ test "a put with no room for a copy of its input stores nothing" with scenarios 
 }
 
 test "a put that's killed at any point leaves no copy of its input" with scenarios {
-  with_tool(() => {
-    var operation = 1
-    loop {
-      running = start_command("put db")
-      (_, killed) = sim.pause_at_file_operation(
-        operation,
-        1m,
-        () => {
-          running.type_text(ana)
-          running.close_input()
-          running.wait_for_exit(5s)
-        },
-        caller => sim.kill(caller),
-      )
-      if killed is none { break }
-
-      expect run_command("delete db ana").exit_code == 0
-      expect names_in_store() == ["000001.segment", "000002.segment", "manifest"]
-      operation += 1
-    }
-
-    expect operation > 1
+  with_two_segments(() => {
+    _ = interrupt_each_file_operation(
+      prepare: () => {},
+      run: () => {
+        running = start_command("put db")
+        running.type_text(ana)
+        running.close_input()
+        running.wait_for_exit(5s)
+      },
+      interrupt: caller => sim.kill(caller),
+      check: _ => {
+        expect run_command("delete db ana").exit_code == 0
+        expect names_in_store() == ["000001.segment", "000002.segment", "manifest"]
+      },
+    )
   })
 }
 
@@ -1228,7 +1228,7 @@ fn feed_of(count: Size, version: Str, first: Size = 0) -> Text {
 const feed_changed = "nothing was stored: feed: the file changed after the put began"
 
 test "a put whose file is overwritten while it waits for its turn stores nothing" with scenarios {
-  with_tool(() => {
+  with_two_segments(() => {
     scenarios.write_file("feed", feed_of(10, "Old"))
     before = (names_in_store(), store_files())
     var turn: io.Lock? = scenarios.main_host().run_function(() => io.lock("db/"))
@@ -1258,57 +1258,33 @@ fn later_feeds() -> List<Text> {
   ]
 }
 
-// A file's time doesn't always show a write, as after `cp -p` or within a tick of the disk's clock.
-type Rewrite = in_place | keeping_its_time | by_rename
-
-fn rewrite_feed(how: Rewrite, contents: Str) {
-  scenarios.main_host().run_function(() => {
-    if how == :by_rename { return io.save("feed", contents) }
-    file = io.open_to_write("feed")
-    earlier = file.stat().modified
-    file.resize(0)
-    file.write_at(0, contents)
-    time = if how == :in_place {
-      system.FileTime.from_seconds(earlier.seconds + 1)
-    } else {
-      earlier
-    }
-
-    file_details.set_times("feed", time, time)
-  })
-}
-
 test "a put stores one whole version of its file, or says that it changed" with scenarios {
   set_time_limit(120s)
-  scenarios.run(main, autostart: false, () => {
+  with_no_store(() => {
     (earlier, later, how) = (feed_of(100, "Old"), each(later_feeds()), each(Rewrite.all))
-    var operation = 1
-    loop {
-      scenarios.main_host().run_function(() => io.remove_tree("db"))
-      expect run_command("init db") == CommandResult {}
-      scenarios.write_file("feed", earlier)
-      (ran, rewritten) = sim.pause_at_file_operation(
-        operation,
-        1m,
-        () => run_command("put db feed"),
-        _ => rewrite_feed(how, later),
-      )
+    undisturbed = interrupt_each_file_operation(
+      prepare: () => {
+        scenarios.main_host().run_function(() => io.remove_tree("db"))
+        expect run_command("init db") == CommandResult {}
+        scenarios.write_file("feed", earlier)
+      },
+      run: () => run_command("put db feed"),
+      interrupt: _ => scenarios.main_host().run_function(() => rewrite_feed(how, later)),
+      check: ran => {
+        stored = run_command("export db").stdout
+        if ran.exit_code == 0 {
+          expect stored == earlier or stored == later
+          expect ran == CommandResult { stdout: "stored {stored.lines().size} profiles\n" }
+        } else {
+          expect how != :by_rename
+          expect (ran, stored) == (refusal(3, feed_changed), "")
+          expect names_in_store() == ["manifest"]
+        }
+      },
+    )
 
-      stored = run_command("export db").stdout
-      if ran.exit_code == 0 {
-        expect stored == earlier or (rewritten is not none and stored == later)
-        expect ran == CommandResult { stdout: "stored {stored.lines().size} profiles\n" }
-      } else {
-        expect rewritten is not none and how != :by_rename
-        expect (ran, stored) == (refusal(3, feed_changed), "")
-        expect names_in_store() == ["manifest"]
-      }
-
-      if rewritten is none { break }
-      operation += 1
-    }
-
-    expect operation > 1
+    expect undisturbed == CommandResult { stdout: "stored 100 profiles\n" }
+    expect run_command("export db").stdout == earlier
   })
 }
 
@@ -1335,7 +1311,7 @@ fn with_both_exports(ran: CommandResult) -> List<CommandResult> {
 
 test "a command keeps to one store, even if another takes its name meanwhile" with scenarios {
   set_time_limit(120s)
-  with_tool(() => {
+  with_two_segments(() => {
     command = each(Concurrent.all.map(one => Text(one.arguments)) + ["put db"])
 
     make_two_stores()
@@ -1347,27 +1323,20 @@ test "a command keeps to one store, even if another takes its name meanwhile" wi
     swap_stores()
     if_swapped_last = with_both_exports(undisturbed)
 
-    var operation = 1
-    loop {
-      make_two_stores()
-      (ran, swapped) = sim.pause_at_file_operation(
-        operation,
-        1m,
-        () => run_command(command, piped_update),
-        _ => swap_stores(),
-      )
-      if swapped is none { break }
-      outcome = with_both_exports(ran)
-      expect outcome == if_swapped_first or outcome == if_swapped_last
-      operation += 1
-    }
-
-    expect operation > 1
+    _ = interrupt_each_file_operation(
+      prepare: make_two_stores,
+      run: () => run_command(command, piped_update),
+      interrupt: _ => swap_stores(),
+      check: ran => {
+        outcome = with_both_exports(ran)
+        expect outcome == if_swapped_first or outcome == if_swapped_last
+      },
+    )
   })
 }
 
 test "generate prints the same valid profiles for the same seed" with scenarios {
-  with_tool(() => {
+  with_two_segments(() => {
     printed = run_command("generate 3").stdout
     ids = printed.lines().filter_map(line => json.try_decode<Profile>(line)?.id)
     expect ids == ["c0000001", "c0000002", "c0000003"]
