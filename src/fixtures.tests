@@ -22,6 +22,8 @@ pub fn parsed(line: Str) -> Profile {
   json.try_decode<Profile>(line) else panic("a test's profile is valid")
 }
 
+pub fn three_profiles() -> List<Profile> { [ana, ben, chloe].map(line => parsed(line)) }
+
 pub fn db() -> io.Folder { io.Folder.open_or_create("db") }
 
 // A file's time doesn't always show a write, as after `cp -p` or within a tick of the disk's clock.

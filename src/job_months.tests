@@ -1,21 +1,20 @@
 import system { FakeDisk }
-import ./fixtures { ana, ben, chloe, db, parsed }
+import ./fixtures { three_profiles }
 import ./odd_profiles
 import ./profile { Profile }
 import ./samples
+import ./segment { segment_of }
 
 with Fs, Disk, FileInfo, FileControl = FakeDisk.new()
 
 fn stored(profiles: [Profile]) -> (JobMonths, Boundaries) {
-  var writer = segment.Writer.create(db(), 1)
-  for profile in profiles { writer.add(profile) }
-  source = Segment.open(db(), 1, writer.finish())
+  source = segment_of(profiles)
   blocks = source.boundaries()
   (JobMonths.load(source, blocks), blocks)
 }
 
 test "a sum has just the chosen jobs of one profile" {
-  (months, blocks) = stored([ana, ben, chloe].map(line => parsed(line)))
+  (months, blocks) = stored(three_profiles())
   expect months.by_entry == [30, 24, 0, 0, 20, 12, 1, 0, 0, 0]
 
   as_chief_engineer = BitSet.of([0, 4, 6])
@@ -25,9 +24,8 @@ test "a sum has just the chosen jobs of one profile" {
 
 // These have both sparse and dense term lists.
 test "a whole career adds up exactly, however long it is" (version: u8) {
-  odd = List.filled_by(10, who => odd_profiles.make_up(version, who))
   plain = List.filled_by(20, number => samples.make_up(version, number))
-  profiles = (odd + plain).sorted_by(profile => profile.id[..])
+  profiles = odd_profiles.mixed_with(plain, version)
   (months, blocks) = stored(profiles)
   everything = BitSet().complement(blocks.entry_count)
   for row, parent in blocks.parents.list() {

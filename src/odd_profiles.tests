@@ -52,6 +52,11 @@ pub fn make_up(version: Int, who: Size) -> Profile {
   }
 }
 
+// One version of every odd profile, with these others, in the order that a segment takes them.
+pub fn mixed_with(others: [Profile], version: Int) -> List<Profile> {
+  (List.filled_by(ids.size, who => make_up(version, who)) + others).sorted_by(one => one.id[..])
+}
+
 fn job(edit rng: Rng) -> Job {
   Job {
     role: word(edit rng),

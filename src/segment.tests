@@ -1,19 +1,23 @@
 import bitset { BitSet }
 import system { FakeDisk }
-import ./fixtures { ana, ben, chloe, db, parsed }
+import ./fixtures { ana, ben, chloe, db, parsed, three_profiles }
 import ./odd_profiles
 import ./samples
 
 with Fs, Disk, FileInfo, FileControl = FakeDisk.new()
 
-fn write_segment(number: Size, lines: [Str]) -> Extent {
+fn write_segment(number: Size, profiles: [Profile]) -> Extent {
   var writer = Writer.create(db(), number)
-  for line in lines { writer.add(parsed(line)) }
+  for profile in profiles { writer.add(profile) }
   writer.finish()
 }
 
+pub fn segment_of(profiles: [Profile]) -> Segment {
+  Segment.open(db(), 1, write_segment(1, profiles))
+}
+
 test "a segment gives back its profiles and their boundaries" {
-  segment = Segment.open(db(), 1, write_segment(1, [ana, ben, chloe]))
+  segment = segment_of(three_profiles())
   var ids = segment.ids(), blocks = segment.blocks()
   expect blocks.profile_at(try ids.find("ben")) == parsed(ben)
   expect ids.find("bea") is none
@@ -22,19 +26,12 @@ test "a segment gives back its profiles and their boundaries" {
 
 // The odd profiles, among enough others to fill several pages of ids, of blocks and of terms.
 fn many_profiles(version: Int) -> List<Profile> {
-  odd = List.filled_by(10, who => odd_profiles.make_up(version, who))
   plain = List.filled_by(300, number => {
     made_up = samples.make_up(version, number)
     Profile { ..made_up, id: made_up.id.repeat(1 + number % 30) }
   })
 
-  (odd + plain).sorted_by(profile => profile.id[..])
-}
-
-fn segment_of(profiles: [Profile]) -> Segment {
-  var writer = Writer.create(db(), 1)
-  for profile in profiles { writer.add(profile) }
-  Segment.open(db(), 1, writer.finish())
+  odd_profiles.mixed_with(plain, version)
 }
 
 // The claims suppose this, as `Contents.rows_read_back`.
@@ -97,7 +94,7 @@ test "the bitmap and each range of terms read back as they were indexed" {
 }
 
 test "a range of terms is read with its lists" {
-  segment = Segment.open(db(), 1, write_segment(1, [ana, ben, chloe]))
+  segment = segment_of(three_profiles())
   everything = BitSet().complement(10)
   var seen = List<Text>()
   for (term, list) in segment.terms_in(TermRange { first: "length=00056", end: "length=00070" }) {
@@ -125,7 +122,7 @@ test "verify notices an index that was built from other profiles" {
 }
 
 test "another segment of the same shape isn't mistaken for this one" {
-  footer = write_segment(1, [ana])
-  _ = write_segment(2, [ana.replace("Palma", "Genoa")])
+  footer = write_segment(1, [parsed(ana)])
+  _ = write_segment(2, [parsed(ana.replace("Palma", "Genoa"))])
   expect Segment.open(db(), 2, footer) fails extents.Damaged { path: "db/000002.segment", .. }
 }
