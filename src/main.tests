@@ -1,4 +1,5 @@
-// These tests run the real main on a simulated machine.
+// These tests run the real main on a simulated machine, and so do those in commands/, which has a
+// file for each subject.
 import shlex
 import sim
 import unicode
@@ -6,64 +7,14 @@ import server/scenarios {
   CommandResult, HostProcess, check_all_or_nothing, check_concurrent, run_command, start_command,
 }
 import ./fixtures { Rewrite, ana, ana_ashore, ben, chloe, rewrite_feed }
-
-fn with_no_store(scene: fn()) { scenarios.run(main, autostart: false, scene) }
-
-fn with_empty_store(scene: fn()) {
-  with_no_store(() => {
-    expect run_command("init db") == CommandResult {}
-    scene()
-  })
+import ./commands/helpers {
+  Concurrent, bytes_of, interrupt_each_file_operation, names_in_store, piped_update, profile_line,
+  reads, refusal, restore, result_of, run_with_bytes, search_for, store_files, store_paths,
+  with_bit_flipped, with_empty_store, with_store_of, with_two_segments,
 }
 
-fn with_store_of(lines: [Text], scene: fn()) {
-  with_empty_store(() => {
-    expect run_command("put db", lines.join("\n")).stdout == "stored {lines.size} profiles\n"
-    scene()
-  })
-}
-
-// The store `db` starts with Ana and Ben in one segment, and Chloé in another. The file `update`
-// replaces a part of the first and all of the second.
-fn with_two_segments(scene: fn()) {
-  with_empty_store(() => {
-    scenarios.write_file("update", "{ana_ashore}\n{chloe.replace("Antibes", "Split")}\n")
-    expect run_command("put db", "{ben}\r\n\n{ana}")
-      == CommandResult { stdout: "stored 2 profiles\n" }
-    expect run_command("put db -", chloe) == CommandResult { stdout: "stored 1 profile\n" }
-    scene()
-  })
-}
-
-fn refusal(exit_code: Int, message: Str) -> CommandResult {
-  CommandResult { exit_code, stderr: "crew: {message}\n" }
-}
-
-fn bytes_of(path: Str) -> List<u8> {
-  scenarios.read_file_bytes(path) else panic("the store has this file")
-}
-
-// Pauses a run just before its first file operation, calls `interrupt` there and checks the result.
-// It then does the same for each later operation, and returns the result of a run that's left
-// alone.
-fn interrupt_each_file_operation<R>(
-  prepare: fn(),
-  run: concurrent fn() -> R,
-  interrupt: concurrent fn(Int),
-  check: fn(R),
-) -> R {
-  var operation = 1
-  loop {
-    prepare()
-    (ran, interrupted) = sim.pause_at_file_operation(operation, 1m, run, interrupt)
-    if interrupted is none {
-      expect operation > 1
-      return ran
-    }
-
-    check(ran)
-    operation += 1
-  }
+pub fn with_no_store(files: [(Str, [u8])] = [], scene: fn()) {
+  scenarios.run(main, autostart: false, files: files, scene)
 }
 
 test "profiles are stored, replaced and deleted" with scenarios {
@@ -113,8 +64,6 @@ test "someone who did each part on a different boat isn't found" with scenarios 
   })
 }
 
-fn search_for(query: Str) -> CommandResult { run_command(shlex.join(["search", "db", query])) }
-
 test "a mistyped search is refused, and not answered" with scenarios {
   with_two_segments(() => {
     (text, column) = each(
@@ -130,11 +79,6 @@ test "a mistyped search is refused, and not answered" with scenarios {
     expect search_for(text) == refused
     expect run_command(shlex.join(["search", "db", text, "--json"])) == refused
   })
-}
-
-// Runs the command with exactly these bytes in place of `%`.
-fn run_with_bytes(command: Str, bytes: [u8]) -> CommandResult {
-  run_command(command.replace("%", shlex.join([system.decode_file_name(bytes)])))
 }
 
 fn expect_not_utf8(ran: CommandResult) {
@@ -416,11 +360,6 @@ const old_profiles: List<(Text, Text, Text)> = [
   ("ed", "Ed Price", "\u{200b}"),
 ]
 
-fn profile_line(id: Str, name: Str, home_port: Str) -> Text {
-  "\{\"id\":{json.quote(id)},\"name\":{json.quote(name)},\"port\":{json.quote(home_port)},"
-    + "\"languages\":[],\"jobs\":[],\"certificates\":[]}\n"
-}
-
 fn with_old_store(scene: fn()) {
   with_no_store(() => {
     for (name, contents) in old_store { scenarios.write_file("db/{name}", contents) }
@@ -537,7 +476,7 @@ test "counts have each candidate once, whether or not they're shown" with scenar
 }
 
 // Bo's second version replaces his first, and Ed has the same job twice.
-const captains: List<Text> = [
+pub const captains: List<Text> = [
   `{"id":"bo","name":"Bo Lund","port":"Antibes","languages":["English"],"jobs":[{"role":"Captain","yacht":"Marlin","type":"motor","length":60,"year":2018,"months":90}]}`,
   `{"id":"ed","name":"Ed Price","port":"Palma","jobs":[{"role":"Captain","yacht":"Swift","type":"sail","length":35,"year":2022,"months":19},{"role":"Captain","yacht":"Swift","type":"sail","length":35,"year":2022,"months":19}]}`,
   `{"id":"ana","name":"Ana Ruiz","port":"Palma","languages":["Spanish"],"jobs":[{"role":"Captain","yacht":"Petrel","type":"sail","length":56,"year":2023,"months":20},{"role":"Captain","yacht":"Tern","type":"motor","length":45,"year":2021,"months":18},{"role":"Deckhand","yacht":"Heron","type":"sail","length":30,"year":2019,"months":12}]}`,
@@ -836,11 +775,8 @@ test "a merge that succeeds has erased them, whichever change to the disk fails"
   })
 }
 
-fn with_bit_flipped(intact: [u8], at: Size) -> List<u8> {
-  concat([intact[..at], [intact[at] ^ 1], intact[at + 1..]])
-}
-
 const next_page = "search db 'job()' --after ana --count language"
+
 const ranked_page = "search db 'experience()<40' --rank 'experience(type=sail)' --after ana"
 
 test "verify notices any changed byte, and no command gives a wrong answer" with scenarios {
@@ -872,23 +808,6 @@ test "verify notices a file that has been cut short, or has grown" with scenario
       expect run_command("verify db").exit_code == if size == intact.size { 0 } else { 4 }
     }
   })
-}
-
-// These are all that `with_two_segments`'s store can have after one more change.
-const store_paths: List<Text> = [
-  "db/manifest", "db/000001.segment", "db/000002.segment", "db/000003.segment",
-]
-
-fn store_files() -> List<List<u8>?> { store_paths.map(path => scenarios.read_file_bytes(path)) }
-
-fn restore(files: [List<u8>?]) {
-  for i, path in store_paths {
-    if files[i] is some(contents) {
-      scenarios.write_file(path, contents)
-    } else if scenarios.read_file_bytes(path) is not none {
-      scenarios.remove_file(path)
-    }
-  }
 }
 
 // So damage is never copied into a new file, where a fresh checksum would hide it.
@@ -1021,15 +940,6 @@ test "a manifest that's out of date doesn't cost the store its newer segments" w
   })
 }
 
-// These show the blocks and the index.
-const reads: List<Text> = [
-  "export db",
-  "search db 'job(type=sail) or port=antibes' --count port --count role",
-  "verify db",
-]
-
-const piped_update = "{ana_ashore}\n{ben.replace("Antibes", "Genoa")}\n"
-
 test "a put survives a kill or a failing disk whole, or not at all" with scenarios {
   with_two_segments(() => check_all_or_nothing("put db update", reads: reads))
 }
@@ -1061,16 +971,6 @@ test "a put that sets off a merge survives whole, or not at all" with scenarios 
 
 test "an init survives whole, or not at all" with scenarios {
   with_two_segments(() => check_all_or_nothing("init new", reads: ["export new"]))
-}
-
-table Concurrent | arguments: Str {
-  init           | "init db"
-  put            | "put db update"
-  delete         | "delete db ben chloe"
-  merge          | "merge db"
-  export         | "export db"
-  search         | "search db port=antibes"
-  ranked_search  | "search db '' --rank 'experience()' --after ana"
 }
 
 test "two commands at once act as if one ran after the other" (
@@ -1114,11 +1014,6 @@ fn start_waiting_put(so_far: Str, has_terminal: Bool = false) -> HostProcess {
   waiting.type_text(so_far)
   expect waiting.wait_for_exit(1s) is none
   waiting
-}
-
-fn result_of(process: HostProcess) -> CommandResult? {
-  exit_code = try process.wait_for_exit(5s)
-  CommandResult { exit_code, stdout: process.stdout(), stderr: process.stderr() }
 }
 
 fn finish_put(waiting: HostProcess, rest: Str) {
@@ -1168,10 +1063,6 @@ test "a put doesn't wait for input to report a missing or damaged store" with sc
     expect result_of(start_command("put db"))
       == refusal(4, "db/000001.segment is damaged: it's missing")
   })
-}
-
-fn names_in_store() -> List<Text> {
-  scenarios.main_host().run_function(() => io.list_names("db"))
 }
 
 test "a put doesn't wait for more input to report a bad line" with scenarios {
