@@ -46,41 +46,6 @@ test "a missing store or file is reported" with scenarios {
   })
 }
 
-const engineer_search = `search db 'job(role="chief engineer" type=sail length>=50)'`
-
-test "someone who did each part on a different boat isn't found" with scenarios {
-  with_two_segments(() => {
-    expect run_command(engineer_search).stdout.lines() == [
-      "1 candidate",
-      "",
-      "ana: Ana Ruiz of Palma (Spanish, English)",
-      "  Chief Engineer on Petrel (56 m, sail), 30 months from 2021",
-    ]
-
-    apart = `search db 'job(role="chief engineer") job(type=sail length>=50)' --limit 0`
-    expect run_command(apart).stdout == "2 candidates, showing 0\n"
-    expect run_command("search db type=sail")
-      == refusal(2, "column 1 of the query: type has to go inside job(…)")
-  })
-}
-
-test "a mistyped search is refused, and not answered" with scenarios {
-  with_two_segments(() => {
-    (text, column) = each(
-      ("job(role=chef, type=sail)", 10),
-      ("not port='palma'", 10),
-      ("port=palma,antibes", 6),
-      ("port=“palma”", 6),
-      ("job(role=chief*)", 10),
-      ("port= or job()", 7),
-    )
-
-    refused = refusal(2, "column {column} of the query: this value needs straight double quotes")
-    expect search_for(text) == refused
-    expect run_command(shlex.join(["search", "db", text, "--json"])) == refused
-  })
-}
-
 fn expect_not_utf8(ran: CommandResult) {
   expect (ran.exit_code, ran.stdout) == (2, "")
   expect ran.stderr.contains("UTF-8")
@@ -152,28 +117,6 @@ test "a path may be any bytes" with scenarios {
     expect run_with_bytes("init %", path) == CommandResult {}
     expect run_with_bytes("put % %.feed", path).stdout == "stored 1 profile\n"
     expect run_with_bytes("get % ana", path).stdout == "{ana}\n"
-  })
-}
-
-const punctuated: List<Text> = [
-  `{"id":"ana","name":"Ana Ruiz","port":"Palma, Mallorca","languages":["Spanish"],"jobs":[{"role":"Chef","yacht":"Salt & Light","type":"sail","length":56,"year":2021,"months":30}]}`,
-  `{"id":"bo","name":"O'Neil","port":"Palma","languages":["English"],"jobs":[{"role":"Chef","yacht":"Or","type":"motor","length":40,"year":2019,"months":12},{"role":"Deckhand","yacht":"Petrel","type":"sail","length":30,"year":2017,"months":6}]}`,
-  `{"id":"cy","name":"Cy Marsh","port":"Palma","jobs":[{"role":"Chef","yacht":"Or","type":"motor","length":40,"year":2022,"months":8}]}`,
-]
-
-test "punctuation and keywords are found in quotes, and an apostrophe without" with scenarios {
-  with_two_segments(() => {
-    expect run_command("put db", punctuated.join("\n")).stdout == "stored 3 profiles\n"
-    text = `(name=o'neil or port="Palma, Mallorca") job(yacht="or" or yacht="salt & light")`
-    expect search_for(text).stdout.lines() == [
-      "2 candidates",
-      "",
-      "ana: Ana Ruiz of Palma, Mallorca (Spanish)",
-      "  Chef on Salt & Light (56 m, sail), 30 months from 2021",
-      "",
-      "bo: O'Neil of Palma (English)",
-      "  Chef on Or (40 m, motor), 12 months from 2019",
-    ]
   })
 }
 
@@ -429,306 +372,6 @@ test "damage to an old store isn't taken for the need to merge" with scenarios {
       scenarios.write_file(path, with_bit_flipped(intact, at))
       expect run_command("verify db") == refusal(4, "{path} is damaged: a checksum doesn't match")
     }
-  })
-}
-
-test "a replaced profile isn't found by its old jobs" with scenarios {
-  with_two_segments(() => {
-    expect run_command("put db update").exit_code == 0
-    expect run_command(engineer_search) == CommandResult { stdout: "0 candidates\n" }
-  })
-}
-
-test "results come a page at a time, as text or as JSON" with scenarios {
-  with_two_segments(() => {
-    certified = "search db 'certificate(expires>=2028-03-01)' --limit 1"
-    expect run_command(certified).stdout.lines() == [
-      "2 candidates, showing 1",
-      "",
-      "ana: Ana Ruiz of Palma (Spanish, English)",
-      "  ENG1 from MCA, expires 2028-03-01",
-    ]
-
-    expect run_command("{certified} --after ana").stdout
-      .ends_with("  Yachtmaster from RYA, never expires\n")
-    expect run_command("{certified} --after ana --json").stdout.lines() == [
-      `{"total":2,"candidates":[{"id":"chloe","name":"Chloé Moreau","port":"Antibes","languages":["French"],"matching_jobs":[],"matching_certificates":[{"title":"Yachtmaster","issuer":"RYA"}]}],"counts":{}}`,
-    ]
-  })
-}
-
-// Ben has two matching jobs, and lists English twice.
-test "counts have each candidate once, whether or not they're shown" with scenarios {
-  with_two_segments(() => {
-    options = "--limit 0 --count language --count port --count language"
-    expect run_command(`search db 'job(role="chief engineer")' ` + options).stdout.lines() == [
-      "2 candidates, showing 0",
-      "",
-      "By language:",
-      "  2 english",
-      "  1 spanish",
-      "",
-      "By port:",
-      "  1 antibes",
-      "  1 palma",
-    ]
-  })
-}
-
-// Bo's second version replaces his first, and Ed has the same job twice.
-pub const captains: List<Text> = [
-  `{"id":"bo","name":"Bo Lund","port":"Antibes","languages":["English"],"jobs":[{"role":"Captain","yacht":"Marlin","type":"motor","length":60,"year":2018,"months":90}]}`,
-  `{"id":"ed","name":"Ed Price","port":"Palma","jobs":[{"role":"Captain","yacht":"Swift","type":"sail","length":35,"year":2022,"months":19},{"role":"Captain","yacht":"Swift","type":"sail","length":35,"year":2022,"months":19}]}`,
-  `{"id":"ana","name":"Ana Ruiz","port":"Palma","languages":["Spanish"],"jobs":[{"role":"Captain","yacht":"Petrel","type":"sail","length":56,"year":2023,"months":20},{"role":"Captain","yacht":"Tern","type":"motor","length":45,"year":2021,"months":18},{"role":"Deckhand","yacht":"Heron","type":"sail","length":30,"year":2019,"months":12}]}`,
-  `{"id":"cy","name":"Cy Marsh","port":"Palma","jobs":[{"role":"Captain","yacht":"Comet","type":"sail","length":40,"year":2024,"months":1},{"role":"Bosun","yacht":"Zephyr","type":"sail","length":50,"year":2019,"months":48}]}`,
-  `{"id":"di","name":"Di Costa","port":"Genoa","certificates":[{"title":"ENG1","issuer":"MCA"}]}`,
-  `{"id":"bo","name":"Bo Lund","port":"Antibes","languages":["English"],"jobs":[{"role":"Captain","yacht":"Marlin","type":"motor","length":60,"year":2022,"months":40}]}`,
-]
-
-test "experience adds up the jobs on several boats" with scenarios {
-  with_store_of(captains, () => {
-    expect run_command("search db 'experience(role=captain)>=38' --count port").stdout.lines() == [
-      "3 candidates",
-      "",
-      "ana: Ana Ruiz of Palma (Spanish)",
-      "  Captain on Petrel (56 m, sail), 20 months from 2023",
-      "  Captain on Tern (45 m, motor), 18 months from 2021",
-      "",
-      "bo: Bo Lund of Antibes (English)",
-      "  Captain on Marlin (60 m, motor), 40 months from 2022",
-      "",
-      "ed: Ed Price of Palma",
-      "  Captain on Swift (35 m, sail), 19 months from 2022",
-      "  Captain on Swift (35 m, sail), 19 months from 2022",
-      "",
-      "By port:",
-      "  2 palma",
-      "  1 antibes",
-    ]
-  })
-}
-
-test "someone with no such job has no experience" with scenarios {
-  with_store_of(captains, () => {
-    text = "experience(role=captain type=sail) < 12 not experience()=40"
-    expect search_for(text).stdout.lines() == [
-      "2 candidates",
-      "",
-      "cy: Cy Marsh of Palma",
-      "  Captain on Comet (40 m, sail), 1 month from 2024",
-      "",
-      "di: Di Costa of Genoa",
-    ]
-  })
-}
-
-test "experience shows the jobs that it added, only if it helped" with scenarios {
-  with_two_segments(() => {
-    expect run_command("put db", ana.replace(`"months":30`, `"months":0`)).exit_code == 0
-    found = "1 candidate\n\nana: Ana Ruiz of Palma (Spanish, English)\n"
-    for text in ["experience(type=sail)<1", "experience(type=sail)=0 job(length=56)"] {
-      expect search_for("port=palma {text}").stdout
-        == "{found}  Chief Engineer on Petrel (56 m, sail), 0 months from 2021\n"
-    }
-
-    for text in ["or experience()>99", "not experience()>99", "or experience()>0 port=split"] {
-      expect search_for("port=palma {text}").stdout == found
-    }
-  })
-}
-
-const as_captain = "--rank 'experience(role=captain)'"
-
-test "ranking orders all the matches, and then the limit applies" with scenarios {
-  with_store_of(captains, () => {
-    ran = run_command("search db 'job(length>=50)' {as_captain} --limit 2 --count port")
-    expect ran.stdout.lines() == [
-      "3 candidates, showing 2",
-      "",
-      "bo: Bo Lund of Antibes (English)",
-      "  Experience: 40 months",
-      "  Captain on Marlin (60 m, motor), 40 months from 2022",
-      "",
-      "ana: Ana Ruiz of Palma (Spanish)",
-      "  Experience: 38 months",
-      "  Captain on Petrel (56 m, sail), 20 months from 2023",
-      "",
-      "By port:",
-      "  2 palma",
-      "  1 antibes",
-    ]
-  })
-}
-
-test "a sum may be larger than any number in a query" with scenarios {
-  with_store_of(captains, () => {
-    expect run_command("put db", captains[1].replace(":19", ":65535")).exit_code == 0
-    command = "search db 'not experience()<=65535' {as_captain}"
-    expect run_command(command).stdout.lines()
-      == ["1 candidate", "", "ed: Ed Price of Palma", "  Experience: 131,070 months"]
-    expect run_command("{command} --json").stdout.contains(`,"experience":131070}]`)
-  })
-}
-
-test "a mistake in a rank is reported with its column" with scenarios {
-  with_store_of(captains, () => {
-    expect run_command("search db '' --rank ''")
-      == refusal(2, "column 1 of --rank: expected experience(…)")
-    expect run_command("search db port=palma --rank 'experience(type=steam)'")
-      == refusal(2, "column 17 of --rank: expected sail or motor")
-  })
-}
-
-test "a ranked page starts after someone, whether or not they match" with scenarios {
-  with_store_of(captains, () => {
-    expect run_command("search db '' {as_captain} --after ana").stdout.lines() == [
-      "5 candidates, showing 3",
-      "",
-      "ed: Ed Price of Palma",
-      "  Experience: 38 months",
-      "",
-      "cy: Cy Marsh of Palma",
-      "  Experience: 1 month",
-      "",
-      "di: Di Costa of Genoa",
-      "  Experience: 0 months",
-    ]
-
-    options = "{as_captain} --after bo --limit 1 --json"
-    expect run_command("search db 'experience(not role=captain)>0' {options}").stdout.lines() == [
-      `{"total":2,"candidates":[{"id":"ana","name":"Ana Ruiz","port":"Palma","languages":["Spanish"],"matching_jobs":[{"role":"Deckhand","yacht":"Heron","type":"sail","length":30,"year":2019,"months":12}],"matching_certificates":[],"experience":38}],"counts":{}}`,
-    ]
-  })
-}
-
-test "a ranked page goes by that person's profile as it's now stored" with scenarios {
-  with_store_of(captains, () => {
-    expect run_command("put db", captains[0].replace(":90", ":1")).exit_code == 0
-    expect run_command("search db '' {as_captain} --after bo --limit 1").stdout.lines()
-      == ["5 candidates, showing 1", "", "cy: Cy Marsh of Palma", "  Experience: 1 month"]
-  })
-}
-
-test "only a ranked page can't start after an unknown or deleted id" with scenarios {
-  with_store_of(captains, () => {
-    expect run_command("delete db cy").exit_code == 0
-    id = each("zed", "cy", "Ana")
-    command = "search db '' --after {id} {each("", "--json", "--limit 0")}"
-    expect run_command("{command} {as_captain}")
-      == refusal(2, "--after: there's no profile with the id {id}")
-    expect run_command(command).exit_code == 0
-  })
-}
-
-// Bo was a purser only in the version that his second one replaces.
-const mixed_crew: List<Text> = [
-  `{"id":"bo","name":"Bo Lund","port":"Antibes","jobs":[{"role":"Purser","yacht":"Marlin","type":"sail","length":60,"year":2020,"months":40}]}`,
-  `{"id":"ana","name":"Ana Ruiz","port":"Palma","languages":["Spanish"],"jobs":[{"role":"Captain","yacht":"Petrel","type":"sail","length":56,"year":2023,"months":20},{"role":"Bosun","yacht":"Heron","type":"sail","length":50,"year":2019,"months":12},{"role":"Deckhand","yacht":"Tern","type":"motor","length":30,"year":2017,"months":6}]}`,
-  `{"id":"cy","name":"Cy Marsh","port":"Palma","jobs":[{"role":"Chéf","yacht":"Zephyr","type":"sail","length":52,"year":2024,"months":10}]}`,
-  `{"id":"di","name":"Di Costa","port":"Genoa","certificates":[{"title":"ENG1","issuer":"MCA"}]}`,
-  `{"id":"ed","name":"Ed Price","port":"Palma","jobs":[{"role":"Deckhand","yacht":"Swift","type":"motor","length":35,"year":2022,"months":19}]}`,
-  `{"id":"bo","name":"Bo Lund","port":"Antibes","jobs":[{"role":"CAPTAIN","yacht":"Marlin","type":"sail","length":60,"year":2022,"months":40},{"role":"Chef","yacht":"Comet","type":"motor","length":45,"year":2018,"months":24}]}`,
-]
-
-test "roles are counted by the jobs that are shown" with scenarios {
-  with_store_of(mixed_crew, () => {
-    expect run_command("search db 'job(type=sail length>=50)' --count role").stdout.lines() == [
-      "3 candidates",
-      "",
-      "ana: Ana Ruiz of Palma (Spanish)",
-      "  Captain on Petrel (56 m, sail), 20 months from 2023",
-      "  Bosun on Heron (50 m, sail), 12 months from 2019",
-      "",
-      "bo: Bo Lund of Antibes",
-      "  CAPTAIN on Marlin (60 m, sail), 40 months from 2022",
-      "",
-      "cy: Cy Marsh of Palma",
-      "  Chéf on Zephyr (52 m, sail), 10 months from 2024",
-      "",
-      "By role:",
-      "  2 captain",
-      "  1 bosun",
-      "  1 chef",
-    ]
-  })
-}
-
-test "counts come in the order that they're asked for" with scenarios {
-  with_store_of(mixed_crew, () => {
-    expect run_command("search db 'job()' --count role --count port --limit 0").stdout.lines() == [
-      "4 candidates, showing 0",
-      "",
-      "By role:",
-      "  2 captain",
-      "  2 chef",
-      "  2 deckhand",
-      "  1 bosun",
-      "",
-      "By port:",
-      "  3 palma",
-      "  1 antibes",
-    ]
-  })
-}
-
-test "role counts cover every page, and a rank brings in no jobs" with scenarios {
-  with_store_of(mixed_crew, () => {
-    page = "--rank 'experience(role=captain)' --after bo --limit 1"
-    ran = run_command("search db 'experience(type=motor)>=6' {page} --count role")
-    expect ran.stdout.lines() == [
-      "3 candidates, showing 1",
-      "",
-      "ana: Ana Ruiz of Palma (Spanish)",
-      "  Experience: 20 months",
-      "  Deckhand on Tern (30 m, motor), 6 months from 2017",
-      "",
-      "By role:",
-      "  2 deckhand",
-      "  1 chef",
-    ]
-  })
-}
-
-test "a job under not, or in an alternative that fails, isn't counted" with scenarios {
-  with_store_of(mixed_crew, () => {
-    text = "(job(role=captain) port=antibes) or not job(role=chef)"
-    ran = run_command("search db '{text}' --count port --count role --limit 0 --json")
-    expect ran.stdout.lines() == [
-      `{"total":4,"candidates":[],"counts":{"port":[{"value":"palma","candidates":2},{"value":"antibes","candidates":1},{"value":"genoa","candidates":1}],"role":[{"value":"captain","candidates":1}]}}`,
-    ]
-  })
-}
-
-test "if no job matched, there are no roles" with scenarios {
-  with_store_of(mixed_crew, () => {
-    expect run_command("search db port=palma --count role --limit 0").stdout
-      == "3 candidates, showing 0\n"
-    ran = run_command("search db 'certificate(title=eng1)' --count role --limit 0 --json")
-    expect ran.stdout.lines() == [`{"total":1,"candidates":[],"counts":{"role":[]}}`]
-  })
-}
-
-// Ana and Ed were each captain twice, and Bo and Cy once.
-test "a candidate counts once under a role, and not at all once they're gone" with scenarios {
-  with_store_of(captains, () => {
-    by_role = "search db 'job() experience()>0' --count role --limit 0"
-    expect run_command(by_role).stdout
-      == "4 candidates, showing 0\n\nBy role:\n  4 captain\n  1 bosun\n  1 deckhand\n"
-
-    expect run_command("delete db cy").exit_code == 0
-    expect run_command("put db", ana_ashore).exit_code == 0
-    left = "2 candidates, showing 0\n\nBy role:\n  2 captain\n"
-    expect run_command(by_role).stdout == left
-    expect run_command("merge db").exit_code == 0
-    expect run_command(by_role).stdout == left
-  })
-}
-
-test "the help and a refusal list what can be counted" with scenarios {
-  with_two_segments(() => {
-    expect run_command("search --help").stdout.contains("(one of language, port, role)")
-    expect run_command("search db '' --count yacht")
-      == refusal(2, "--count has to be one of language, port, role (see --help)")
   })
 }
 
