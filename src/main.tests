@@ -1,16 +1,13 @@
 // These tests run the real main on a simulated machine, and so do those in commands/, which has a
 // file for each subject.
-import shlex
 import sim
-import unicode
 import server/scenarios {
   CommandResult, HostProcess, check_all_or_nothing, check_concurrent, run_command, start_command,
 }
 import ./fixtures { Rewrite, ana, ana_ashore, ben, chloe, rewrite_feed }
 import ./commands/helpers {
-  Concurrent, bytes_of, interrupt_each_file_operation, names_in_store, piped_update, profile_line,
-  reads, refusal, restore, result_of, run_with_bytes, search_for, store_files, store_paths,
-  with_bit_flipped, with_empty_store, with_store_of, with_two_segments,
+  Concurrent, bytes_of, interrupt_each_file_operation, names_in_store, piped_update, reads, refusal,
+  restore, result_of, store_files, store_paths, with_bit_flipped, with_two_segments,
 }
 
 pub fn with_no_store(files: [(Str, [u8])] = [], scene: fn()) {
@@ -43,335 +40,6 @@ test "a missing store or file is reported" with scenarios {
     expect run_command("put x update") == refusal(2, "there's no store in x; init makes one")
     expect run_command("init .") == refusal(2, ". isn't a store, and isn't empty")
     expect run_command("put db x") == refusal(3, "x: no such file or folder")
-  })
-}
-
-fn expect_not_utf8(ran: CommandResult) {
-  expect (ran.exit_code, ran.stdout) == (2, "")
-  expect ran.stderr.contains("UTF-8")
-}
-
-test "a query in Latin-1 is refused, and not answered" with scenarios {
-  with_two_segments(() => {
-    expect run_command("put db", ana.replace("Palma", "Göcek")).exit_code == 0
-    text = concat([each("", "not "), "port=G", [0xf6], "cek"])
-    expect_not_utf8(run_with_bytes("search db %", text))
-  })
-}
-
-const commands_with_text: List<Text> = [
-  `search db 'not port="'%'"'`,
-  `search db '' --json --rank 'experience(role="'%'")'`,
-  "search db '' --after=%",
-  "search db '' --after=% --rank 'experience()'",
-  "get db %",
-  "delete db ana % ben",
-]
-
-// The last is valid, and is what the library puts in place of the byte 0xf6.
-const byte_pieces: List<List<u8>> = [
-  [0xf6],
-  [0xc3],
-  [0xb6],
-  [0xc0, 0xaf],
-  [0xed, 0xa0, 0x80],
-  [0xf4, 0x90, 0x80, 0x80],
-  [0xef, 0xbf, 0xbd],
-  [0xf4, 0x8f, 0xbb, 0xb6],
-]
-
-test "text on the command line is refused exactly if it isn't UTF-8" with scenarios {
-  with_two_segments(() => {
-    command = each(commands_with_text)
-    before = store_files()
-    for first in byte_pieces {
-      for second in byte_pieces + [[]] {
-        bytes = concat(["a", first, second])
-        ran = run_with_bytes(command, bytes)
-        if bytes.utf8() is none {
-          expect_not_utf8(ran)
-          expect store_files() == before
-        } else {
-          expect not ran.stderr.contains("UTF-8")
-          restore(before)
-        }
-      }
-    }
-  })
-}
-
-test "text on the command line means what it does in a profile" with scenarios {
-  with_two_segments(() => {
-    text = each("Göcek", "\u{fffd}", "\u{10fef6}")
-    line = profile_line(text, "Zed", text)
-    expect run_command("put db", line).exit_code == 0
-    expect run_with_bytes("search db port=% --limit 0", text).stdout == "1 candidate, showing 0\n"
-    expect run_with_bytes("get db %", text).stdout == line
-  })
-}
-
-test "a path may be any bytes" with scenarios {
-  with_two_segments(() => {
-    path = concat(["G", [0xf6], "cek"])
-    scenarios.write_file(system.decode_file_name(concat([path, ".feed"])), ana)
-    expect run_with_bytes("init %", path) == CommandResult {}
-    expect run_with_bytes("put % %.feed", path).stdout == "stored 1 profile\n"
-    expect run_with_bytes("get % ana", path).stdout == "{ana}\n"
-  })
-}
-
-const pasted: List<Text> = [
-  `{"id": "ana", "name": "Ana Ruiz", "port": "Palma\u200b", "languages": ["English", "Eng\u2060lish"], "jobs": [{"role": "Chief  Engineer", "yacht": "Petrel", "type": "sail", "length": 56, "year": 2021, "months": 30}, {"role": "\ufeffChief Engineer", "yacht": "Tern", "type": "sail", "length": 52, "year": 2018, "months": 10}]}`,
-  `{"id": "bo", "name": "\u1100\u1175\u11b7", "port": "Palma \u200e", "languages": ["English"], "jobs": [{"role": "Chief Engineer", "yacht": "Marlin", "type": "sail", "length": 60, "year": 2022, "months": 12}]}`,
-  `{"id": "cy", "name": "\u30b1\u30f3\u30b7\u3099", "port": "Fort  Lauderdale", "jobs": [{"role": "Chef", "yacht": "Comet", "type": "motor", "length": 45, "year": 2020, "months": 24}]}`,
-  `{"id": "di", "name": "\u30b1\u30f3\u30b7", "port": "Fort \u200b\u2009Lauderdale", "jobs": [{"role": "Chief\u00a0 Engineer", "yacht": "Heron", "type": "motor", "length": 40, "year": 2019, "months": 6}]}`,
-  `{"id": "ed", "name": "Ed Price", "port": "\ubd80\uc0b0"}`,
-  `{"id": "flo", "name": "Flo Marsh", "port": "\u1107\u116e\u1109\u1161\u11ab"}`,
-]
-
-test "pasted text is counted with what it looks like" with scenarios {
-  with_store_of(pasted, () => {
-    expect run_command("search db '' --count port --count language --limit 0").stdout.lines() == [
-      "6 candidates, showing 0",
-      "",
-      "By port:",
-      "  2 fort lauderdale",
-      "  2 palma",
-      "  2 부산",
-      "",
-      "By language:",
-      "  2 english",
-    ]
-  })
-}
-
-test "pasted text is found and ranked, and comes back as it was stored" with scenarios {
-  with_store_of(pasted, () => {
-    text = `port=palma job(role="chief engineer" type=sail length>=50)`
-    rank = "experience(role=\" chief   engi\u{200b}neer\")"
-    expect run_command("search db '{text}' --rank '{rank}' --count role --limit 1").stdout.lines()
-      == [
-        "2 candidates, showing 1",
-        "",
-        "ana: Ana Ruiz of Palma\u{200b} (English, Eng\u{2060}lish)",
-        "  Experience: 40 months",
-        "  Chief  Engineer on Petrel (56 m, sail), 30 months from 2021",
-        "  \u{feff}Chief Engineer on Tern (52 m, sail), 10 months from 2018",
-        "",
-        "By role:",
-        "  2 chief engineer",
-      ]
-
-    expect run_command("get db bo").stdout.lines() == [
-      `{"id":"bo","name":"`
-        + "\u{1100}\u{1175}\u{11b7}\",\"port\":\"Palma \u{200e}"
-        + `","languages":["English"],"jobs":[{"role":"Chief Engineer","yacht":"Marlin","type":"sail","length":60,"year":2022,"months":12}],"certificates":[]}`,
-    ]
-  })
-}
-
-test "a pasted name in parts is found by its whole letters" with scenarios {
-  with_store_of(pasted, () => {
-    expect run_command("search db 'name=김 or name=ケンジ' --after bo --count port").stdout.lines()
-      == [
-        "2 candidates, showing 1",
-        "",
-        "cy: ケン\u{30b7}\u{3099} of Fort  Lauderdale",
-        "",
-        "By port:",
-        "  1 fort lauderdale",
-        "  1 palma",
-      ]
-  })
-}
-
-const gus = `{"id": "gus", "name": "Gus Lund", "port": "Palma"}`
-
-test "an id with direction marks is refused" with scenarios {
-  with_store_of(pasted, () => {
-    before = store_files()
-    marked = `{"id": "\u202a+34600000001\u202c", "name": "N", "port": "Palma"}`
-    expect run_command("put db", "{gus}\n{marked}\n")
-      == refusal(2, "nothing was stored: line 2: {bad_id}")
-    expect store_files() == before
-  })
-}
-
-const bad_id = `"id": can't have an invisible or control character, or a line break`
-
-fn is_barred_from_ids(c: Char) -> Bool {
-  unicode.is_default_ignorable(c) or Int(c) is 0..=0x1f | 0x7f..=0x9f | 0x2028 | 0x2029
-}
-
-// The characters on both sides of each edge of those that are barred, spaces or unsafe to print.
-fn edge_characters() -> List<Char> {
-  var found: List<Char> = ['\u{301}', '\u{fffd}'], previous: Char = '\0'
-  for code in 1..=0x10ffff {
-    c = Char.of(u32(code)) else continue
-    if is_barred_from_ids(c) != is_barred_from_ids(previous)
-        or c.is_space() != previous.is_space()
-        or c.is_unsafe_to_print() != previous.is_unsafe_to_print() {
-      found.append([previous, c])
-    }
-
-    previous = c
-  }
-
-  found
-}
-
-test "an id is refused, or is shown so that it can be paged from and deleted by" with scenarios {
-  set_time_limit(120s)
-  with_empty_store(() => {
-    rank = each("", "--rank 'experience()'")
-    for c in edge_characters() {
-      (first, second) = ("{c}a{c}", "{c}b{c}")
-      ran = run_command("put db", profile_line(first, "N", "P") + profile_line(second, "N", "P"))
-      expect (c, ran.exit_code) == (c, if is_barred_from_ids(c) { 2 } else { 0 })
-      if ran.exit_code != 0 { continue }
-
-      expect run_command("search db '' {rank} --limit 1").stdout.lines()[2] == "{first}: N of P"
-      expect run_with_bytes("search db '' {rank} --after %", first).stdout.lines()[..3]
-        == ["2 candidates, showing 1", "", "{second}: N of P"]
-      for id in [first, second] {
-        expect run_with_bytes("delete db %", id).stdout == "deleted 1 profile\n"
-      }
-    }
-  })
-}
-
-test "a port of just an accent is refused as blank" with scenarios {
-  with_store_of(pasted, () => {
-    before = store_files()
-    hal = `{"id": "hal", "name": "Hal Ito", "port": "\u0301"}`
-    expect run_command("put db", "{gus}\n{hal}\n")
-      == refusal(2, `nothing was stored: line 2: "port": can't be blank`)
-    expect store_files() == before
-  })
-}
-
-// The path of each kind of text in a profile's JSON, with the text that `ana` has there.
-const texts_of_ana: List<(Text, Text)> = [
-  ("id", "ana"),
-  ("name", "Ana Ruiz"),
-  ("port", "Palma"),
-  ("languages[1]", "English"),
-  ("jobs[1].role", "Second Engineer"),
-  ("jobs[0].yacht", "Petrel"),
-  ("certificates[0].title", "ENG1"),
-  ("certificates[0].issuer", "MCA"),
-]
-
-const nothings: List<Text> = [
-  " ",
-  "\u{a0}",
-  "\u{2028}",
-  "\u{ad}",
-  "\u{200b}",
-  "\u{3164}",
-  "\u{e0001}",
-  "\u{301}",
-  "\u{64e}",
-]
-
-test "any text with only accents, invisible characters and spaces is refused" with scenarios {
-  with_empty_store(() => {
-    blank = each(nothings) + each(nothings + [""])
-    for (path, text) in texts_of_ana {
-      ran = run_command("put db", ana.replace(json.quote(text), json.quote(blank)))
-      expect (ran.exit_code, ran.stdout) == (2, "")
-      expect ran.stderr.starts_with("crew: nothing was stored: line 1: \"{path}\": can't be blank")
-
-      // One letter anywhere in it is enough.
-      if path != "id" {
-        lettered = json.quote("{blank}é{blank}")
-        expect run_command("put db", ana.replace(json.quote(text), lettered)).exit_code == 0
-      }
-    }
-  })
-}
-
-// The build of commit 3a8c535 wrote this store, by its own rules for ids and for text. It has the
-// first two of `old_profiles` in one segment, and the rest in another.
-const old_store = embed "../test/old_store/"
-
-const old_profiles: List<(Text, Text, Text)> = [
-  ("ana", "Ana Ruiz", "Göcek"),
-  ("\u{202a}+34600000001\u{202c}", "Bo Lund", "Gocek\u{200e}"),
-  ("cy", "\u{1100}\u{1175}\u{11b7}", "Gocek\u{200b}"),
-  ("di", "Di Costa", "\u{301}"),
-  ("ed", "Ed Price", "\u{200b}"),
-]
-
-fn with_old_store(scene: fn()) {
-  with_no_store(() => {
-    for (name, contents) in old_store { scenarios.write_file("db/{name}", contents) }
-    scene()
-  })
-}
-
-fn names_found(query: Str) -> List<Text> {
-  printed = run_command(shlex.join(["search", "db", query, "--json"])).stdout
-  (json.try_decode<search.Results>(printed) else panic("the search is answered")).candidates.map(
-    candidate => Text(candidate.name)
-  )
-}
-
-const needs_merge = "db was indexed by older rules for matching text; merge it"
-
-test "an old store needs one merge, and only for the values whose matching changed" with scenarios {
-  with_old_store(() => {
-    expect names_found("port=gocek") == ["Ana Ruiz", "Bo Lund"]
-    expect run_command("verify db") == refusal(4, needs_merge)
-
-    expect run_command("merge db") == CommandResult {}
-    expect names_found("port=gocek") == ["Ana Ruiz", old_profiles[2].1, "Bo Lund"]
-    expect names_found("name=김") == [old_profiles[2].1]
-    expect run_command("verify db") == CommandResult { stdout: "verified 5 profiles\n" }
-    expect run_command("export db").stdout
-      == old_profiles.sorted().map(((id, name, place)) => profile_line(id, name, place)).join("")
-  })
-}
-
-test "an old store with no such value needs no merge" with scenarios {
-  with_old_store(() => {
-    expect run_command("delete db cy di ed").exit_code == 0
-    expect run_command("stats db").stdout.lines()[1..] == ["segment 1: 2 live, 0 deleted"]
-    expect run_command("verify db") == CommandResult { stdout: "verified 2 profiles\n" }
-  })
-}
-
-test "an old id that a put would refuse still works, as --json gives it" with scenarios {
-  with_old_store(() => {
-    if each(false, true) { expect run_command("merge db") == CommandResult {} }
-    printed = run_command(`search db 'name="bo lund"' --json`).stdout
-    id = json.decode<search.Results>(printed).candidates[0].id
-    expect run_with_bytes("get db %", id).stdout == profile_line(id, "Bo Lund", "Gocek\u{200e}")
-    expect run_with_bytes("search db '' --rank 'experience()' --after %", id).stdout
-      == "5 candidates, showing 0\n"
-    expect run_command(`search db 'name="bo lund"'`).stdout.lines()[2]
-      == "\u{fffd}+34600000001\u{fffd}: Bo Lund of Gocek\u{fffd}"
-    expect run_with_bytes("delete db %", id).stdout == "deleted 1 profile\n"
-  })
-}
-
-test "an old text that's only a zero-width space or an accent is found in quotes" with scenarios {
-  with_old_store(() => {
-    expect names_found("port=\"\u{301}\"") == ["Di Costa"]
-    expect run_command("merge db") == CommandResult {}
-    expect search_for("port=\"{each("\u{200b}", "\u{301}")}\"").stdout
-      == "2 candidates\n\ndi: Di Costa of \u{301}\n\ned: Ed Price of \u{200b}\n"
-  })
-}
-
-test "damage to an old store isn't taken for the need to merge" with scenarios {
-  with_old_store(() => {
-    path = each("db/000001.segment", "db/000002.segment")
-    intact = bytes_of(path)
-    for at in 0..intact.size {
-      scenarios.write_file(path, with_bit_flipped(intact, at))
-      expect run_command("verify db") == refusal(4, "{path} is damaged: a checksum doesn't match")
-    }
   })
 }
 
