@@ -2,13 +2,13 @@
 import bytes { Bytes }
 import json { Json }
 import time
-import unicode
-import ./terms { is_blank }
+import ./text_rules { has_nothing_to_match, is_barred_from_ids, is_only_white_space }
 
+// A text in any store, new or old. A put asks more of one, in `Profile.objection`.
 pub type Label = Text where is_label(it), "can't be blank or have a control character"
 
 fn is_label(text: Str) -> Bool {
-  not unicode.trim(text).is_empty() and text.bytes.all(byte => byte >= ' ')
+  not is_only_white_space(text) and text.bytes.all(byte => byte >= ' ')
 }
 
 pub type YachtType = sail | motor
@@ -44,7 +44,7 @@ pub Profile is Json { home_port as "port" }
 // have profiles that break them, and those still have to be read and merged.
 pub fn Profile.objection(self) -> Text? {
   if @blank_field() is some(path) { return "\"{path}\": can't be blank" }
-  if @id.chars.any(c => cannot_be_shown(c)) {
+  if @id.chars.any(c => is_barred_from_ids(c)) {
     return `"id": can't have an invisible or control character, or a line break`
   }
 
@@ -53,29 +53,24 @@ pub fn Profile.objection(self) -> Text? {
 
 // Returns where the first blank text is in the profile's JSON.
 fn Profile.blank_field(self) -> Text? {
-  if is_blank(@id) { return "id" }
-  if is_blank(@name) { return "name" }
-  if is_blank(@home_port) { return "port" }
+  if has_nothing_to_match(@id) { return "id" }
+  if has_nothing_to_match(@name) { return "name" }
+  if has_nothing_to_match(@home_port) { return "port" }
   for i, language in @languages {
-    if is_blank(language) { return "languages[{i}]" }
+    if has_nothing_to_match(language) { return "languages[{i}]" }
   }
 
   for i, job in @jobs {
-    if is_blank(job.role) { return "jobs[{i}].role" }
-    if is_blank(job.yacht) { return "jobs[{i}].yacht" }
+    if has_nothing_to_match(job.role) { return "jobs[{i}].role" }
+    if has_nothing_to_match(job.yacht) { return "jobs[{i}].yacht" }
   }
 
   for i, held in @certificates {
-    if is_blank(held.title) { return "certificates[{i}].title" }
-    if is_blank(held.issuer) { return "certificates[{i}].issuer" }
+    if has_nothing_to_match(held.title) { return "certificates[{i}].title" }
+    if has_nothing_to_match(held.issuer) { return "certificates[{i}].issuer" }
   }
 
   none
-}
-
-fn cannot_be_shown(c: Char) -> Bool {
-  unicode.is_default_ignorable(c)
-    or unicode.category(c) is :control | :line_separator | :paragraph_separator
 }
 
 // The profile's own entry, which ends its block.

@@ -7,10 +7,10 @@
 //             | "experience" "(" [any_of] ")" sign value | field sign value
 import scan { Scanner }
 import time
-import unicode
 import ./matching { Condition, Threshold }
 import ./profile { YachtType }
 import ./terms { Comparison, EntryKind, Field, Form, TermRange }
+import ./text_rules { is_only_white_space, is_only_white_space_or_zero_width }
 
 pub type Query = Condition<TermRange>
 
@@ -169,7 +169,7 @@ fn looks_mistyped(value: Str) -> Bool {
   value.chars.any(c => c is ',' | ';' | '|' | '&' | '*' | '“' | '”')
     or value.chars.first() is some('\'' | '‘' | '’')
     or value is "and" | "or" | "not"
-    or value.is_blank()  // It has only zero-width characters.
+    or is_only_white_space_or_zero_width(value)
 }
 
 fn parse_sign(edit input: Scanner, form: Form, subject: Str) -> Comparison {
@@ -200,7 +200,7 @@ fn parse_value(edit input: Scanner) -> Text {
 
 fn term_for(field: Field, value: Str) -> Text? {
   match field.form {
-    :words => if unicode.trim(value).is_empty() { none } else { field.words_term(value) }
+    :words => if is_only_white_space(value) { none } else { field.words_term(value) }
     :yacht_type => field.words_term((try YachtType.from_name(value.lower_ascii())).name)
     :number => field.number_term(try number_for(value))
     :date if value == "never" => field.date_term(none)

@@ -1,7 +1,7 @@
 // Search results as text for people.
-import unicode
 import ./profile { Certificate, Job }
 import ./search { Candidate, Results }
+import ./text_rules { safe_to_print }
 
 pub fn lines(results: Results) -> List<Text> {
   var out: List<Text> = [heading(results)]
@@ -24,19 +24,6 @@ pub fn lines(results: Results) -> List<Text> {
   }
 
   out.map(line => safe_to_print(line))
-}
-
-// The library also calls some private characters unsafe, since they may stand for a file name's
-// bytes. Here they're only ever themselves, and an id that has one has to be shown as it is.
-fn safe_to_print(line: Str) -> Text {
-  if not line.chars.any(c => c.is_unsafe_to_print()) { return line }
-  var safe = ""
-  for c in line.chars {
-    is_unsafe = c.is_unsafe_to_print() and unicode.category(c) != :private_use
-    safe.push_char(if is_unsafe { '\u{fffd}' } else { c })
-  }
-
-  safe
 }
 
 fn heading(results: Results) -> Text {

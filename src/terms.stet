@@ -2,9 +2,8 @@
 //
 // A term is text such as `role=chef` or `length=00056`. The terms of one field sort together, and
 // in the order of their values, so every comparison is one range of terms.
-import text_search
 import time
-import unicode
+import ./text_rules { plain_spelling }
 
 pub type EntryKind = profile | job | certificate
 
@@ -31,48 +30,6 @@ pub table Field | word: Str  | owner: EntryKind | form: Form {
 }
 
 pub fn Field.words_term(self, words: Str) -> Text { "{@word}={plain_spelling(words)}" }
-
-// How a text is matched and counted: in lower case, with whole letters and one space between words,
-// and without accents or invisible characters. If this changes, or a later library folds more
-// characters, `verify` reports the older terms, and `merge` builds them again.
-fn plain_spelling(text: Str) -> Text {
-  // Nearly every text takes one of these two quicker ways.
-  if is_tidy(text) {
-    if text.is_ascii() { return text.lower_ascii() }
-    return text_search.fold(unicode.nfc(text))
-  }
-
-  var visible = ""
-  for c in text.chars {
-    if not unicode.is_default_ignorable(c) { visible.push_char(c) }
-  }
-
-  // Dropping an accent can bring together two parts of a letter, or two spaces.
-  unicode.words(unicode.nfc(text_search.fold(unicode.nfc(visible)))).join(" ")
-}
-
-// Whether nothing is left to match or count. Most texts are settled by their first character.
-pub fn is_blank(text: Str) -> Bool {
-  not text.chars.any(c => is_ordinary(c)) and plain_spelling(text).is_empty()
-}
-
-// Whether the text is words of ordinary characters, with one space between them.
-fn is_tidy(text: Str) -> Bool {
-  var previous: Char = ' '
-  for c in text.chars {
-    if not (if c == ' ' { previous != ' ' } else { is_ordinary(c) }) { return false }
-    previous = c
-  }
-
-  previous != ' '
-}
-
-// Visible ASCII and visible letters are never dropped.
-fn is_ordinary(c: Char) -> Bool {
-  c is '!'..='~'
-    or (unicode.category(c) is :uppercase_letter | :lowercase_letter | :other_letter
-      and not unicode.is_default_ignorable(c))
-}
 
 pub fn Field.number_term(self, number: u16) -> Text { "{@word}={Int(number).zero_pad(5)}" }
 
