@@ -102,7 +102,6 @@ data Generate {
 
 Command is cli.Cli
 
-data BadLine { number: Size, problem: Text }
 data BadRank { mistake: scan.ParseError }
 data NoSuchProfile { id: Text }
 
@@ -126,7 +125,7 @@ fn run(command: Command) {
 }
 
 fn put(folder: io.Folder, take input: Feed) {
-  // Only an ordinary file has a size. Any other input has ended before the put takes its turn.
+  // A stream has ended before the put takes its turn. Only a stream's reader has no size.
   claim before io.Folder.lock(_) {
     input.reader.size() is not none or last io.Reader.read_line returned none
   }
@@ -136,62 +135,14 @@ fn put(folder: io.Folder, take input: Feed) {
     Feed.read_line never failed and last Feed.read_line returned none
   }
 
-  if input.reader.size() is none { input = copy_lines(folder, input) }
+  if input.is_stream() {
+    _ = Snapshot.open(folder)  // A missing or damaged store is reported without waiting for input.
+    input = input.copy_to(scratch.create(folder))
+  }
+
   var stored = 0
-  change.apply(folder, (edit draft) => stored = put_lines(edit draft, edit input))
+  change.apply(folder, (edit draft) => stored = input.put_into(edit draft))
   Console.print("stored {profiles(stored)}")
-}
-
-const copy_buffer_bytes = 1 << 16
-
-// Reads the input to its end, and returns a copy that never has to be waited for. A missing or
-// damaged store, or a bad line, is reported without waiting for the rest.
-fn copy_lines(folder: io.Folder, take input: Feed) -> Feed {
-  _ = Snapshot.open(folder)
-  file = scratch.create(folder)
-  var buffer = List<u8>(), line_number = 0
-  while input.read_line() is some(line) {
-    line_number += 1
-    _ = parse_line(line, line_number, edit input)
-    buffer.extend(line)
-    buffer.push('\n')
-    if buffer.size >= copy_buffer_bytes {
-      file.add(buffer)
-      buffer.clear()
-    }
-  }
-
-  file.add(buffer)
-  Feed.unwatched(file)
-}
-
-// Returns how many profiles it has put.
-fn put_lines(edit draft: change.Change, edit input: Feed) -> Size {
-  claim if succeeds { draft.keeps_ids_unique(old draft) }
-
-  var line_number = 0, stored = 0
-  while input.read_line() is some(line) {
-    invariant draft.keeps_ids_unique(old draft)
-
-    line_number += 1
-    draft.put(parse_line(line, line_number, edit input) else continue)
-    stored += 1
-  }
-
-  stored
-}
-
-// Returns none for a blank line.
-fn parse_line(line: [u8], number: Size, edit input: Feed) -> Profile? {
-  if line.trim().is_empty() { return none }
-  {
-    parsed = json.decode_strict<Profile>(line) catch e { fail BadLine { number, problem: "{e}" } }
-    if parsed.objection() is some(problem) { fail BadLine { number, problem } }
-    parsed
-  } catch bad_line {
-    input.fail_if_changed()  // The line may be made of two versions, and be in neither.
-    fail bad_line
-  }
 }
 
 fn delete(folder: io.Folder, ids: [Text]) {
@@ -259,7 +210,7 @@ fn main() -> u8 {
   io.with_stdout(_ => run(command)) catch failure {
     return match failure {
       NoSuchProfile(e) => Exit.not_found.report("there's no profile with the id {e.id}")
-      BadLine(e) => Exit.bad_input.report("nothing was stored: line {e.number}: {e.problem}")
+      feed.BadLine(e) => Exit.bad_input.report("nothing was stored: line {e.number}: {e.problem}")
       scan.ParseError(e) => Exit.bad_input.report("column {e.column} of the query: {e.message}")
       BadRank(e) =>
         Exit.bad_input.report("column {e.mistake.column} of --rank: {e.mistake.message}")
