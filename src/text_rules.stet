@@ -39,8 +39,7 @@ fn is_ordinary(c: Char) -> Bool {
       and not unicode.is_default_ignorable(c))
 }
 
-// Each of the next three tests is a meaning of "blank", and takes in more texts than the one
-// before.
+// "Blank" has the next three meanings, and each takes in more texts than the one before.
 
 // This is for stored text, and for any value in a query. No store has ever had such a text, so a
 // query can't ask for one, even in quotes.
