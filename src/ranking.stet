@@ -39,21 +39,8 @@ fn place_of(store: Snapshot, id: Str, group: Query) -> Place {
     }
   }
 
-  for at, part in store.parts {
-    invariant every contents: Contents, profile: Profile {
-      if contents.rows_read_back() and profile.id == id {
-        every i in 0..at { not contents.has_live_row(store.parts[i].listing, profile) }
-      }
-    }
-
-    for row in part.segment.rows_with([Text(id)]) {
-      if part.listing.is_live(row) {
-        return Place { experience: experience_by_row(part.segment, group)[row], id }
-      }
-    }
-  }
-
-  fail UnknownAfter { id }
+  (at, row) = store.locate(id) else fail UnknownAfter { id }
+  Place { experience: experience_by_row(store.parts[at].segment, group)[row], id }
 }
 
 spec fn are_sums_of(sums: [Size], profiles: [Profile], group: Query) -> Bool {

@@ -72,6 +72,26 @@ pub fn Snapshot.get(self, id: Str) -> Profile? {
     }
   }
 
+  (at, row) = try @locate(id)
+  var blocks = @parts[at].segment.blocks()
+  blocks.profile_at(row)
+}
+
+// Returns the position of the part that has this id's live profile, and its row there.
+pub fn Snapshot.locate(self, id: Str) -> (Size, Size)? {
+  claim if succeeds and result is some((at, _)) { at < @parts.size }
+  claim every contents: Contents {
+    if succeeds and contents.rows_read_back() {
+      match result {
+        some((at, row)) =>
+          contents.live_at(@parts[at].listing, row) is some(found) and found.id == id
+        none => every profile: Profile {
+          if @holds(contents, profile) { profile.id != id }
+        }
+      }
+    }
+  }
+
   for at, part in @parts {
     invariant every contents: Contents, profile: Profile {
       if contents.rows_read_back() and profile.id == id {
@@ -79,9 +99,8 @@ pub fn Snapshot.get(self, id: Str) -> Profile? {
       }
     }
 
-    var blocks = part.segment.blocks()
     for row in part.segment.rows_with([Text(id)]) {
-      if part.listing.is_live(row) { return blocks.profile_at(row) }
+      if part.listing.is_live(row) { return (at, row) }
     }
   }
 
