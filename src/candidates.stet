@@ -41,7 +41,8 @@ fn Matches.first_candidates(self, after: Text?, limit: Size) -> List<Candidate> 
     }
   }
 
-  @candidates_at(@first_rows(after, limit))
+  start = if after is some(id) { @segment.rows_through(id) } else { 0 }
+  @candidates_at(@hit_rows(start, limit))
 }
 
 // Only the blocks of these candidates are read.
@@ -96,25 +97,6 @@ fn Matches.reasons_for(self, rows: [Size]) -> BitSet {
   }
 
   matching.explain(@plan, @blocks, @months, BitSet.of(rows.map(row => @parent_of_row[row]))).reasons
-}
-
-fn Matches.first_rows(self, after: Text?, limit: Size) -> List<Size> {
-  claim if succeeds {
-    every row in result { row < @parent_of_row.size and @hits.has(@parent_of_row[row]) }
-  }
-
-  claim if succeeds and after is none {
-    result.size == min(@parent_of_row.count(parent => @hits.has(parent)), limit)
-  }
-
-  var rows = List<Size>()
-  start = if after is some(id) { @segment.rows_through(id) } else { 0 }
-  for row in start..@parent_of_row.size {
-    if rows.size == limit { break }
-    if @hits.has(@parent_of_row[row]) { rows.push(row) }
-  }
-
-  rows
 }
 
 fn Candidate.of(take profile: Profile, block_start: Size, reasons: BitSet) -> Candidate {

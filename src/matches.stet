@@ -77,6 +77,45 @@ fn Matches.find(part: Part, asked: Query) -> Matches {
   Matches { segment: part.segment, plan, blocks, months, parent_of_row, hits }
 }
 
+// Returns the first `limit` rows that match, from `start` on.
+fn Matches.hit_rows(self, start: Size, limit: Size) -> List<Size> {
+  claim every j, row in result {
+    row < @parent_of_row.size
+      and @hits.has(@parent_of_row[row])
+      and every i in 0..j { result[i] < row }
+  }
+
+  claim if start == 0 {
+    result.size == min(@parent_of_row.count(parent => @hits.has(parent)), limit)
+  }
+
+  claim if start == 0 and limit >= @parent_of_row.size {
+    every row, parent in @parent_of_row { result.has(row) == @hits.has(parent) }
+  }
+
+  var rows = List<Size>()
+  for row in start..@parent_of_row.size {
+    invariant rows.size <= limit and rows.size <= row
+    invariant if start == 0 {
+      rows.size == @parent_of_row[..row].count(other => @hits.has(other))
+    }
+
+    invariant every j in 0..rows.size {
+      rows[j] < row and every i in 0..j { rows[i] < rows[j] }
+    }
+
+    invariant every other: Size {
+      rows.has(other)
+        == (start <= other < min(row, @parent_of_row.size) and @hits.has(@parent_of_row[other]))
+    }
+
+    if rows.size == limit { break }
+    if @hits.has(@parent_of_row[row]) { rows.push(row) }
+  }
+
+  rows
+}
+
 // A replaced or deleted block stays in its segment, so this is what hides it from a search.
 fn live_parents(blocks: Boundaries, parent_of_row: [Size], listing: Listing) -> BitSet {
   require parent_of_row.size == listing.row_count

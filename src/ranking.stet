@@ -157,21 +157,7 @@ fn Matches.best_rows(self, sums: [Size], after: Place?, limit: Size) -> List<Siz
     }
   }
 
-  var rows = List<Size>()
-  for row, parent in @parent_of_row {
-    // Without this count, the proof takes a long search.
-    invariant rows.size == @parent_of_row[..row].count(other => @hits.has(other))
-    invariant every j in 0..rows.size {
-      rows[j] < row and every i in 0..j { rows[i] < rows[j] }
-    }
-
-    invariant every other: Size {
-      rows.has(other) == (other < row and @hits.has(@parent_of_row[other]))
-    }
-
-    if @hits.has(parent) { rows.push(row) }
-  }
-
+  var rows = @hit_rows(0, @parent_of_row.size)
   if after is some(place) {
     first_later_id = @segment.rows_through(place.id)
     rows.retain(row => {
