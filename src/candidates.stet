@@ -29,22 +29,6 @@ spec fn Candidate.is_found_in(self, contents: Contents, store: Snapshot, asked: 
   }
 }
 
-fn Matches.first_candidates(self, after: Text?, limit: Size) -> List<Candidate> {
-  claim every contents: Contents, listing: Listing, asked: Query {
-    if succeeds and contents.rows_read_back() and @answer(contents, listing, asked) {
-      (every candidate in result {
-        any row: Size { candidate.is_found_at(contents, listing, row, asked) }
-      })
-        and if after is none {
-          result.size == min(matches_in(contents, listing, asked), limit)
-        }
-    }
-  }
-
-  start = if after is some(id) { @segment.rows_through(id) } else { 0 }
-  @candidates_at(@hit_rows(start, limit))
-}
-
 // Only the blocks of these candidates are read.
 fn Matches.candidates_at(self, rows: [Size]) -> List<Candidate> {
   proved require every row in rows { row < @parent_of_row.size and @hits.has(@parent_of_row[row]) }

@@ -322,9 +322,16 @@ proof fn one_more_part(
 fn add_to_each(edit tallies: List<Tally>, matches: Matches) {
   claim tallies.size == old tallies.size
   claim every i, tally in tallies { tally.field == (old tallies)[i].field }
-  claim every contents: Contents, listing: Listing, asked: Query {
-    if succeeds and contents.index_reads_back() and matches.answer(contents, listing, asked) {
-      every i, tally in tallies { tally.has_gained((old tallies)[i], contents, listing, asked) }
+  claim every contents: Contents, store: Snapshot, at: Size, asked: Query {
+    if succeeds
+        and contents.index_reads_back()
+        and matches.answer_at(contents, store, at, asked)
+        and every tally in old tallies { tally.sums_up(contents, store.parts[..at], asked) } {
+      every tally in tallies { tally.sums_up(contents, store.parts[..at + 1], asked) }
+    }
+  } by {
+    prove every i, tally in tallies { tally.sums_up(contents, store.parts[..at + 1], asked) } by {
+      one_more_part((old tallies)[i], tally, contents, store.parts, at, asked)
     }
   }
 

@@ -35,6 +35,16 @@ spec fn Matches.answer(self, contents: Contents, listing: Listing, asked: Query)
     }
 }
 
+spec fn Matches.answer_at(
+  self,
+  contents: Contents,
+  store: Snapshot,
+  at: Size,
+  asked: Query,
+) -> Bool {
+  at < store.parts.size and @answer(contents, store.parts[at].listing, asked)
+}
+
 fn Matches.find(part: Part, asked: Query) -> Matches {
   from part
   claim every contents: Contents {

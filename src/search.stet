@@ -1,5 +1,5 @@
 // Runs a query on each segment of a snapshot, and puts the answers together.
-part matches, candidates, ranking, ranked_pages, counts
+part matches, candidates, pages, ranking, ranked_pages, counts
 
 import bitset { BitSet }
 import cli
@@ -100,32 +100,25 @@ pub fn run(store: Snapshot, request: Request) -> Results {
     }
   }
 
-  start = request.start_in(store)
-  var results = Results {}
+  var total = 0, page = Page(request, store)
   var tallies = Set.of(request.facets).map(facet => Tally { field: facet.field })
   for at, part in store.parts {
     invariant every contents: Contents {
       if contents.index_reads_back() {
-        results.total == total_of(contents, store.parts[..at], request.query)
+        total == total_of(contents, store.parts[..at], request.query)
           and every tally in tallies { tally.sums_up(contents, store.parts[..at], request.query) }
       }
     }
 
+    invariant identical(page.request, request)
     invariant every contents: Contents {
       if contents.index_reads_back() and contents.rows_read_back() {
-        (every candidate in results.candidates {
-          candidate.is_found_in(contents, store, request.query)
-        })
-          and if request.after is none {
-            results.candidates.size == min(results.total, request.limit)
-          }
+        page.is_filled_from(contents, store, at)
       }
     }
 
     invariant every contents: Contents {
-      if contents.all_reads_back() {
-        request.has_page(results.candidates, contents, store, at, start)
-      }
+      if contents.all_reads_back() { page.is_ranked_from(contents, store, at) }
     }
 
     invariant every facet in request.facets {
@@ -133,66 +126,10 @@ pub fn run(store: Snapshot, request: Request) -> Results {
     }
 
     matches = Matches.find(part, request.query)
-    results.total += matches.total()
-    more = match request.rank {
-      some(group) => matches.best_candidates(group, start, request.limit)
-      none => matches.first_candidates(request.after, request.limit)
-    }
-
-    spec shown = results.candidates
-    spec added = more
-    add_to_page(edit results.candidates, more, request.limit)
-    prove every contents: Contents {
-      if contents.all_reads_back() {
-        request.has_page(results.candidates, contents, store, at + 1, start)
-      }
-    } by {
-      if contents.all_reads_back()
-          and request.rank is some(group)
-          and share_no_id(contents, store.parts) {
-        ranking = Ranking { contents, asked: request.query, group, after: start }
-        one_more_ranked_part(
-          ranking, results.candidates, shown, added, store.parts, at, request.limit,
-        )
-      }
-    }
-
-    spec earlier = tallies
+    total += matches.total()
+    page.add(matches)
     add_to_each(edit tallies, matches)
-    prove every contents: Contents {
-      if contents.index_reads_back() {
-        every tally in tallies {
-          tally.sums_up(contents, store.parts[..at + 1], request.query)
-        }
-      }
-    } by {
-      prove every i, tally in tallies {
-        tally.sums_up(contents, store.parts[..at + 1], request.query)
-      } by {
-        one_more_part(earlier[i], tally, contents, store.parts, at, request.query)
-      }
-    }
   }
 
-  results.counts = counts_by_field(tallies)
-  results
-}
-
-fn add_to_page(edit page: List<Candidate>, take more: List<Candidate>, limit: Size) {
-  claim page.size == min(old page.size + more.size, limit)
-  claim every shown in page { (old page).has(shown) or more.has(shown) }
-  claim is_best_of_both(page, old page, more, limit)
-
-  spec added = more
-  page.append(more)
-  page.sort_by(candidate => (-(candidate.experience else 0), candidate.id[..]))
-  spec sorted = page
-  page.truncate(limit)
-  prove every place: Place {
-    if does_not_skip(old page, place, limit) or does_not_skip(added, place, limit) {
-      does_not_skip(page, place, limit)
-    }
-  } by {
-    a_cut_skips_nobody(sorted, old page, added, place, limit)
-  }
+  Results { total, candidates: take page.candidates, counts: counts_by_field(tallies) }
 }
