@@ -139,6 +139,24 @@ test "a rank nests less than 1,000 deep, as a query does" {
   expect rank_complaint(text).ends_with(if depth < 1000 { "none" } else { "nested too deeply" })
 }
 
+test "text that's nested too deeply is refused at an exact column" {
+  (depth, rest, expected) = each(
+    (1000, "", "1011: the query is nested too deeply"),
+    (1000, " x", "2018: expected the end"),
+    (1001, "", "1012: the query is nested too deeply"),
+    (1001, " x", "1012: the query is nested too deeply"),
+  )
+
+  text = "experience" + "(".repeat(depth) + "year=1" + ")".repeat(depth) + rest
+  expect rank_complaint(text) == expected
+  expect complaint("{text}>0") == "1011: the query is nested too deeply"
+}
+
+test "conditions side by side don't add to the depth" {
+  years = "(year=1) ".repeat(2000)
+  expect (complaint("job({years})"), rank_complaint("experience({years})")) == ("none", "none")
+}
+
 // What a value without quotes is made of, and where in one each piece is taken for a slip.
 type Slip = anywhere | at_start | alone | nowhere
 
