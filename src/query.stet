@@ -44,44 +44,47 @@ table Scope   | kind: EntryKind {
   experience  | :job
 }
 
+const depth_limit = 1000  // This keeps a query from overflowing the stack.
+const too_deep = "the query is nested too deeply"
+
+type Parser {
+  input: Scanner,
+  depth: Size = 0,               // how many factors are open
+  first_at_limit: Size? = none,  // the offset of the first factor that took the last level
+}
+
 // An empty query matches everyone.
 pub fn parse(text: Str) -> Query {
-  var input = scan.new(text)
-  if input.skip_to_token() is none { return :all_of([]) }
-  parse_to_end(edit input, (edit rest) => parse_any_of(edit rest, :top))
+  var parser = Parser { input: scan.new(text) }
+  if parser.input.skip_to_token() is none { return :all_of([]) }
+  query = parser.any_of(:top)
+  parser.input.expect_end()
+  query
 }
 
 // Parses one `experience(…)` with no sign or number, and returns what a job has to meet.
 pub fn parse_rank(text: Str) -> Query {
   var input = scan.new(text)
   if not input.eat_keyword("experience", name_bytes) { fail input.error("expected experience(…)") }
-  group = parse_to_end(edit input, (edit rest) => parse_group(edit rest, :experience))
-  _ = parse("{text}>0")  // It's one level deeper in a query, and gets the same limit here.
+  var parser = Parser { input }
+  group = parser.group(:experience)
+  parser.input.expect_end()
+
+  // In a query, the `experience(…)` would take a level itself. A rank has to leave room for that.
+  if parser.first_at_limit is some(offset) { fail parser.input.error_at(offset, too_deep) }
   group
 }
 
-fn parse_to_end(
-  edit input: Scanner,
-  parse_rest: fn(edit Scanner) -> Query fails scan.ParseError | TooDeep,
-) -> Query {
-  query = parse_rest(edit input) catch TooDeep(_) {
-    fail input.error("the query is nested too deeply")
-  }
-
-  input.expect_end()
-  query
-}
-
-fn parse_any_of(edit input: Scanner, scope: Scope) -> Query {
-  var parts: List<Query> = [parse_all_of(edit input, scope)]
-  while input.eat_keyword("or", name_bytes) { parts.push(parse_all_of(edit input, scope)) }
+fn Parser.any_of(edit self, scope: Scope) -> Query {
+  var parts: List<Query> = [@all_of(scope)]
+  while @input.eat_keyword("or", name_bytes) { parts.push(@all_of(scope)) }
   if parts.size == 1 { parts.remove(0) } else { :any_of(parts) }
 }
 
-fn parse_all_of(edit input: Scanner, scope: Scope) -> Query {
-  var parts: List<Query> = [parse_factor(edit input, scope)]
-  while input.eat_keyword("and", name_bytes) or is_at_factor(input) {
-    parts.push(parse_factor(edit input, scope))
+fn Parser.all_of(edit self, scope: Scope) -> Query {
+  var parts: List<Query> = [@nested_factor(scope)]
+  while @input.eat_keyword("and", name_bytes) or is_at_factor(@input) {
+    parts.push(@nested_factor(scope))
   }
 
   if parts.size == 1 { parts.remove(0) } else { :all_of(parts) }
@@ -92,36 +95,43 @@ fn is_at_factor(input: Scanner) -> Bool {
   ahead.skip_to_token() is some(next) and next != ')' and not ahead.eat_keyword("or", name_bytes)
 }
 
-fn parse_factor(edit input: Scanner, scope: Scope) -> Query {
-  max_depth 1000  // This keeps a query from overflowing the stack.
+fn Parser.nested_factor(edit self, scope: Scope) -> Query {
+  if @depth == depth_limit { fail @input.error(too_deep) }
+  @depth += 1
+  if @depth == depth_limit and @first_at_limit is none { @first_at_limit = @input.offset() }
+  factor = @factor(scope)
+  @depth -= 1
+  factor
+}
 
-  if input.eat_token("(") {
-    inner = parse_any_of(edit input, scope)
-    input.expect_token(")")
+fn Parser.factor(edit self, scope: Scope) -> Query {
+  if @input.eat_token("(") {
+    inner = @any_of(scope)
+    @input.expect_token(")")
     return inner
   }
 
-  word = input.eat_word(name_bytes)
-  start = input.offset() - word.size
-  if word == "not" { return :unless(parse_factor(edit input, scope)) }
+  word = @input.eat_word(name_bytes)
+  start = @input.offset() - word.size
+  if word == "not" { return :unless(@nested_factor(scope)) }
   if Scope.from_name(word) is some(group) and group != :top {
     if scope != :top {
-      fail input.error_at(start, "{word}(…) can't go inside {scope.name}(…)")
+      fail @input.error_at(start, "{word}(…) can't go inside {scope.name}(…)")
     }
 
-    inner = parse_group(edit input, group)
-    if group == :experience { return :has_experience(inner, parse_threshold(edit input)) }
+    inner = @group(group)
+    if group == :experience { return :has_experience(inner, parse_threshold(edit @input)) }
     return :has_child(inner)
   }
 
-  field = Field.all.first_where(field => field.word == word) else fail input.error_at(
+  field = Field.all.first_where(field => field.word == word) else fail @input.error_at(
     start,
     "expected a field: {Field.all.map(field => field.word).join(", ")}",
   )
 
   // A job's field is never searched by itself, so nobody gets a flat search by accident.
-  if field.owner != scope.kind { fail input.error_at(start, misplaced(field, scope)) }
-  parse_comparison(edit input, field)
+  if field.owner != scope.kind { fail @input.error_at(start, misplaced(field, scope)) }
+  parse_comparison(edit @input, field)
 }
 
 fn misplaced(field: Field, scope: Scope) -> Text {
@@ -130,12 +140,12 @@ fn misplaced(field: Field, scope: Scope) -> Text {
 }
 
 // Returns what a job or a certificate has to meet.
-fn parse_group(edit input: Scanner, group: Scope) -> Query {
-  input.expect_token("(")
+fn Parser.group(edit self, group: Scope) -> Query {
+  @input.expect_token("(")
   is_of_kind: Query = :has_term(TermRange.only(group.kind.term()))
-  if input.eat_token(")") { return is_of_kind }
-  inner = parse_any_of(edit input, group)
-  input.expect_token(")")
+  if @input.eat_token(")") { return is_of_kind }
+  inner = @any_of(group)
+  @input.expect_token(")")
   :all_of([inner, is_of_kind])
 }
 
