@@ -18,6 +18,7 @@ spec fn matches_under(
     .count(row => is_match_under(field, term, contents, listing, row, asked))
 }
 
+// A job's field counts through the jobs that matched, and any other through the profile itself.
 spec fn is_match_under(
   field: Field,
   term: Text,
@@ -28,7 +29,7 @@ spec fn is_match_under(
 ) -> Bool {
   is_match(contents, listing, row, asked)
     and contents.live_at(listing, row) is some(profile)
-    and if field == :role {
+    and if field.owner == :job {
       has_matching_job_with(term, profile, asked)
     } else {
       Entry.parent(profile).has_term(term)
@@ -131,23 +132,26 @@ fn Matches.count_each(self, field: Field, lists: [(Text, TermList)]) -> List<Siz
     }
   }
 
-  if field != :role { return lists.map(((_, list)) => @count_in(list)) }
-  reasons = matching.explain(@plan, @blocks, @months, @hits).reasons
-  lists.map(((_, list)) => @count_by_jobs(list, reasons))
+  if field.owner == :job {
+    reasons = matching.explain(@plan, @blocks, @months, @hits).reasons
+    lists.map(((_, list)) => @count_by_jobs(list, reasons))
+  } else {
+    lists.map(((_, list)) => @count_by_profiles(list))
+  }
 }
 
-// This counts the jobs' parents, so several jobs in one role are still one candidate.
+// This counts the jobs' parents, so several jobs with one term are still one candidate.
 fn Matches.count_by_jobs(self, list: TermList, reasons: BitSet) -> Size {
   proved require @has_reasons(reasons)
-  claim every contents: Contents, listing: Listing, asked: Query, term: Text {
+  claim every contents: Contents, listing: Listing, asked: Query, field: Field, term: Text {
     if @answer(contents, listing, asked)
-        and Field.role.all_terms().covers(term)
+        and is_term_of_job_field(term, field)
         and is_list_of(term, list, contents.entries(listing.number)) {
-      result == matches_under(:role, term, contents, listing, asked)
+      result == matches_under(field, term, contents, listing, asked)
     }
   } by {
     parents = @blocks.list_parents(list.entries_among(reasons))
-    listed_parents_are_matching_rows(self, contents, listing, asked, term, parents)
+    listed_parents_are_matching_rows(self, contents, listing, asked, field, term, parents)
   }
 
   @blocks.list_parents(list.entries_among(reasons)).size
@@ -168,12 +172,13 @@ proof fn listed_parents_are_matching_rows(
   contents: Contents,
   listing: Listing,
   asked: Query,
+  field: Field,
   term: Text,
   parents: [Size],
 ) {
   entries = contents.entries(listing.number)
 
-  require found.answer(contents, listing, asked), Field.role.all_terms().covers(term)
+  require found.answer(contents, listing, asked), is_term_of_job_field(term, field)
   require every i in 1..parents.size { parents[i - 1] < parents[i] }
   require every parent: Size {
     parents.has(parent) == any child: Size {
@@ -183,17 +188,17 @@ proof fn listed_parents_are_matching_rows(
     }
   }
 
-  claim parents.size == matches_under(:role, term, contents, listing, asked)
+  claim parents.size == matches_under(field, term, contents, listing, asked)
 
   prove parents.size == found.parent_of_row.count(entry => parents.has(entry)) by {
     same_members_same_count(parents, found.parent_of_row, _ => true, entry => parents.has(entry))
   }
 
   prove every row, parent in found.parent_of_row {
-    parents.has(parent) == is_match_under(:role, term, contents, listing, row, asked)
+    parents.has(parent) == is_match_under(field, term, contents, listing, row, asked)
   } by {
     profiles = contents.rows(listing.number)
-    a_reason_with_a_role_is_a_job_that_helped(
+    a_reason_with_a_jobs_term_is_a_job_that_helped(
       found.plan,
       asked,
       found.blocks,
@@ -201,15 +206,16 @@ proof fn listed_parents_are_matching_rows(
       profiles,
       parent,
       profiles[row],
+      field,
       term,
     )
   }
 }
 
-fn Matches.count_in(self, list: TermList) -> Size {
+fn Matches.count_by_profiles(self, list: TermList) -> Size {
   claim every contents: Contents, listing: Listing, asked: Query, field: Field, term: Text {
     if bit_counts_are_right()
-        and field != :role
+        and field.owner != :job
         and @answer(contents, listing, asked)
         and is_list_of(term, list, contents.entries(listing.number)) {
       result == matches_under(field, term, contents, listing, asked)
@@ -230,7 +236,7 @@ proof fn listed_hits_are_matching_rows(
   term: Text,
   list: TermList,
 ) {
-  require found.answer(contents, listing, asked), field != :role
+  require found.answer(contents, listing, asked), field.owner != :job
   require is_list_of(term, list, contents.entries(listing.number))
   claim found.parent_of_row.count(entry => found.hits.has(entry) and list.has(entry))
     == matches_under(field, term, contents, listing, asked)

@@ -26,6 +26,10 @@ pub spec fn Entry.has_term(self, term: Text) -> Bool {
   }
 }
 
+pub spec fn is_term_of_job_field(term: Text, field: Field) -> Bool {
+  field.owner == :job and field.all_terms().covers(term)
+}
+
 pub spec fn block_of(profile: Profile) -> [Entry] {
   profile.jobs.map(job => Entry.job(job))
     + profile.certificates.map(held => Entry.certificate(held))

@@ -3,7 +3,7 @@ import bitset { BitSet }
 import ./boundaries { Boundaries }
 import ./entries {
   Entry, are_lists_in, blocks_are_whole, child_count, children_are_the_profiles_own, entries_of,
-  has_term_at, has_whole_blocks, marks_parents, parents_follow_rows,
+  has_term_at, has_whole_blocks, is_term_of_job_field, marks_parents, parents_follow_rows,
 }
 import ./job_months { JobMonths }
 import ./matching { Plan, is_reason, meets, months_under }
@@ -248,7 +248,7 @@ pub proof fn reasons_are_helpful(
   }
 }
 
-pub proof fn a_reason_with_a_role_is_a_job_that_helped(
+pub proof fn a_reason_with_a_jobs_term_is_a_job_that_helped(
   plan: Plan,
   asked: Query,
   blocks: Boundaries,
@@ -256,13 +256,14 @@ pub proof fn a_reason_with_a_role_is_a_job_that_helped(
   profiles: [Profile],
   parent: Size,
   profile: Profile,
+  field: Field,
   term: Text,
 ) {
   entries = entries_of(profiles)
 
   require marks_parents(blocks, entries), is_plan_for(plan, asked, entries)
   require are_months_for(months, asked, entries)
-  require entries.get(parent) == Entry.parent(profile), Field.role.all_terms().covers(term)
+  require entries.get(parent) == Entry.parent(profile), is_term_of_job_field(term, field)
 
   claim has_matching_job_with(term, profile, asked) == any child: Size {
     blocks.is_parent_of(parent, child)

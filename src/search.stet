@@ -9,13 +9,13 @@ import ./contents { Contents, have_ascending_ids }
 import ./counting { bit_counts_are_right, lists_each_once, same_members_same_count }
 import ./entries {
   Entry, are_exact, blocks_are_whole, children_are_the_profiles_own, entries_of, has_term_at,
-  is_list_of, marks_parents,
+  is_list_of, is_term_of_job_field, marks_parents,
 }
 import ./job_months { JobMonths }
 import ./manifest { Listing }
 import ./matching { Plan }
 import ./meaning {
-  a_reason_with_a_role_is_a_job_that_helped, are_helpful, are_months_for, experience,
+  a_reason_with_a_jobs_term_is_a_job_that_helped, are_helpful, are_months_for, experience,
   has_matching_job_with, helped, is_plan_for, reasons_are_helpful, rows_add_up_as_their_profiles_do,
   rows_match_as_their_profiles_do, satisfies,
 }
@@ -27,7 +27,7 @@ import ./snapshot { Part, Snapshot }
 import ./term_list { TermList }
 import ./terms { Field }
 
-// What candidates can be counted by. A role goes by the jobs that matched.
+// What candidates can be counted by. A field of a job goes by the jobs that matched.
 pub table Facet | field: Field {
   language      | :language
   home_port     | :home_port
