@@ -2,7 +2,7 @@
 //
 // A proof can't look inside a file. So a claim is about any `Contents` that agrees with what was
 // written and read, and tests show that a segment reads back what it was given.
-import ./counting { bit_counts_are_right }
+import ./number_sets { bit_counts_are_right }
 import ./entries { Entry, are_lists_in, entries_of, marks_parents }
 import ./manifest { Listing, Manifest }
 import ./profile { Profile }

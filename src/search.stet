@@ -1,12 +1,12 @@
 // Runs a query on each segment of a snapshot, and puts the answers together.
-part matches, candidates, pages, ranking, ranked_pages, counts
+part matches, candidates, pages, ranking, ranked_pages, counts, segment_counts, tallies
 
 import bitset { BitSet }
 import cli
 import json { Json }
 import ./boundaries { Boundaries }
 import ./contents { Contents, have_ascending_ids }
-import ./counting { bit_counts_are_right, lists_each_once, same_members_same_count }
+import ./number_sets { bit_counts_are_right, lists_each_once, same_members_same_count }
 import ./entries {
   Entry, are_exact, blocks_are_whole, children_are_the_profiles_own, entries_of, has_term_at,
   is_list_of, is_term_of_job_field, marks_parents,

@@ -1,7 +1,7 @@
 // A term list: the numbers of the entries in a segment that have one term, such as `role=chef`.
 import bitset { BitSet }
 import bytes { Bytes }
-import ./counting { bit_counts_are_right, lists_each_once, same_members_same_count }
+import ./number_sets { bit_counts_are_right, lists_each_once, same_members_same_count }
 
 pub type TermList = sparse(Ascending) | dense(BitSet)
 

@@ -1,4 +1,4 @@
-// What it means to count a set's members, for claims. None of this runs.
+// Sets of numbers as ascending lists, and their sizes, for claims. None of this runs.
 import bitset { BitSet }
 
 spec fn is_ascending(numbers: [Size]) -> Bool {
