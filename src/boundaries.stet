@@ -8,6 +8,7 @@
 //     boundaries  0    0    0     1    1    0    1
 import bitset { BitSet }
 import bytes { Bytes }
+import ./number_sets { is_ascending }
 
 pub type Boundaries { pub readonly parents: BitSet, pub readonly entry_count: Size }
 
@@ -24,8 +25,7 @@ pub spec fn Boundaries.is_parent_of(self, parent: Size, child: Size) -> Bool {
 
 // Whether `listed` has all the parents and nothing else, in order.
 pub spec fn Boundaries.has_parents(self, listed: [Size]) -> Bool {
-  (every i in 1..listed.size { listed[i - 1] < listed[i] })
-    and every entry: Size { @parents.has(entry) == listed.has(entry) }
+  is_ascending(listed) and every entry: Size { @parents.has(entry) == listed.has(entry) }
 }
 
 // The entries end with a whole block, so no child is waiting for the next parent.
@@ -76,7 +76,7 @@ pub fn Boundaries.parents_of(self, children: BitSet) -> BitSet {
 // cheap even in a large segment.
 pub fn Boundaries.list_parents(self, children: [Size]) -> List<Size> {
   proved require children.is_sorted()
-  claim every i in 1..result.size { result[i - 1] < result[i] }
+  claim is_ascending(result)
   claim every parent: Size {
     result.has(parent) == any child in children { @is_parent_of(parent, child) }
   }

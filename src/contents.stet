@@ -2,9 +2,9 @@
 //
 // A proof can't look inside a file. So a claim is about any `Contents` that agrees with what was
 // written and read, and tests show that a segment reads back what it was given.
-import ./number_sets { bit_counts_are_right }
 import ./entries { Entry, are_lists_in, entries_of, marks_parents }
 import ./manifest { Listing, Manifest }
+import ./number_sets { bit_counts_are_right }
 import ./profile { Profile }
 import ./segment { BlockReader, Segment, Writer }
 

@@ -1,5 +1,6 @@
 // What a segment's index has to say about its profiles, for claims. None of this runs.
 import ./boundaries { Boundaries }
+import ./number_sets { is_ascending }
 import ./profile { Certificate, Job, Profile }
 import ./term_list { TermList }
 import ./terms { EntryKind, Field, TermRange }
@@ -119,7 +120,7 @@ pub proof fn children_are_the_profiles_own(blocks: Boundaries, entries: [Entry],
 pub proof fn parents_follow_rows(profiles: [Profile], parents: [Size]) {
   entries = entries_of(profiles)
 
-  require every i in 1..parents.size { parents[i - 1] < parents[i] }
+  require is_ascending(parents)
   require every parent in parents { entries.get(parent) is some(:parent(_)) }
   require every number, entry in entries {
     if entry is :parent(_) {

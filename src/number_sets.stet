@@ -1,7 +1,8 @@
-// Sets of numbers as ascending lists, and their sizes, for claims. None of this runs.
+// Sets of numbers as ascending lists, and their sizes, for claims.
 import bitset { BitSet }
 
-spec fn is_ascending(numbers: [Size]) -> Bool {
+// This one isn't a spec function, since a term list is also tested against it as it's read.
+pub fn is_ascending<T: Ordered>(numbers: [T]) -> Bool {
   every i in 1..numbers.size { numbers[i - 1] < numbers[i] }
 }
 

@@ -6,7 +6,6 @@ import cli
 import json { Json }
 import ./boundaries { Boundaries }
 import ./contents { Contents, have_ascending_ids }
-import ./number_sets { bit_counts_are_right, lists_each_once, same_members_same_count }
 import ./entries {
   Entry, are_exact, blocks_are_whole, children_are_the_profiles_own, entries_of, has_term_at,
   is_list_of, is_term_of_job_field, marks_parents,
@@ -18,6 +17,9 @@ import ./meaning {
   a_reason_with_a_jobs_term_is_a_job_that_helped, are_helpful, are_months_for, experience,
   has_matching_job_with, helped, is_plan_for, reasons_are_helpful, rows_add_up_as_their_profiles_do,
   rows_match_as_their_profiles_do, satisfies,
+}
+import ./number_sets {
+  bit_counts_are_right, is_ascending, lists_each_once, same_members_same_count,
 }
 import ./planner
 import ./profile { Certificate, Job, Label, Profile }

@@ -73,7 +73,7 @@ proof fn listed_parents_are_matching_rows(
   entries = contents.entries(listing.number)
 
   require found.answer(contents, listing, asked), is_term_of_job_field(term, field)
-  require every i in 1..parents.size { parents[i - 1] < parents[i] }
+  require is_ascending(parents)
   require every parent: Size {
     parents.has(parent) == any child: Size {
       found.blocks.is_parent_of(parent, child)

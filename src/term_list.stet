@@ -1,14 +1,16 @@
 // A term list: the numbers of the entries in a segment that have one term, such as `role=chef`.
 import bitset { BitSet }
 import bytes { Bytes }
-import ./number_sets { bit_counts_are_right, lists_each_once, same_members_same_count }
+import ./number_sets {
+  bit_counts_are_right, is_ascending, lists_each_once, same_members_same_count,
+}
 
 pub type TermList = sparse(Ascending) | dense(BitSet)
 
 pub TermList is Bytes
 
 pub type Ascending { pub readonly entries: List<u32> }
-  claim every i in 1..@entries.size { @entries[i - 1] < @entries[i] }
+  claim is_ascending(@entries)
 
 pub Ascending is Bytes
 

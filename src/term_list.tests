@@ -11,6 +11,15 @@ test "a common term is a bitmap, and a rare one is a list with no repeats" {
   expect list_of([1, 1, 5], 64) is :sparse(listed) and listed.entries == [1, 5]
 }
 
+data UncheckedList is Bytes { entries: List<u32> }
+
+test "a list is only read if its entries ascend" {
+  for entries in [[1, 2, 5], [1, 5, 5], [5, 1, 7]] {
+    stored = bytes.encode(UncheckedList { entries: entries.map(entry => u32(entry)) })
+    expect (bytes.try_decode<Ascending>(stored) is not none) == (entries == [1, 2, 5])
+  }
+}
+
 test "skipping and reading find the same entries" {
   end = 60_000
   lists = [list_of(multiples(3, end), end), list_of(multiples(40, end), end), list_of([], end)]
