@@ -93,7 +93,9 @@ pub proof fn no_count_exceeds_the_total(
   }
 }
 
-// Nobody counts under a role that isn't in their profile as it's now stored.
+// Nobody counts under a role that isn't in their profile as it's now stored. No proof uses this. It
+// guards against a slip in `is_match_under` or in the terms, such as a yacht's name that passes for
+// a role, since those judge every count.
 pub proof fn a_counted_role_was_held(
   term: Text,
   contents: Contents,

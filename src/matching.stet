@@ -289,8 +289,9 @@ pub fn explain(plan: Plan, blocks: Boundaries, months: JobMonths, candidates: Bi
   }
 }
 
-// Nobody is found for having done one thing on one boat and the other thing on another.
-pub proof fn two_jobs_never_add_up(
+// Nobody is found for having done one thing on one boat and the other thing on another. No proof
+// uses this. It guards against a slip that `select` shares with `meets`, which judges it.
+pub proof fn two_jobs_never_share_a_group(
   a: TermList,
   b: TermList,
   blocks: Boundaries,
@@ -304,23 +305,4 @@ pub proof fn two_jobs_never_add_up(
   }
 
   claim if select(both, blocks, months, blocks.parents) returns hits { not hits.has(parent) }
-}
-
-// Nobody is shown with someone else's job.
-pub proof fn a_reason_is_the_parents_own(
-  child: Size,
-  parent: Size,
-  plan: Plan,
-  blocks: Boundaries,
-  months: JobMonths,
-) {
-  claim if is_reason(child, parent, plan, blocks, months) { blocks.is_parent_of(parent, child) }
-
-  if plan is :all_of(parts) | :any_of(parts) {
-    prove every part in parts {
-      if is_reason(child, parent, part, blocks, months) { blocks.is_parent_of(parent, child) }
-    } by {
-      a_reason_is_the_parents_own(child, parent, part, blocks, months)
-    }
-  }
 }

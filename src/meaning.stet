@@ -347,7 +347,8 @@ pub proof fn rows_add_up_as_their_profiles_do(
   }
 }
 
-// Nobody is credited with more time than they've served.
+// Nobody is credited with more time than they've served. No proof uses this. It guards against a
+// slip in `experience` itself, such as a job that's added twice, since that judges every sum.
 pub proof fn experience_is_within_a_career(profile: Profile, group: Query) {
   claim 0 <= experience(profile, group) <= profile.jobs.sum(job => Int(job.months))
 }
