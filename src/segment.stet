@@ -134,11 +134,11 @@ pub fn Segment.terms_in(self, range: TermRange) -> List<(Text, TermList)> {
   found
 }
 
-// Terms that are intact but `outdated` come from a build that had other rules for matching text.
-pub type Terms = current | outdated
+// An index that's intact but `outdated` comes from a build that had other rules for matching text.
+pub type IndexState = current | outdated
 
 // Reads every byte, and compares the stored index with one that's built again from the blocks.
-pub fn Segment.verify(self) -> Terms {
+pub fn Segment.verify(self) -> IndexState {
   if @file.size() > @written_size { fail extents.damaged(@file, "it has bytes after its end") }
 
   var ids = @ids(), blocks = @blocks(), rebuilt = Indexer()
@@ -151,15 +151,21 @@ pub fn Segment.verify(self) -> Terms {
   if @boundaries() != rebuilt.blocks { fail @mismatch("boundaries") }
 
   expected = rebuilt.into_term_lists()
-  var terms = paged.Reader(@file, @footer.terms), same_count = 0
-  for number in 0..@footer.terms.row_count {
-    row = terms.row(number)
-    if expected.get(number) is some((term, list)) and row == term_row(term, list) {
-      same_count += 1
-    }
+  var terms = paged.Reader(@file, @footer.terms)
+  var state: IndexState = if expected.size == @footer.terms.row_count {
+    :current
+  } else {
+    :outdated
   }
 
-  if same_count == expected.size == @footer.terms.row_count { :current } else { :outdated }
+  // This reads on after a difference, so that damage in a later page isn't taken for an old index.
+  for number in 0..@footer.terms.row_count {
+    row = terms.row(number)
+    is_same = expected.get(number) is some((term, list)) and row == term_row(term, list)
+    if not is_same { state = :outdated }
+  }
+
+  state
 }
 
 fn Segment.mismatch(self, what: Str) -> extents.Damaged {

@@ -2,6 +2,7 @@ import bitset { BitSet }
 import system { FakeDisk }
 import ./fixtures { ana, ben, chloe, db, parsed, three_profiles }
 import ./odd_profiles
+import ./profile { Certificate }
 import ./samples
 
 with Fs, Disk, FileInfo, FileControl = FakeDisk.new()
@@ -119,6 +120,27 @@ test "verify notices an index that was built from other profiles" {
   // These have another term, one more, and one fewer.
   (from, to) = each(("Palma", "Genoa"), (`"English"`, `"English","Zulu"`), (`,"English"`, ""))
   expect ana_indexed_as(3, ana.replace(from, to)).verify() == :outdated
+}
+
+test "verify reads every page of terms, even once it knows that they're outdated" {
+  profiles = many_profiles(0)
+  var writer = Writer.create(db(), 1), other = Indexer()
+  for profile in profiles {
+    writer.add(profile)
+    other.add(Profile {
+      ..profile,
+      certificates: profile.certificates.map(held => { Certificate { ..held, expires: none } }),
+    })
+  }
+
+  writer.index = other
+  segment = Segment.open(db(), 1, writer.finish())
+  expect segment.footer.terms.pages.size > 1
+  expect segment.verify() == :outdated
+
+  last_page = try segment.footer.terms.pages.last()
+  io.open_to_write("db/000001.segment").write_at(last_page.extent.at, "damage")
+  expect segment.verify() fails extents.Damaged { problem: "a checksum doesn't match", .. }
 }
 
 test "another segment of the same shape isn't mistaken for this one" {

@@ -177,7 +177,7 @@ pub data NeedsMerge { folder: Text }
 // It only asks for a merge if it has found no damage.
 pub fn verify(folder: io.Folder) -> Size {
   store = Snapshot.open(folder)
-  terms = store.parts.map(part => part.segment.verify())
+  indexes = store.parts.map(part => part.segment.verify())
 
   var previous_id = "", count = 0
   store.each_profile(profile => {
@@ -189,7 +189,7 @@ pub fn verify(folder: io.Folder) -> Size {
     count += 1
   })
 
-  if terms.has(:outdated) { fail NeedsMerge { folder: folder.name } }
+  if indexes.has(:outdated) { fail NeedsMerge { folder: folder.name } }
   count
 }
 
