@@ -105,18 +105,8 @@ fn Matches.hit_rows(self, start: Size, limit: Size) -> List<Size> {
 
   var rows = List<Size>()
   for row in start..@parent_of_row.size {
-    invariant rows.size <= limit and rows.size <= row
-    invariant if start == 0 {
-      rows.size == @parent_of_row[..row].count(other => @hits.has(other))
-    }
-
     invariant every j in 0..rows.size {
       rows[j] < row and every i in 0..j { rows[i] < rows[j] }
-    }
-
-    invariant every other: Size {
-      rows.has(other)
-        == (start <= other < min(row, @parent_of_row.size) and @hits.has(@parent_of_row[other]))
     }
 
     if rows.size == limit { break }

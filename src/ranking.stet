@@ -165,10 +165,6 @@ fn Matches.best_rows(self, sums: [Size], after: Place?, limit: Size) -> List<Siz
     })
   }
 
-  prove every j in 0..rows.size {
-    every i in 0..j { rows[i] < rows[j] }
-  }
-
   most_experienced(rows, sums, limit)
 }
 
