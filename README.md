@@ -1,9 +1,19 @@
 # crew
 
-A search store for yacht crew profiles. It finds someone who was chief engineer on a large sailing
-yacht, and leaves out people who did each part of that on a different boat.
+crew is a command that stores yacht crew profiles in a folder, and searches them. It's for an agency
+that wants, say, someone who was chief engineer on a large sailing yacht. An ordinary search would
+also return people who did each part of that on a different boat. With crew, the conditions that you
+group on one job all have to be met by that same job.
 
-`stet build -o tmp/crew` builds it. With that on your PATH:
+## A first search
+
+From the top of the project, build the program and put it on your PATH:
+
+    stet build -o tmp/crew
+    export PATH="$PWD/tmp:$PATH"
+
+Then fill a new store with 1,000 made-up profiles, and search it. The later examples use the same
+store.
 
     $ crew init data
     $ crew generate 1000 | crew put data
@@ -27,61 +37,13 @@ yacht, and leaves out people who did each part of that on a different boat.
       1 gocek
       1 palma
 
-## Commands
+Each candidate is shown with the jobs that matched. The total and the counts cover all 16, though
+`--limit` shows only two. To see the next two, add `--after c0000122`.
 
-| Command | What it does |
-|-|-|
-| `init STORE` | Creates a store in a new or empty folder |
-| `put STORE [FILE]` | Adds profiles from a file or standard input. One with a known id replaces the old one whole |
-| `delete STORE ID...` | Removes profiles |
-| `get STORE ID`, `export STORE` | Print one profile or all of them, as `put` reads them |
-| `search STORE QUERY` | Takes `--count language`, `--count port`, `--count role`, `--rank SUM`, `--limit N` (10), `--after ID` for the next page, and `--json` |
-| `merge STORE` | Rewrites the store as one segment. Smaller merges happen by themselves |
-| `stats STORE`, `verify STORE` | List the segments, or read them all to look for damage |
-| `generate COUNT [--seed N]` | Prints made-up profiles |
+## Writing a query
 
-The exit code is 1 if `get` finds nothing, 2 for a mistake in the command, query or input, 3 if a
-file can't be read or written or a `put`'s file changes, and 4 if the store is damaged or
-`verify` says to merge it. A folder that has a file with a segment's name, such as `000001.segment`,
-and no manifest is a damaged store. Every command on it, even `init`, says that the manifest is
-missing and changes nothing.
-
-A query, a `--rank` or an id that isn't UTF-8 is refused with exit code 2. A path may be any bytes.
-
-A profile is one line of JSON. The three lists and `expires` may be left out.
-
-    {"id":"ana","name":"Ana Ruiz","port":"Palma","languages":["Spanish"],"jobs":[{"role":"Chief Engineer","yacht":"Petrel","type":"sail","length":56,"year":2021,"months":30}],"certificates":[{"title":"ENG1","issuer":"MCA","expires":"2028-03-01"}]}
-
-`put` refuses a text as blank if nothing is left of it without its accents, invisible characters and
-white space (see "How text is matched").
-
-An id can't have an invisible character, a control character, U+2028 or U+2029. So a search shows it
-exactly as it is, and that can be given to `--after`, `get` and `delete`. If it begins with a dash,
-write `--after=ID`, or `delete STORE -- ID`.
-
-A `put` from a pipe or a terminal reads all of its input before it takes its turn. So it holds up no
-other command, and comes after every change that finished before its input ended. It needs room on
-the store's disk for a copy of the input, or else it exits with 3 and stores nothing. The copy has
-the manifest's permissions and no name, so it's gone however the `put` ends. A kill may leave an
-empty `.put-input`, which the next change removes. An ordinary file isn't copied.
-
-A `put` stores one whole version of its file, even if that's its standard input. If the file is
-overwritten, cut short or added to between the `put`'s start and the end of its reading, it may
-instead exit with 3, say that the file changed, and store nothing. Replacing the file by `mv` is
-safe: the `put` stores the version that it opened.
-
-### What a put can't know
-
-A `put` takes whatever it's given for the whole input. So if that ends at the end of a line, it
-stores just a part, and reports success, when:
-- **its file was left half written,** by a program that has failed or paused. Write a feed under
-  another name, and `mv` it into place when it's complete.
-- **the program that feeds its pipe fails.** `crew export old | crew put new` exits with 0 even if
-  `export` stopped at damage. To copy a store safely, go on only once `export` has succeeded:
-
-      crew export old > profiles.jsonl && crew init new && crew put new profiles.jsonl
-
-## Queries
+A query is made of conditions such as `port=palma` or `length>=50`. A field of a job or a
+certificate goes inside a group, as this table shows.
 
 | Where | Fields for `=` | Fields for `=`, `<`, `<=`, `>` and `>=` |
 |-|-|-|
@@ -91,7 +53,7 @@ stores just a part, and reports success, when:
 
 One job has to meet everything in a `job(…)`, and one certificate everything in a `certificate(…)`.
 Conditions side by side must all hold, and `and`, `or`, `not` and parentheses work at both levels.
-Text matches a whole value, as "How text is matched" says below.
+A text has to match a whole value, as "How text is matched" says below.
 
     crew search data 'job(role=captain) job(type=sail months>=24)'    # these may be two jobs
     crew search data 'job() not job(type=motor)'                      # has only worked under sail
@@ -106,27 +68,6 @@ mistyped search isn't answered, it also needs them if it:
 Without them such a value is refused, in any field and at any depth. The search exits with 2, and
 gives the column where the value begins. So `port=palma,antibes` and `port='palma'` are refused,
 while `name=o'neil` and `port="Palma, Mallorca"` work.
-
-### How text is matched
-
-In every text field, the stored value and the one that's asked for are compared whole, after these
-steps. Counts show what's left. A profile itself always comes back exactly as it was stored.
-
-1. **Invisible characters don't count,** anywhere. Those are Unicode's default-ignorable ones, such
-   as a zero-width space, a soft hyphen or a direction mark.
-2. **A letter written in parts equals the whole letter,** in any script, so `김` finds
-   `"\u1100\u1175\u11b7"`. Counts show it in Unicode's composed form, NFC.
-3. **Case doesn't count** in the Latin, Greek, Cyrillic, Armenian, Georgian and Adlam alphabets,
-   except in a few rare letters.
-4. **Accents don't count.** That covers the marks from U+0300 to U+036F, the vowel marks of Hebrew
-   and Arabic, and Arabic's stretching stroke. Other marks are part of the spelling, so `ケンジ`
-   differs from `ケンシ`, `й` from `и`, and the vowel signs of Hindi or Thai have to match.
-5. **Some characters match plainer ones.** Curly quotes and primes match straight quotes, so
-   `name=o'neil` finds O’Neil. Dashes and the minus sign match `-`. Special Latin letters and
-   ligatures match plain ones, as `ø` does `o`, `ß` does `ss` and `æ` does `ae`. Full-width letters,
-   digits and signs match ordinary ones, and so do the digits of Arabic, Persian, Devanagari,
-   Bengali, Thai and Burmese. So do a few variants of a letter, such as `ς` and `σ`, or `ی` and `ي`.
-6. **Any run of white space is one space,** and there's none at the ends.
 
 ### Experience
 
@@ -185,29 +126,97 @@ empty. Adding `job()` to such a query makes every job a match, and leaves out pe
       1 second engineer
       1 steward
 
-## How it's stored
+### How text is matched
 
-A store is a folder of segments, which never change, and a manifest that lists them.
+In every text field, the stored value and the one that's asked for are compared whole, after these
+steps. Counts show what's left. A profile itself always comes back exactly as it was stored.
 
-- A **block** is a profile's jobs, then its certificates, then its own entry (src/profile.stet).
-- A **segment** has blocks in the order of their ids, a bitmap that marks the entry that ends each
-  block, and a list of entries for each term. It's read in pages with checksums (src/segment.stet).
-- A **search** goes down from its remaining candidates to their children, narrows those by term
-  lists, and comes back up through the bitmap. When few candidates are left it skips through the
-  lists, so it's quickest with the rarest condition first (src/matching.stet).
-- A **sum** of experience takes each job's months from the term lists, so it reads no blocks and
-  needs nothing more to be stored (src/job_months.stet and src/ranking.stet).
-- A **count** by role goes from each role's term list, through the jobs that matched, up to their
-  profiles. It reads no blocks either (src/counts.stet).
-- A **change** writes new segments, marks replaced blocks as deleted, and commits by replacing the
-  manifest. Writers take turns, and readers never wait (src/change.stet).
+1. **Invisible characters don't count,** anywhere. Those are Unicode's default-ignorable ones, such
+   as a zero-width space, a soft hyphen or a direction mark.
+2. **A letter written in parts equals the whole letter,** in any script, so `김` finds
+   `"\u1100\u1175\u11b7"`. Counts show it in Unicode's composed form, NFC.
+3. **Case doesn't count** in the Latin, Greek, Cyrillic, Armenian, Georgian and Adlam alphabets,
+   except in a few rare letters.
+4. **Accents don't count,** so `é` matches `e`, and `ё` matches `е`. That covers the marks from
+   U+0300 to U+036F, the vowel marks of Hebrew and Arabic, and Arabic's stretching stroke. But a few
+   characters that step 2 makes with such a mark are kept whole. `й` is `и` with U+0306, and differs
+   from `и` however it's written. The others are the Greek symbols `ϓ` and `ϔ`, and signs such as
+   `≠`. Other marks are part of the spelling, so `ケンジ` differs from `ケンシ`, and the vowel signs
+   of Hindi or Thai have to match.
+5. **Some characters match plainer ones.** Curly quotes and primes match straight quotes, so
+   `name=o'neil` finds O’Neil. Dashes and the minus sign match `-`. Special Latin letters and
+   ligatures match plain ones, as `ø` does `o`, `ß` does `ss` and `æ` does `ae`. Full-width letters,
+   digits and signs match ordinary ones, and so do the digits of Arabic, Persian, Devanagari,
+   Bengali, Thai and Burmese. So do a few variants of a letter, such as `ς` and `σ`, or `ی` and `ي`.
+6. **Any run of white space is one space,** and there's none at the ends.
 
-On one core, a million made-up profiles (340 MB stored) take about 7 s to put and 5 s to merge,
-each in 200 MB of memory. The first search above takes 50 ms, and replacing one profile under 10 ms.
-A merge keeps its term lists in memory, so it needs more as the store grows. That includes a merge
-that a put sets off: putting four million takes about 850 MB. Copying a put's input from a pipe adds
-about 2 s a million, and holds just a line and a small buffer in memory. The ranked search above
-takes about 0.3 s and 60 MB on a million profiles, and `job()` with `--count role` 0.2 s and 40 MB.
+## Profiles
+
+To store your own profiles, write them to a file, and run `crew put data FILE`. A profile is one
+line of JSON. The three lists and `expires` may be left out.
+
+    {"id":"ana","name":"Ana Ruiz","port":"Palma","languages":["Spanish"],"jobs":[{"role":"Chief Engineer","yacht":"Petrel","type":"sail","length":56,"year":2021,"months":30}],"certificates":[{"title":"ENG1","issuer":"MCA","expires":"2028-03-01"}]}
+
+`put` refuses a text as blank if nothing is left of it without its accents, invisible characters and
+white space (see "How text is matched").
+
+An id can't have an invisible character, a control character, U+2028 or U+2029. So a search shows it
+exactly as it is, and that can be given to `--after`, `get` and `delete`. If it begins with a dash,
+write `--after=ID`, or `delete STORE -- ID`.
+
+## Commands
+
+A store keeps its profiles in files called segments, with a manifest that lists them. Commands that
+change a store take turns, and those that only read it never wait.
+
+| Command | What it does |
+|-|-|
+| `init STORE` | Creates a store in a new or empty folder |
+| `put STORE [FILE]` | Adds profiles from a file or standard input. One with a known id replaces the old one whole |
+| `delete STORE ID...` | Removes profiles |
+| `get STORE ID`, `export STORE` | Print one profile or all of them, as `put` reads them |
+| `search STORE QUERY` | Finds the candidates who meet a query |
+| `merge STORE` | Rewrites the store as one segment. Smaller merges happen by themselves |
+| `stats STORE`, `verify STORE` | List the segments, or read them all to look for damage |
+| `generate COUNT [--seed N]` | Prints made-up profiles |
+
+A search shows 10 candidates, in the order of their ids. `--limit N` changes how many, `--rank SUM`
+changes the order, and `--after ID` gives the next page. `--count language`, `--count port` and
+`--count role` count all the matches, and `--json` prints the results as JSON.
+
+The exit code is 1 if `get` finds nothing, 2 for a mistake in the command, query or input, 3 if a
+file can't be read or written or a `put`'s file changes, and 4 if the store is damaged or
+`verify` says to merge it. A folder that has a file with a segment's name, such as `000001.segment`,
+and no manifest is a damaged store. Every command on it, even `init`, says that the manifest is
+missing and changes nothing.
+
+A query, a `--rank` or an id that isn't UTF-8 is refused with exit code 2. A path may be any bytes.
+
+### How a put reads its input
+
+A `put` from a pipe or a terminal reads all of its input before it takes its turn. So it holds up no
+other command, and comes after every change that finished before its input ended. It needs room on
+the store's disk for a copy of the input, or else it exits with 3 and stores nothing. The copy has
+the manifest's permissions and no name, so it's gone however the `put` ends. A kill may leave an
+empty `.put-input`, which the next change removes. An ordinary file isn't copied.
+
+A `put` stores one whole version of its file, even if that's its standard input. If the file is
+overwritten, cut short or added to between the `put`'s start and the end of its reading, it may
+instead exit with 3, say that the file changed, and store nothing. Replacing the file by `mv` is
+safe: the `put` stores the version that it opened.
+
+### What a put can't know
+
+A `put` takes whatever it's given for the whole input. So if that ends at the end of a line, it
+stores just a part, and reports success, when:
+- **its file was left half written,** by a program that has failed or paused. Write a feed under
+  another name, and `mv` it into place when it's complete.
+- **the program that feeds its pipe fails.** `crew export old | crew put new` exits with 0 even if
+  `export` stopped at damage. To copy a store safely, go on only once `export` has succeeded:
+
+      crew export old > profiles.jsonl && crew init new && crew put new profiles.jsonl
+
+## Looking after a store
 
 ### Erasing someone
 
@@ -230,13 +239,56 @@ Take their ids from `--json`, since a search's text shows some characters as `�
 Back up and restore the whole folder, while no change is running. An older manifest whose segments
 all exist restores that older state, and the next change then removes the later segments.
 
+## How it's stored
+
+A store is a folder of segments, which never change, and a manifest that lists them.
+
+- A **block** is a profile's jobs, then its certificates, then its own entry (src/profile.stet).
+- A **segment** has blocks in the order of their ids, a bitmap that marks the entry that ends each
+  block, and a list of entries for each term. It's read in pages with checksums (src/segment.stet).
+- A **search** goes down from its remaining candidates to their children, narrows those by term
+  lists, and comes back up through the bitmap. When few candidates are left it skips through the
+  lists, so it's quickest with the rarest condition first (src/matching.stet).
+- A **sum** of experience takes each job's months from the term lists, so it reads no blocks and
+  needs nothing more to be stored (src/job_months.stet and src/ranking.stet).
+- A **count** by role goes from each role's term list, through the jobs that matched, up to their
+  profiles. It reads no blocks either (src/segment_counts.stet).
+- A **change** writes new segments, marks replaced blocks as deleted, and commits by replacing the
+  manifest. Writers take turns, and readers never wait (src/change.stet).
+
+The rules for matching text, for blank text and for showing ids are all in src/text_rules.stet.
+
+## Speed and memory
+
+These figures were measured on one core of a shared machine, where times varied by a third or more
+between runs. They're for a million made-up profiles, which take 340 MB on the disk.
+
+| Job | Time | Memory |
+|-|-|-|
+| Putting them from a file | 9 s | 170 MB |
+| Putting them from a pipe | 10 s | 170 MB |
+| Merging the store | 6 s | 200 MB |
+| Replacing one profile | 10 ms | under 15 MB |
+| The first search above | 60 ms | 30 MB |
+| The ranked search above | 0.25 s | 60 MB |
+| Searching for `job()` with `--count role` | 0.15 s | 35 MB |
+
+A merge keeps its term lists in memory, so it needs more as the store grows. That includes a merge
+that a put sets off, so putting four million profiles takes about 65 s and 850 MB. Copying a put's
+input from a pipe holds just a line and a small buffer in memory.
+
 ## What's proved, and what's tested
+
+A rule that's proved holds for every input, within the limits that are given below. One that's only
+tested has held for the inputs that were tried. `stet prove --thorough` checks the proofs, and
+`stet test --thorough --scripts` runs the tests. Each module's tests are beside it, those of whole
+commands are in src/main.tests and src/commands/, and the scripts in test/ run the built program.
 
 ### Proved
 
 A profile is *live* until it's replaced or deleted.
 
-Of a search, from a parsed query to its results (src/search.stet):
+These rules are proved of a search, from a parsed query to its results (src/search.stet):
 - The total is the number of live profiles that meet the query, with each group met by one job or
   one certificate of that profile. A replaced or deleted version is never counted or shown.
 - A sum of experience, in a query or a rank, has each of that profile's matching jobs once, and
@@ -251,7 +303,8 @@ Of a search, from a parsed query to its results (src/search.stet):
   names, up to the limit. They're in order, and none is skipped or shown twice, however the profiles
   are divided among segments. This supposes that no id has two live versions (see below).
 
-Of what's stored (src/change.stet, src/snapshot.stet, src/indexer.stet and src/profile.stet):
+These are proved of what's stored (src/change.stet, src/snapshot.stet, src/indexer.stet and
+src/profile.stet):
 - After a put, that id has just the profile that was given, and after a delete it has none. Nobody
   else is affected. A merge keeps exactly the live profiles. This is proved of the draft that a
   change prepares. That the draft starts from the store as it was, and is saved with all of that
@@ -263,7 +316,7 @@ Of what's stored (src/change.stet, src/snapshot.stet, src/indexer.stet and src/p
   Its bitmap gives each profile just its own entries.
 - A block's bytes decode to the same profile, jobs and certificates.
 
-Of commits (src/change.stet, and the top of src/main.stet):
+These are proved of commits (src/change.stet, and the top of src/main.stet):
 - A change saves the manifest at most once, and never after a put, a delete or a merge has failed.
   It waits for its turn before it reads the manifest. A reader never mixes two commits.
 - Finishing a segment syncs it after its last write, and a commit syncs the folder before it saves
@@ -291,35 +344,35 @@ Of commits (src/change.stet, and the top of src/main.stet):
 
 ### Only tested
 
-- Parsing a query or a rank, how text is matched, and comparing a field's numbers or dates.
-- That an id that's accepted is shown as it is, and that blank texts, barred ids and arguments that
-  aren't UTF-8 are refused.
-- That mistyped values are refused, and that any stored text can be asked for in double quotes.
-- The order of unranked candidates, counts and exports, that none of them is listed twice, and
-  `--after` without `--rank`.
-- Paging through a whole ranked search, with merges between the pages.
-- That a merge leaves the counts as they were, or brings an earlier build's store up to date, and
-  that `verify` says when that's needed.
-- Reading the input, passing it to the store, and printing the answers.
-- That a `put` stores one whole version of a file that's changed at any point, or stores nothing.
-- The engine as a whole, against a plain model after generated histories of changes. These have
+- Queries and ranks are parsed, text is matched, and numbers and dates are compared, as this page
+  says. Mistyped values are refused, and any stored text can be asked for in double quotes.
+- An id that's accepted is shown as it is. Blank texts, barred ids and arguments that aren't UTF-8
+  are refused.
+- Unranked candidates, counts and exports come in order, with none listed twice, and `--after` works
+  without `--rank`.
+- Paging through a whole ranked search gives every match, even with merges between the pages.
+- A merge leaves the counts as they were, or brings an earlier build's store up to date, and
+  `verify` says when that's needed.
+- The input is read and passed to the store correctly, and the answers are printed correctly.
+- A `put` stores one whole version of a file that's changed at any point, or stores nothing.
+- The engine as a whole agrees with a plain model, after generated histories of changes. These have
   made-up profiles, and odd ones with other spellings, awkward ids, limits and 130 jobs.
-- That a change is stored whole or not at all, with simulated kills, power cuts and disk failures,
-  and with real kills.
-- That commands that run at once act as if they took turns, and that a command keeps to one store if
-  another takes its name.
-- That a waiting `put` holds up no other command, and that its copy of the input is never left behind.
-- That a change keeps the files' permissions, and gives that copy the manifest's.
-- That damage gives no wrong answer. With a bit changed in each byte of a small store's files in
-  turn, a read gives its usual answer or reports the damage, and a change is refused or writes what
-  it would have anyway. `verify` also notices a file that has been cut short or has grown.
+- A change is stored whole or not at all. That's tried with simulated kills, power cuts and disk
+  failures, and with real kills.
+- Commands that run at once act as if they took turns, and a command keeps to one store if another
+  takes its name.
+- A waiting `put` holds up no other command, and its copy of the input is never left behind.
+- A change keeps the files' permissions, and gives that copy the manifest's.
+- Damage gives no wrong answer. With a bit changed in each byte of a small store's files in turn, a
+  read gives its usual answer or reports the damage, and a change is refused or writes what it would
+  have anyway. `verify` also notices a file that has been cut short or has grown.
 
 ### Checked as it runs
 
-- The checksum of everything that's read from the store.
-- That a `put`'s file kept its size and its time, and gives the same lines when it's read again,
+- Everything that's read from the store has to match its checksum.
+- A `put`'s file has to keep its size and its time, and to give the same lines when it's read again,
   going by a 64-bit checksum (src/feed.stet).
-- That a manifest's segments have ascending numbers, all below the next one to be used.
-- That a segment is given its ids in ascending order. The proof that an id has one live version
+- A manifest's segments have to have ascending numbers, all below the next one to be used.
+- A segment has to be given its ids in ascending order. The proof that an id has one live version
   relies on this check within each segment.
-- That a segment that's searched has as many blocks as the manifest says.
+- A segment that's searched has to have as many blocks as the manifest says.

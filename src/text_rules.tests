@@ -79,6 +79,11 @@ test "a character is blank exactly if it would be counted under an empty value" 
   }
 }
 
+test "a few characters keep a mark that's an accent elsewhere" {
+  expect ["é", "ё", "е\u{308}", "ў"].map(text => counted_as(text)) == ["e", "е", "е", "у"]
+  expect ["й", "и\u{306}", "=\u{338}"].map(text => counted_as(text)) == ["й", "й", "≠"]
+}
+
 test "an accent by itself leaves no extra space" {
   expect counted_as("\u{301} a \u{301} b \u{301}") == "a b"
 }
